@@ -1,0 +1,23 @@
+// Tests of the whole server, which find each route by themselves.
+import server/access_test { Customer }
+import server/request_search
+import server/scenarios
+import ./scene { log_in, open_session, uploader, with_server }
+
+with scenarios
+
+fn set_up_customer(name: Str) -> Customer {
+  (owner, spare) = (uploader(name), log_in(name))
+  _ = open_session(owner, "{name}.bin")
+  Customer { people: [owner], leavers: [(spare, spare.new_request("POST", "/logout", ""))] }
+}
+
+test "each route keeps uploaders apart" {
+  set_time_limit(5m)
+  access_test.run(with_server, set_up_customer)
+}
+
+// This fails if a generated request breaks a rule in state.stet, causes a panic or gets a 500.
+test "no sequence of requests breaks a rule" (seed: request_search.Seed) {
+  request_search.run(with_server, seed, set_up_customer)
+}
