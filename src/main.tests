@@ -2,14 +2,20 @@
 import server/access_test { Customer }
 import server/request_search
 import server/scenarios
-import ./scene { log_in, open_session, uploader, with_server }
+import ./scene { logged_in, open_session, owner, uploader, with_server }
 
 with scenarios
 
+// Each customer is one uploader, since a session is only for the member who opened it.
 fn set_up_customer(name: Str) -> Customer {
-  (owner, spare) = (uploader(name), log_in(name))
-  _ = open_session(owner, "{name}.bin")
-  Customer { people: [owner], leavers: [(spare, spare.new_request("POST", "/logout", ""))] }
+  (person, spare) = (uploader(name), logged_in(name))
+  _ = open_session(person, "{name}.bin")
+  Customer {
+    people: [person],
+    staff: [owner()],
+    staff_only: ["/admin/*"],
+    leavers: [(spare, spare.new_request("POST", "/logout", ""))],
+  }
 }
 
 test "each route keeps uploaders apart" {

@@ -1,21 +1,30 @@
 // Steps that the scenes share. A scene runs the real server on a simulated network, disk and clock.
 import json
-import server/scenarios { TestClient, anonymous, as_user }
+import server/scenarios { Reply, TestClient, anonymous, as_user }
 import ./main
 
-pub fn with_server(scene: fn()) { scenarios.run(main.main, scene) }
-
-fn login_form(name: Str) -> Text {
-  json.object().put("name", name).put("password", "{name} password").finish()
+pub fn with_server(scene: fn()) {
+  scenarios.run(main.main, settings: ["OWNER_NAME=olga", "OWNER_PASSWORD=olga password"], scene)
 }
 
-pub fn log_in(name: Str) -> TestClient {
-  as_user(name).with_login(anonymous().post("/login", login_form(name)))
+pub fn logged_in(name: Str) -> TestClient {
+  form = json.object().put("name", name).put("password", "{name} password").finish()
+  as_user(name).with_login(anonymous().post("/login", form))
 }
 
-pub fn uploader(name: Str) -> TestClient {
-  as_user(name).with_login(anonymous().post("/join", login_form(name)))
+pub fn owner() -> TestClient { logged_in("olga") }
+
+pub fn add_member(admin: TestClient, name: Str, role: Str) -> Reply {
+  form = json.object().put("name", name).put("password", "{name} password").put("role", role)
+  admin.post("/admin/members", form.finish())
 }
+
+pub fn member(name: Str, role: Str) -> TestClient {
+  expect add_member(owner(), name, role).status() == 201
+  logged_in(name)
+}
+
+pub fn uploader(name: Str) -> TestClient { member(name, "uploader") }
 
 // Returns the new session's id.
 pub fn open_session(client: TestClient, name: Str = "a.bin") -> Text {

@@ -1,7 +1,8 @@
 // The routes for uploaders.
 import json { Json }
-import server/http { Created, Reply, Request, Response, SignedIn }
+import server/http { Created, Reply, Request, Response }
 import server/verbs { Verbs }
+import ./roles { Uploader }
 import ./state { database, FileName }
 
 pub fn add_routes(edit router: http.Router<Text>) { router.write("POST /sessions", open) }
@@ -9,8 +10,8 @@ pub fn add_routes(edit router: http.Router<Text>) { router.write("POST /sessions
 data NewSession is Json { name: FileName }
 data Opened is Json { id: Text }
 
-fn open(caller: SignedIn<Text>, request: Request, new: NewSession) -> Response {
-  database.write(request, caller, (state, tx) => {
+fn open(uploader: Uploader, request: Request, new: NewSession) -> Response {
+  database.write(request, uploader.caller, (state, tx) => {
     Created(Opened { id: state.open_session(edit tx, new.name) }).respond()
   })
 }

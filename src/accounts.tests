@@ -1,0 +1,43 @@
+import server/scenarios { anonymous }
+import ./scene { add_member, logged_in, member, owner, with_server }
+
+with scenarios
+
+const new_session = `{"name":"a.bin"}`
+
+test "only an administrator adds members, and not above their own role" {
+  with_server(() => {
+    expect add_member(anonymous(), "eve", "reader").status() == 401
+    expect add_member(member("ann", "uploader"), "eve", "reader").status() == 403
+
+    admin = member("ada", "admin")
+    expect add_member(admin, "eve", "owner").status() == 403
+    expect add_member(admin, "eve", "reader").status() == 201
+    expect admin.get("/admin/members").int_at("items.size") == 4
+  })
+}
+
+test "a reader can't upload until they're made an uploader, nor once they're removed" {
+  with_server(() => {
+    id = add_member(owner(), "rita", "reader").text_at("id")
+    rita = logged_in("rita")
+    expect rita.post("/sessions", new_session).status() == 403
+
+    expect owner().put("/admin/members/{id}/role", `{"role":"uploader"}`).status() == 204
+    expect rita.post("/sessions", new_session).status() == 201
+
+    expect owner().delete("/admin/members/{id}").status() == 204
+    expect rita.post("/sessions", new_session).status() == 401
+  })
+}
+
+test "a member replaces the password that they were given" {
+  with_server(() => {
+    ann = member("ann", "uploader")
+    change = `{"password":"ann password","new_password":"known only to her"}`
+    expect ann.post("/password", change).status() == 200
+    expect anonymous().post("/login", `{"name":"ann","password":"ann password"}`).status() == 401
+    expect anonymous().post("/login", `{"name":"ann","password":"known only to her"}`).status()
+      == 200
+  })
+}
