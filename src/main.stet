@@ -4,12 +4,15 @@
 import cores
 import settings
 import system
+import server/attachments
 import server/auth
 import server/config
 import server/http
 import server/members
 import server/saved_state
 import ./accounts
+import ./limits
+import ./parts
 import ./roles { Role }
 import ./sessions
 import ./state { database }
@@ -17,6 +20,7 @@ import ./state { database }
 fn add_routes(edit router: http.Router<Text>) {
   accounts.add_routes(edit router)
   sessions.add_routes(edit router)
+  parts.add_routes(edit router)
   router.health("/healthz", () => true)
 }
 
@@ -34,9 +38,15 @@ pub fn main() {
     logged_params: ["id"],
   }
 
+  quota_gib = settings.int("QUOTA_GIB", min: 1, max: 1 << 24) else limits.default_quota_gib
+  quotas = attachments.Options {
+    max_bytes_per_owner: quota_gib << 30,
+    max_files_per_owner: limits.max_pieces_per_uploader,
+  }
+
   // Check the settings first, since opening the data may upgrade it, and that can't be undone.
   http_config.validate(host)
-  with saved_state.Store = database.open() {
+  with saved_state.Store = database.open(saved_state.Options { files: quotas }) {
     members.add_admin_from_env("OWNER_NAME", "OWNER_PASSWORD", database, role: Role.owner.level)
     cores.each(config.core_count(port), _ => {
       http.serve(

@@ -2,14 +2,15 @@
 import server/access_test { Customer }
 import server/request_search
 import server/scenarios
-import ./scene { logged_in, open_session, owner, uploader, with_server }
+import ./scene { logged_in, open_session, owner, send_part, uploader, with_server }
 
 with scenarios
 
 // Each customer is one uploader, since a session is only for the member who opened it.
 fn set_up_customer(name: Str) -> Customer {
   (person, spare) = (uploader(name), logged_in(name))
-  _ = open_session(person, "{name}.bin")
+  id = open_session(person, "{name}.bin")
+  _ = send_part(person, id, 1, "a part of {name}")
   Customer {
     people: [person],
     staff: [owner()],

@@ -30,3 +30,8 @@ pub fn uploader(name: Str) -> TestClient { member(name, "uploader") }
 pub fn open_session(client: TestClient, name: Str = "a.bin") -> Text {
   client.post("/sessions", json.object().put("name", name).finish()).text_at("id")
 }
+
+// Returns the attempt's id.
+pub fn send_part(client: TestClient, session_id: Str, number: Int, body: [u8]) -> Text {
+  client.call_with_bytes("PUT", "/sessions/{session_id}/parts/{number}", body).text_at("attempt")
+}

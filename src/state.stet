@@ -1,6 +1,14 @@
-// The stored data, and the rules that every change to it has to pass.
+// The stored data, and every way that it changes.
+//
+// An uploaded body is stored once, as a piece. Parts hold only extents, which point into pieces.
+// A piece is removed in the same change as the last extent that points into it.
+part state_rules
+
+import server/attachments
 import server/saved_state { Tx }
 import server/store
+import ./extents { Extent }
+import ./limits
 
 // A label for people, and the name that a download is saved under. It needn't be unique.
 pub type FileName = Text where 1 <= it.size <= 255
@@ -8,7 +16,31 @@ pub type FileName = Text where 1 <= it.size <= 255
 // An upload that hasn't been finished yet.
 pub data Session { owner: Text, name: FileName, opened_at: Moment, last_used_at: Moment }
 
-pub type State { pub readonly sessions: store.Table<Text, Session> = store.Table() }
+pub type PartNumber = Int where 1 <= it <= limits.max_parts
+
+// The latest attempt at a part, which replaced any before it.
+pub data Part { attempt: Text, extents: List<Extent>, sha256: Text? }
+
+// The library deletes the bytes from the disk once no row holds `stored`.
+pub data Piece { stored: attachments.File, uploader: Text, stored_at: Moment }
+
+pub fn Piece.size(self) -> Int { @stored.blob.size }
+
+pub data PartIndexes { piece: store.Index<Text> }
+
+pub PartIndexes is store.Indexes<(Text, Int), Part> {
+  fn add_keys(edit self, _key: (Text, Int), part: Part) {
+    for extent in part.extents { @piece.add(extent.piece) }
+  }
+}
+
+pub type State {
+  pub readonly sessions: store.Table<Text, Session> = store.Table(),
+  // A part's key is its session's id and its number.
+  pub readonly parts: store.Table<(Text, Int), Part, store.InMemory, PartIndexes> = store.Table(),
+  pub readonly pieces: store.Table<Text, Piece> = store.Table(),
+}
+
 pub State is store.Tables
 
 pub const database = saved_state.Database<State>.new()
@@ -20,17 +52,39 @@ pub fn State.open_session(edit self, edit tx: Tx, name: FileName) -> Text {
   id
 }
 
-pub State is saved_state.Stored {
-  keeps_members = true
+// Makes an uploaded body the latest attempt at a part of an open session.
+pub fn State.add_upload(
+  edit self,
+  edit tx: Tx,
+  session_id: Str,
+  number: PartNumber,
+  stored: attachments.File,
+) -> Part {
+  var part = Part { attempt: tx.new_id(), extents: [], sha256: stored.sha256 }
 
-  fn rules(before: State, after: State, edit tx: Tx) {
-    // A new table won't compile until it's listed here.
-    State { sessions } = after
+  // An empty part needs no piece.
+  if stored.blob.size > 0 {
+    piece = tx.new_id()
+    @pieces.insert(piece, Piece { stored, uploader: tx.user_id, stored_at: tx.now })
+    part.extents.push(Extent { piece, from: 0, upto: stored.blob.size })
+  }
 
-    own_sessions = sessions.all_changes(before.sessions, (_, old_row, new_row) => {
-      [old_row?.owner, new_row?.owner].all(owner => owner is none or owner == tx.user_id)
-    })
+  @put_part(session_id, number, part, tx.now)
+  part
+}
 
-    tx.guard_rule("only its owner changes a session", own_sessions)
+fn State.put_part(edit self, session_id: Str, number: PartNumber, part: Part, now: Moment) {
+  replaced = @parts.get((session_id, number))
+  @parts.put((session_id, number), part)
+  if replaced is some(earlier) { @free_unneeded_pieces(earlier.extents) }
+  _ = @sessions.update(session_id, session => { session.last_used_at = now })
+}
+
+fn State.is_needed(self, piece: Str) -> Bool { @parts.count_by(it => it.piece, piece) > 0 }
+
+// Call this with the extents of each row that has just been removed or replaced.
+fn State.free_unneeded_pieces(edit self, released: [Extent]) {
+  for extent in released {
+    if not @is_needed(extent.piece) { @pieces.remove(extent.piece) }
   }
 }

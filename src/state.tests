@@ -8,10 +8,21 @@ const session = Session {
   last_used_at: Moment.epoch(),
 }
 
-// Returns the rule that this edit breaks, or "". Before it, Ann has the session "s".
+fn piece_of(text: Str) -> Piece {
+  Piece { stored: attachments.fake_file(text), uploader: "ann", stored_at: Moment.epoch() }
+}
+
+fn part_of(piece: Str, upto: Size) -> Part {
+  Part { attempt: "a", extents: [Extent { piece, from: 0, upto }], sha256: none }
+}
+
+// Returns the rule that this edit breaks, or "". Before it, Ann has the session "s", whose first
+// part is all of the piece "p", and the empty session "empty".
 fn broken_rule(user_id: Str, make_edit: fn(edit State)) -> Text {
   var before = State {}
-  before.sessions.put("s", session)
+  for id in ["s", "empty"] { before.sessions.put(id, session) }
+  before.pieces.put("p", piece_of("four"))
+  before.parts.put(("s", 1), part_of("p", 4))
   var after = copy before, tx = saved_state.fake_tx(user_id, Moment.epoch())
   make_edit(edit after)
   saved_state.run_rules(before, after, edit tx)
@@ -20,9 +31,36 @@ fn broken_rule(user_id: Str, make_edit: fn(edit State)) -> Text {
 
 test "only its owner changes a session" {
   rule = "only its owner changes a session"
-  expect broken_rule("ann", state => state.sessions.remove("s")) == ""
-  expect broken_rule("bo", state => state.sessions.remove("s")) == rule
+  expect broken_rule("ann", state => state.sessions.remove("empty")) == ""
+  expect broken_rule("bo", state => state.sessions.remove("empty")) == rule
   expect broken_rule("bo", state => state.sessions.put("t", session)) == rule
   expect broken_rule("bo", state => state.sessions.put("s", Session { ..session, owner: "bo" }))
     == rule
+}
+
+test "only its owner changes a session's parts" {
+  rule = "only its owner changes a session's parts"
+  expect broken_rule("ann", state => state.parts.put(("s", 2), part_of("p", 4))) == ""
+  expect broken_rule("bo", state => state.parts.put(("s", 2), part_of("p", 4))) == rule
+  expect broken_rule("ann", state => state.parts.put(("unknown", 1), part_of("p", 4))) == rule
+}
+
+test "a piece never changes" {
+  expect broken_rule("ann", state => state.pieces.put("p", piece_of("five")))
+    == "a piece never changes"
+}
+
+test "new extents point at stored bytes" {
+  for part in [part_of("p", 5), part_of("unknown", 1)] {
+    expect broken_rule("ann", state => state.parts.put(("s", 2), part))
+      == "new extents point at stored bytes"
+  }
+}
+
+test "a piece is kept just as long as it's needed" {
+  expect broken_rule("ann", state => state.pieces.remove("p")) == "a piece that's needed is kept"
+
+  rule = "a piece that isn't needed is freed"
+  expect broken_rule("ann", state => state.pieces.put("q", piece_of("spare"))) == rule
+  expect broken_rule("ann", state => state.parts.remove(("s", 1))) == rule
 }

@@ -1,0 +1,8 @@
+// The server's sizes and quotas. README.md lists them for users.
+
+pub const max_part_bytes = 5 << 30
+pub const max_parts = 10_000
+
+// What one uploader's pieces may add up to, unless QUOTA_GIB says otherwise.
+pub const default_quota_gib = 1_024
+pub const max_pieces_per_uploader = 1_000_000

@@ -1,0 +1,59 @@
+// The rules that every change has to pass, whichever route makes it. One that breaks a rule saves
+// nothing.
+part of state
+
+pub State is saved_state.Stored {
+  keeps_members = true
+  keeps_files = true
+
+  fn rules(before: State, after: State, edit tx: Tx) {
+    // A new table won't compile until it's listed here.
+    State { sessions, parts, pieces } = after
+
+    own_sessions = sessions.all_changes(before.sessions, (_, old_row, new_row) => {
+      [old_row?.owner, new_row?.owner].all(owner => owner is none or owner == tx.user_id)
+    })
+
+    tx.guard_rule("only its owner changes a session", own_sessions)
+
+    own_parts = parts.all_changes(before.parts, ((session_id, _), _, _) => {
+      sessions.get(session_id)?.owner == tx.user_id
+    })
+
+    tx.guard_rule("only its owner changes a session's parts", own_parts)
+
+    pieces_are_fixed = pieces.all_changes(before.pieces, (_, old_row, new_row) => {
+      old_row is none or new_row is none
+    })
+
+    tx.guard_rule("a piece never changes", pieces_are_fixed)
+
+    bytes_are_stored = parts.all_changes(before.parts, (_, _, new_row) => {
+      if new_row is some(part) { after.stores_all(part.extents) } else { true }
+    })
+
+    tx.guard_rule("new extents point at stored bytes", bytes_are_stored)
+
+    needed_are_kept = pieces.all_changes(before.pieces, (id, _, new_row) => {
+      new_row is not none or not after.is_needed(id)
+    })
+
+    tx.guard_rule("a piece that's needed is kept", needed_are_kept)
+
+    unneeded_are_freed = pieces.all_changes(before.pieces, (id, _, _) => not after.wastes(id))
+      and parts.all_old_rows(before.parts, part => not after.wastes_any(part.extents))
+    tx.guard_rule("a piece that isn't needed is freed", unneeded_are_freed)
+  }
+}
+
+fn State.stores_all(self, extents: [Extent]) -> Bool {
+  extents.all(extent => {
+    @pieces.get(extent.piece) is some(piece) and extent.upto <= piece.size()
+  })
+}
+
+fn State.wastes(self, piece: Str) -> Bool { @pieces.has(piece) and not @is_needed(piece) }
+
+fn State.wastes_any(self, extents: [Extent]) -> Bool {
+  extents.any(extent => @wastes(extent.piece))
+}
