@@ -1,17 +1,69 @@
-// The routes for uploaders.
+// The routes that open, show and drop upload sessions.
 import json { Json }
 import server/http { Created, Reply, Request, Response }
 import server/verbs { Verbs }
+import ./access
+import ./paging { Page, Wanted }
 import ./roles { Uploader }
-import ./state { database, FileName }
+import ./state { database, FileName, Session, State }
 
-pub fn add_routes(edit router: http.Router<Text>) { router.write("POST /sessions", open) }
+pub fn add_routes(edit router: http.Router<Text>) {
+  router.write("POST /sessions", open)
+  router.read("GET /sessions", list_own)
+  router.read("GET /sessions/:id", show)
+  router.write("DELETE /sessions/:id", drop)
+}
+
+data SessionView is Json {
+  id: Text,
+  name: Text,
+  owner: Text,
+  parts: Int,
+  size: Int,
+  opened_at: Moment,
+  last_used_at: Moment,
+}
+
+fn view(state: State, id: Str, session: Session) -> SessionView {
+  SessionView {
+    id,
+    name: session.name,
+    owner: session.owner,
+    parts: state.parts.count_under(id),
+    size: state.parts.sum_by(it => it.session_bytes, id),
+    opened_at: session.opened_at,
+    last_used_at: session.last_used_at,
+  }
+}
 
 data NewSession is Json { name: FileName }
-data Opened is Json { id: Text }
 
 fn open(uploader: Uploader, request: Request, new: NewSession) -> Response {
   database.write(request, uploader.caller, (state, tx) => {
-    Created(Opened { id: state.open_session(edit tx, new.name) }).respond()
+    id = state.open_session(edit tx, new.name)
+    Created(view(state, id, access.own_session(state, tx.user_id, id))).respond()
+  })
+}
+
+fn list_own(uploader: Uploader, request: Request, wanted: Wanted) -> Page<SessionView> {
+  database.read(request, state => {
+    rows = state.sessions.all_with_key(it => it.owner, uploader.caller.id)
+    page = rows.page(wanted.from, wanted.limit, (id, session) => view(state, id, session))
+    Page { items: page.items, next: page.next }
+  })
+}
+
+fn show(uploader: Uploader, request: Request, id: Str) -> SessionView {
+  database.read(
+    request,
+    state => view(state, id, access.own_session(state, uploader.caller.id, id)),
+  )
+}
+
+fn drop(uploader: Uploader, request: Request, id: Str) -> Response {
+  database.write(request, uploader.caller, (state, tx) => {
+    _ = access.own_session(state, tx.user_id, id)
+    state.drop_session(id)
+    http.empty(204)
   })
 }

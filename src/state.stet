@@ -26,16 +26,23 @@ pub data Piece { stored: attachments.File, uploader: Text, stored_at: Moment }
 
 pub fn Piece.size(self) -> Int { @stored.blob.size }
 
-pub data PartIndexes { piece: store.Index<Text> }
+pub data SessionIndexes { owner: store.Index<Text> }
+
+pub SessionIndexes is store.Indexes<Text, Session> {
+  fn add_keys(edit self, _id: Text, session: Session) { @owner.add(session.owner) }
+}
+
+pub data PartIndexes { piece: store.Index<Text>, session_bytes: store.Index<Text> }
 
 pub PartIndexes is store.Indexes<(Text, Int), Part> {
-  fn add_keys(edit self, _key: (Text, Int), part: Part) {
+  fn add_keys(edit self, key: (Text, Int), part: Part) {
+    @session_bytes.add_amount(key.0, extents.total_size(part.extents))
     for extent in part.extents { @piece.add(extent.piece) }
   }
 }
 
 pub type State {
-  pub readonly sessions: store.Table<Text, Session> = store.Table(),
+  pub readonly sessions: store.Table<Text, Session, store.InMemory, SessionIndexes> = store.Table(),
   // A part's key is its session's id and its number.
   pub readonly parts: store.Table<(Text, Int), Part, store.InMemory, PartIndexes> = store.Table(),
   pub readonly pieces: store.Table<Text, Piece> = store.Table(),
@@ -78,6 +85,12 @@ fn State.put_part(edit self, session_id: Str, number: PartNumber, part: Part, no
   @parts.put((session_id, number), part)
   if replaced is some(earlier) { @free_unneeded_pieces(earlier.extents) }
   _ = @sessions.update(session_id, session => { session.last_used_at = now })
+}
+
+// Removes a session and its parts.
+pub fn State.drop_session(edit self, id: Str) {
+  @sessions.remove(id)
+  for (_, part) in @parts.remove_range(:under(id)) { @free_unneeded_pieces(part.extents) }
 }
 
 fn State.is_needed(self, piece: Str) -> Bool { @parts.count_by(it => it.piece, piece) > 0 }

@@ -64,3 +64,13 @@ test "a piece is kept just as long as it's needed" {
   expect broken_rule("ann", state => state.pieces.put("q", piece_of("spare"))) == rule
   expect broken_rule("ann", state => state.parts.remove(("s", 1))) == rule
 }
+
+test "a part belongs to an open session" {
+  rule = "a part belongs to an open session"
+  expect broken_rule("ann", state => state.drop_session("s")) == ""
+  expect broken_rule("ann", state => state.sessions.remove("s")) == rule
+  expect broken_rule("ann", state => {
+    state.drop_session("empty")
+    state.parts.put(("empty", 1), part_of("p", 4))
+  }) == rule
+}

@@ -17,10 +17,20 @@ pub State is saved_state.Stored {
     tx.guard_rule("only its owner changes a session", own_sessions)
 
     own_parts = parts.all_changes(before.parts, ((session_id, _), _, _) => {
-      sessions.get(session_id)?.owner == tx.user_id
+      (before.sessions.get(session_id) else sessions.get(session_id))?.owner == tx.user_id
     })
 
     tx.guard_rule("only its owner changes a session's parts", own_parts)
+
+    parts_have_sessions = parts.all_changes(before.parts, ((session_id, _), _, new_row) => {
+      new_row is none or sessions.has(session_id)
+    })
+
+    sessions_take_parts = sessions.all_changes(before.sessions, (id, _, new_row) => {
+      new_row is not none or parts.count_under(id) == 0
+    })
+
+    tx.guard_rule("a part belongs to an open session", parts_have_sessions and sessions_take_parts)
 
     pieces_are_fixed = pieces.all_changes(before.pieces, (_, old_row, new_row) => {
       old_row is none or new_row is none
