@@ -4,7 +4,12 @@ import ./state { Session, State }
 
 // Someone else's session gets 404, as if it didn't exist.
 pub fn own_session(state: State, member_id: Str, id: Str) -> Session {
-  session = error.found(state.sessions.get(id))
-  if session.owner != member_id { fail error.not_found() }
-  session
+  if state.sessions.get(id) is some(session) and session.owner == member_id { return session }
+
+  // A client that missed the reply to its completion mustn't conclude that its upload is lost.
+  if state.files.read(id, file => file.owner == member_id) == true {
+    fail error.conflict("this session is now a file, with the same id", code: "already_completed")
+  }
+
+  fail error.not_found()
 }

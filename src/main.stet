@@ -11,6 +11,7 @@ import server/http
 import server/members
 import server/saved_state
 import ./accounts
+import ./finished
 import ./limits
 import ./parts
 import ./roles { Role }
@@ -21,6 +22,7 @@ fn add_routes(edit router: http.Router<Text>) {
   accounts.add_routes(edit router)
   sessions.add_routes(edit router)
   parts.add_routes(edit router)
+  finished.add_routes(edit router)
   router.health("/healthz", () => true)
 }
 

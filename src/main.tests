@@ -2,7 +2,7 @@
 import server/access_test { Customer }
 import server/request_search
 import server/scenarios
-import ./scene { logged_in, open_session, owner, send_part, uploader, with_server }
+import ./scene { logged_in, open_session, owner, send_part, store_file, uploader, with_server }
 
 with scenarios
 
@@ -11,6 +11,7 @@ fn set_up_customer(name: Str) -> Customer {
   (person, spare) = (uploader(name), logged_in(name))
   id = open_session(person, "{name}.bin")
   _ = send_part(person, id, 1, "a part of {name}")
+  _ = store_file(person, ["a file of {name}"], "{name}.txt")
   Customer {
     people: [person],
     staff: [owner()],
@@ -19,9 +20,10 @@ fn set_up_customer(name: Str) -> Customer {
   }
 }
 
+// Finished files are the whole team's.
 test "each route keeps uploaders apart" {
   set_time_limit(5m)
-  access_test.run(with_server, set_up_customer)
+  access_test.run(with_server, set_up_customer, [:shared("/files/*")])
 }
 
 // This fails if a generated request breaks a rule in state.stet, causes a panic or gets a 500.

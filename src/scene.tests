@@ -35,3 +35,24 @@ pub fn open_session(client: TestClient, name: Str = "a.bin") -> Text {
 pub fn send_part(client: TestClient, session_id: Str, number: Int, body: [u8]) -> Text {
   client.call_with_bytes("PUT", "/sessions/{session_id}/parts/{number}", body).text_at("attempt")
 }
+
+// Asks to complete a session with these numbers and attempts.
+pub fn finish(client: TestClient, session_id: Str, listing: [(Int, Text)]) -> Reply {
+  entries = listing.map(((number, attempt)) => {
+    json.object().put("number", number).put("attempt", attempt).finish()
+  })
+
+  client.post("/sessions/{session_id}/complete", "\{\"parts\":[{entries.join(",")}]}")
+}
+
+// Uploads a file in these parts, and returns its id.
+pub fn store_file(client: TestClient, bodies: [Str], name: Str = "a.bin") -> Text {
+  id = open_session(client, name)
+  var listing = List<(Int, Text)>()
+  for index, body in bodies {
+    listing.push((index + 1, send_part(client, id, index + 1, body)))
+  }
+
+  expect finish(client, id, listing).status() == 201
+  id
+}

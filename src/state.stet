@@ -1,14 +1,16 @@
 // The stored data, and every way that it changes.
 //
-// An uploaded body is stored once, as a piece. Parts hold only extents, which point into pieces.
-// A piece is removed in the same change as the last extent that points into it.
+// An uploaded body is stored once, as a piece. Parts and files hold only extents, which point into
+// pieces. A piece is removed in the same change as the last extent that points into it.
 part state_rules
 
+import json { Json }
 import server/attachments
 import server/saved_state { Tx }
 import server/store
 import ./extents { Extent }
 import ./limits
+import ./refusal { Refusal }
 
 // A label for people, and the name that a download is saved under. It needn't be unique.
 pub type FileName = Text where 1 <= it.size <= 255
@@ -20,6 +22,13 @@ pub type PartNumber = Int where 1 <= it <= limits.max_parts
 
 // The latest attempt at a part, which replaced any before it.
 pub data Part { attempt: Text, extents: List<Extent>, sha256: Text? }
+
+// One entry in the list that completes a session.
+pub data Listed { number: PartNumber, attempt: Text }
+pub Listed is Json
+
+// A finished file, which keeps the id of its session.
+pub data File { owner: Text, name: FileName, finished_at: Moment, extents: List<Extent> }
 
 // The library deletes the bytes from the disk once no row holds `stored`.
 pub data Piece { stored: attachments.File, uploader: Text, stored_at: Moment }
@@ -41,10 +50,19 @@ pub PartIndexes is store.Indexes<(Text, Int), Part> {
   }
 }
 
+pub data FileIndexes { piece: store.Index<Text> }
+
+pub FileIndexes is store.Indexes<Text, File> {
+  fn add_keys(edit self, _id: Text, file: File) {
+    for extent in file.extents { @piece.add(extent.piece) }
+  }
+}
+
 pub type State {
   pub readonly sessions: store.Table<Text, Session, store.InMemory, SessionIndexes> = store.Table(),
   // A part's key is its session's id and its number.
   pub readonly parts: store.Table<(Text, Int), Part, store.InMemory, PartIndexes> = store.Table(),
+  pub readonly files: store.Table<Text, File, store.InMemory, FileIndexes> = store.Table(),
   pub readonly pieces: store.Table<Text, Piece> = store.Table(),
 }
 
@@ -87,13 +105,42 @@ fn State.put_part(edit self, session_id: Str, number: PartNumber, part: Part, no
   _ = @sessions.update(session_id, session => { session.last_used_at = now })
 }
 
+// Turns an open session into a file of the listed attempts. Its other parts are dropped.
+pub fn State.complete(edit self, id: Str, listing: [Listed], now: Moment) -> File {
+  session = @sessions.get(id) else panic("the caller has found the session")
+  file = File {
+    owner: session.owner,
+    name: session.name,
+    finished_at: now,
+    extents: @join(id, listing),
+  }
+
+  // The file comes first, so that its pieces are still needed once the parts are gone.
+  @files.insert(id, file)
+  @drop_session(id)
+  file
+}
+
+fn State.join(self, session_id: Str, listing: [Listed]) -> List<Extent> {
+  var joined = List<Extent>()
+  for listed in listing {
+    part = @parts.get((session_id, listed.number)) else fail Refusal.part_missing(listed.number)
+    if part.attempt != listed.attempt { fail Refusal.part_replaced(listed.number) }
+    joined.extend(part.extents)
+  }
+
+  joined
+}
+
 // Removes a session and its parts.
 pub fn State.drop_session(edit self, id: Str) {
   @sessions.remove(id)
   for (_, part) in @parts.remove_range(:under(id)) { @free_unneeded_pieces(part.extents) }
 }
 
-fn State.is_needed(self, piece: Str) -> Bool { @parts.count_by(it => it.piece, piece) > 0 }
+fn State.is_needed(self, piece: Str) -> Bool {
+  @files.count_by(it => it.piece, piece) > 0 or @parts.count_by(it => it.piece, piece) > 0
+}
 
 // Call this with the extents of each row that has just been removed or replaced.
 fn State.free_unneeded_pieces(edit self, released: [Extent]) {

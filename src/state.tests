@@ -16,13 +16,24 @@ fn part_of(piece: Str, upto: Size) -> Part {
   Part { attempt: "a", extents: [Extent { piece, from: 0, upto }], sha256: none }
 }
 
+fn file_of(piece: Str, upto: Size) -> File {
+  File {
+    owner: "ann",
+    name: "a.bin",
+    finished_at: Moment.epoch(),
+    extents: part_of(piece, upto).extents,
+  }
+}
+
 // Returns the rule that this edit breaks, or "". Before it, Ann has the session "s", whose first
-// part is all of the piece "p", and the empty session "empty".
+// part is all of the piece "p", the empty session "empty", and the file "f" of the piece "q".
 fn broken_rule(user_id: Str, make_edit: fn(edit State)) -> Text {
   var before = State {}
   for id in ["s", "empty"] { before.sessions.put(id, session) }
   before.pieces.put("p", piece_of("four"))
   before.parts.put(("s", 1), part_of("p", 4))
+  before.pieces.put("q", piece_of("file"))
+  before.files.put("f", file_of("q", 4))
   var after = copy before, tx = saved_state.fake_tx(user_id, Moment.epoch())
   make_edit(edit after)
   saved_state.run_rules(before, after, edit tx)
@@ -45,24 +56,31 @@ test "only its owner changes a session's parts" {
   expect broken_rule("ann", state => state.parts.put(("unknown", 1), part_of("p", 4))) == rule
 }
 
+test "a finished file never changes" {
+  expect broken_rule("ann", state => state.files.put("f", file_of("q", 3)))
+    == "a finished file never changes"
+}
+
 test "a piece never changes" {
   expect broken_rule("ann", state => state.pieces.put("p", piece_of("five")))
     == "a piece never changes"
 }
 
 test "new extents point at stored bytes" {
-  for part in [part_of("p", 5), part_of("unknown", 1)] {
-    expect broken_rule("ann", state => state.parts.put(("s", 2), part))
-      == "new extents point at stored bytes"
-  }
+  rule = "new extents point at stored bytes"
+  (piece, upto) = each(("p", 5), ("unknown", 1))
+  expect broken_rule("ann", state => state.parts.put(("s", 2), part_of(piece, upto))) == rule
+  expect broken_rule("ann", state => state.files.put("g", file_of(piece, upto))) == rule
 }
 
 test "a piece is kept just as long as it's needed" {
-  expect broken_rule("ann", state => state.pieces.remove("p")) == "a piece that's needed is kept"
+  expect broken_rule("ann", state => state.pieces.remove(each("p", "q")))
+    == "a piece that's needed is kept"
 
   rule = "a piece that isn't needed is freed"
-  expect broken_rule("ann", state => state.pieces.put("q", piece_of("spare"))) == rule
+  expect broken_rule("ann", state => state.pieces.put("r", piece_of("spare"))) == rule
   expect broken_rule("ann", state => state.parts.remove(("s", 1))) == rule
+  expect broken_rule("ann", state => state.files.remove("f")) == rule
 }
 
 test "a part belongs to an open session" {

@@ -8,7 +8,7 @@ pub State is saved_state.Stored {
 
   fn rules(before: State, after: State, edit tx: Tx) {
     // A new table won't compile until it's listed here.
-    State { sessions, parts, pieces } = after
+    State { sessions, parts, files, pieces } = after
 
     own_sessions = sessions.all_changes(before.sessions, (_, old_row, new_row) => {
       [old_row?.owner, new_row?.owner].all(owner => owner is none or owner == tx.user_id)
@@ -32,17 +32,27 @@ pub State is saved_state.Stored {
 
     tx.guard_rule("a part belongs to an open session", parts_have_sessions and sessions_take_parts)
 
+    files_are_fixed = files.all_changes(before.files, (_, old_row, new_row) => {
+      old_row is none or new_row is none
+    })
+
+    tx.guard_rule("a finished file never changes", files_are_fixed)
+
     pieces_are_fixed = pieces.all_changes(before.pieces, (_, old_row, new_row) => {
       old_row is none or new_row is none
     })
 
     tx.guard_rule("a piece never changes", pieces_are_fixed)
 
-    bytes_are_stored = parts.all_changes(before.parts, (_, _, new_row) => {
+    parts_are_stored = parts.all_changes(before.parts, (_, _, new_row) => {
       if new_row is some(part) { after.stores_all(part.extents) } else { true }
     })
 
-    tx.guard_rule("new extents point at stored bytes", bytes_are_stored)
+    files_are_stored = files.all_changes(before.files, (_, _, new_row) => {
+      if new_row is some(file) { after.stores_all(file.extents) } else { true }
+    })
+
+    tx.guard_rule("new extents point at stored bytes", parts_are_stored and files_are_stored)
 
     needed_are_kept = pieces.all_changes(before.pieces, (id, _, new_row) => {
       new_row is not none or not after.is_needed(id)
@@ -52,6 +62,7 @@ pub State is saved_state.Stored {
 
     unneeded_are_freed = pieces.all_changes(before.pieces, (id, _, _) => not after.wastes(id))
       and parts.all_old_rows(before.parts, part => not after.wastes_any(part.extents))
+      and files.all_old_rows(before.files, file => not after.wastes_any(file.extents))
     tx.guard_rule("a piece that isn't needed is freed", unneeded_are_freed)
   }
 }
