@@ -6,4 +6,42 @@ pub data Extent { piece: Text, from: Size, upto: Size } where from < upto
 
 pub fn Extent.size(self) -> Size { @upto - @from }
 
-pub fn total_size(extents: [Extent]) -> Int { extents.sum(extent => extent.size()) }
+pub fn total_size(extents: [Extent]) -> Int {
+  claim result == places(extents).size
+
+  extents.sum(extent => extent.upto - extent.from)
+}
+
+// Where each byte is stored, in order, as a piece and a position in it. Pieces never change, so two
+// lists with the same places have the same bytes.
+pub spec fn places(extents: [Extent]) -> [(Text, Int)] {
+  claim result.size == extents.sum(extent => extent.upto - extent.from)
+
+  last = extents.last() else return []
+  places(extents[..extents.size - 1]) + run(last.piece, last.from, last.upto)
+}
+
+spec fn run(piece: Text, from: Int, upto: Int) -> [(Text, Int)] {
+  range_list(from, upto).map(at => (piece, at))
+}
+
+// Returns the extents of the bytes from `from` up to but not including `upto`.
+pub fn slice(extents: [Extent], from: Size, upto: Size) -> List<Extent> {
+  require from <= upto <= total_size(extents)
+  claim places(result) == places(extents)[from..upto]
+
+  var kept = List<Extent>(), start = 0
+  for index, extent in extents {
+    invariant start == places(extents[..index]).size
+    invariant places(kept) == places(extents[..index])[min(from, start)..min(upto, start)]
+
+    (first, end) = (max(from - start, 0), min(upto - start, extent.size()))
+    if first < end {
+      kept.push(Extent { piece: extent.piece, from: extent.from + first, upto: extent.from + end })
+    }
+
+    start += extent.size()
+  }
+
+  kept
+}

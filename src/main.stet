@@ -11,6 +11,7 @@ import server/http
 import server/members
 import server/saved_state
 import ./accounts
+import ./downloads
 import ./finished
 import ./limits
 import ./parts
@@ -23,6 +24,7 @@ fn add_routes(edit router: http.Router<Text>) {
   sessions.add_routes(edit router)
   parts.add_routes(edit router)
   finished.add_routes(edit router)
+  downloads.add_routes(edit router)
   router.health("/healthz", () => true)
 }
 

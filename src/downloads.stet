@@ -1,0 +1,52 @@
+// The route that sends a finished file, or one range of it, straight from its pieces.
+import error
+import server/blobs
+import server/http { Request, SignedIn }
+import server/verbs { Verbs }
+import ./extents { Extent }
+import ./state { database }
+
+// A file of tiny extents opens thousands of pieces between one write to the socket and the next.
+const many_pieces = http.Options { cpu: 5s }
+
+pub fn add_routes(edit router: http.Router<Text>) {
+  router.with(many_pieces, group => group.stream("GET /files/:id/content", download))
+}
+
+fn download(_: SignedIn<Text>, edit out: http.Stream, request: Request, id: Str) {
+  file = database.read(request, state => error.found(state.files.get(id)))
+  size = extents.total_size(file.extents)
+
+  // A file never changes and its id is never used again, so the id serves as its tag.
+  version = http.Version { tag: id, size }
+  head =
+    http.download(file.name, []).header("etag", version.etag()).header("accept-ranges", "bytes")
+  answer = request.check_preconditions(version)
+  match answer {
+    :full => out.send_with(head, to => {
+      to.set_length(size)
+      send_bytes(file.extents, edit to)
+    })
+    :partial(from, upto) => out.send_with(head, to => {
+      to.set_range(from, upto, size)
+      send_bytes(extents.slice(file.extents, from, upto), edit to)
+    })
+    :not_modified | :precondition_failed | :unsatisfiable =>
+      out.send(answer.empty_response(version))
+  }
+}
+
+// A piece is gone only if the file has been deleted since the download began. Failing then cuts
+// the response short of its stated length, so the reader can't take it for the whole file.
+fn send_bytes(wanted: [Extent], edit to: http.BodyWriter) {
+  for extent in wanted {
+    piece = error.found(database.state().pieces.get(extent.piece))
+    blobs.read(
+      database.upload_folder(),
+      piece.stored.blob,
+      extent.from,
+      extent.upto,
+      chunk => to.add(chunk),
+    )
+  }
+}
