@@ -3,6 +3,10 @@
 pub const max_part_bytes = 5 << 30
 pub const max_parts = 10_000
 
+// The most extents in one session, or in one file. Without this, slices of slices could multiply
+// them until one change held up every other.
+pub const max_extents = 20_000
+
 // What one uploader's pieces may add up to, unless QUOTA_GIB says otherwise.
 pub const default_quota_gib = 1_024
 pub const max_pieces_per_uploader = 1_000_000

@@ -2,7 +2,9 @@
 import server/access_test { Customer }
 import server/request_search
 import server/scenarios
-import ./scene { logged_in, open_session, owner, send_part, store_file, uploader, with_server }
+import ./scene {
+  logged_in, open_session, owner, send_part, send_slice, store_file, uploader, with_server,
+}
 
 with scenarios
 
@@ -11,7 +13,8 @@ fn set_up_customer(name: Str) -> Customer {
   (person, spare) = (uploader(name), logged_in(name))
   id = open_session(person, "{name}.bin")
   _ = send_part(person, id, 1, "a part of {name}")
-  _ = store_file(person, ["a file of {name}"], "{name}.txt")
+  file = store_file(person, ["a file of {name}"], "{name}.txt")
+  expect send_slice(person, id, 2, file, 2, 4).status() == 200
   Customer {
     people: [person],
     staff: [owner()],
@@ -23,7 +26,10 @@ fn set_up_customer(name: Str) -> Customer {
 // Finished files are the whole team's.
 test "each route keeps uploaders apart" {
   set_time_limit(5m)
-  access_test.run(with_server, set_up_customer, [:shared("/files/*")])
+  access_test.run(with_server, set_up_customer, [
+    :shared("/files/*"),
+    :shared_input("PUT /sessions/:id/parts/:number/slice", "file"),
+  ])
 }
 
 // This fails if a generated request breaks a rule in state.stet, causes a panic or gets a 500.

@@ -1,7 +1,7 @@
 // The routes that send a session's parts, and list them.
 import json { Json }
 import server/attachments
-import server/http { Request }
+import server/http { Request, Response }
 import server/rules
 import server/verbs { Verbs }
 import ./access
@@ -9,7 +9,7 @@ import ./extents
 import ./limits
 import ./paging { Page, Wanted }
 import ./roles { Uploader }
-import ./state { database, Part, PartNumber }
+import ./state { database, Part, PartNumber, Slice }
 
 // The time limit lets the largest part through at about 2 Mbit/s.
 const large_body = http.Options {
@@ -20,6 +20,7 @@ const large_body = http.Options {
 
 pub fn add_routes(edit router: http.Router<Text>) {
   router.read("GET /sessions/:id/parts", list)
+  router.write("PUT /sessions/:id/parts/:number/slice", borrow)
   router.with(large_body, group => group.write_stream("PUT /sessions/:id/parts/:number", upload))
 }
 
@@ -56,7 +57,22 @@ fn upload(
     // This runs before the body is read, and again in the change that saves it.
     (state, tx) => access.own_session(state, tx.user_id, id).owner,
     (state, tx, stored) => {
-      http.json_of(200, view(number, state.add_upload(edit tx, id, number, stored)))
+      part = state.add_upload(edit tx, id, number, stored) catch refusal { fail refusal.error() }
+      http.json_of(200, view(number, part))
     },
   )
+}
+
+fn borrow(
+  uploader: Uploader,
+  request: Request,
+  id: Str,
+  number: PartNumber,
+  slice: Slice,
+) -> Response {
+  database.write(request, uploader.caller, (state, tx) => {
+    _ = access.own_session(state, tx.user_id, id)
+    part = state.add_slice(edit tx, id, number, slice) catch refusal { fail refusal.error() }
+    http.json_of(200, view(number, part))
+  })
 }

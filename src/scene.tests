@@ -36,6 +36,18 @@ pub fn send_part(client: TestClient, session_id: Str, number: Int, body: [u8]) -
   client.call_with_bytes("PUT", "/sessions/{session_id}/parts/{number}", body).text_at("attempt")
 }
 
+pub fn send_slice(
+  client: TestClient,
+  session_id: Str,
+  number: Int,
+  file: Str,
+  offset: Int,
+  length: Int,
+) -> Reply {
+  slice = json.object().put("file", file).put("offset", offset).put("length", length)
+  client.put("/sessions/{session_id}/parts/{number}/slice", slice.finish())
+}
+
 // Asks to complete a session with these numbers and attempts.
 pub fn finish(client: TestClient, session_id: Str, listing: [(Int, Text)]) -> Reply {
   entries = listing.map(((number, attempt)) => {
@@ -55,4 +67,18 @@ pub fn store_file(client: TestClient, bodies: [Str], name: Str = "a.bin") -> Tex
 
   expect finish(client, id, listing).status() == 201
   id
+}
+
+// Makes a file of one slice of another, and returns its id.
+pub fn store_slice(client: TestClient, file: Str, offset: Int, length: Int) -> Text {
+  id = open_session(client)
+  attempt = send_slice(client, id, 1, file, offset, length).text_at("attempt")
+  expect finish(client, id, [(1, attempt)]).status() == 201
+  id
+}
+
+pub fn content(client: TestClient, file: Str) -> Text {
+  reply = client.get("/files/{file}/content")
+  expect reply.status() == 200
+  reply.body
 }

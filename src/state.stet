@@ -20,8 +20,13 @@ pub data Session { owner: Text, name: FileName, opened_at: Moment, last_used_at:
 
 pub type PartNumber = Int where 1 <= it <= limits.max_parts
 
-// The latest attempt at a part, which replaced any before it.
+// The latest attempt at a part, which replaced any before it. A slice has no `sha256`, since its
+// bytes are never read.
 pub data Part { attempt: Text, extents: List<Extent>, sha256: Text? }
+
+// Some bytes of a finished file, which an uploader names in place of sending a part.
+pub data Slice { file: Text, offset: Size, length: Size }
+pub Slice is Json
 
 // One entry in the list that completes a session.
 pub data Listed { number: PartNumber, attempt: Text }
@@ -41,11 +46,16 @@ pub SessionIndexes is store.Indexes<Text, Session> {
   fn add_keys(edit self, _id: Text, session: Session) { @owner.add(session.owner) }
 }
 
-pub data PartIndexes { piece: store.Index<Text>, session_bytes: store.Index<Text> }
+pub data PartIndexes {
+  piece: store.Index<Text>,
+  session_bytes: store.Index<Text>,
+  session_extents: store.Index<Text>,
+}
 
 pub PartIndexes is store.Indexes<(Text, Int), Part> {
   fn add_keys(edit self, key: (Text, Int), part: Part) {
     @session_bytes.add_amount(key.0, extents.total_size(part.extents))
+    @session_extents.add_amount(key.0, part.extents.size)
     for extent in part.extents { @piece.add(extent.piece) }
   }
 }
@@ -98,9 +108,32 @@ pub fn State.add_upload(
   part
 }
 
+// Makes a slice of a finished file the latest attempt at a part of an open session. The part points
+// at the file's pieces and not at the file, so it doesn't matter if that's deleted later.
+pub fn State.add_slice(
+  edit self,
+  edit tx: Tx,
+  session_id: Str,
+  number: PartNumber,
+  slice: Slice,
+) -> Part {
+  source = @files.get(slice.file) else fail Refusal.source_missing
+  size = extents.total_size(source.extents)
+  if slice.length > size - slice.offset { fail Refusal.slice_outside_source(size) }
+
+  borrowed = extents.slice(source.extents, slice.offset, slice.offset + slice.length)
+  part = Part { attempt: tx.new_id(), extents: borrowed, sha256: none }
+  @put_part(session_id, number, part, tx.now)
+  part
+}
+
 fn State.put_part(edit self, session_id: Str, number: PartNumber, part: Part, now: Moment) {
   replaced = @parts.get((session_id, number))
   @parts.put((session_id, number), part)
+  if @parts.sum_by(it => it.session_extents, session_id) > limits.max_extents {
+    fail Refusal.too_many_extents
+  }
+
   if replaced is some(earlier) { @free_unneeded_pieces(earlier.extents) }
   _ = @sessions.update(session_id, session => { session.last_used_at = now })
 }
@@ -126,6 +159,7 @@ fn State.join(self, session_id: Str, listing: [Listed]) -> List<Extent> {
   for listed in listing {
     part = @parts.get((session_id, listed.number)) else fail Refusal.part_missing(listed.number)
     if part.attempt != listed.attempt { fail Refusal.part_replaced(listed.number) }
+    if joined.size + part.extents.size > limits.max_extents { fail Refusal.too_many_extents }
     joined.extend(part.extents)
   }
 

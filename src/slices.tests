@@ -1,0 +1,83 @@
+// Scenes in which one file borrows from another.
+import server/scenarios { count_files_containing, count_writes_containing }
+import ./scene {
+  content, finish, open_session, send_part, send_slice, store_file, store_slice, uploader,
+  with_server,
+}
+
+with scenarios
+
+test "a file mixes new parts with slices of someone else's file, and copies none of those" {
+  with_server(() => {
+    (ann, bo) = (uploader("ann"), uploader("bo"))
+    source = store_file(ann, ["the quick ", "brown fox ", "jumps"])
+    writes = count_writes_containing("quick")
+
+    id = open_session(bo)
+    tail = send_slice(bo, id, 3, source, 15, 10)
+    head = send_slice(bo, id, 1, source, 0, 10).text_at("attempt")
+    listing = [(1, head), (2, send_part(bo, id, 2, "red")), (3, tail.text_at("attempt"))]
+    expect tail.int_at("size") == 10
+    expect finish(bo, id, listing).int_at("size") == 23
+
+    expect content(ann, id) == "the quick red fox jumps"
+    expect content(ann, store_slice(ann, id, 4, 11)) == "quick red f"
+    expect count_writes_containing("quick") == writes and count_files_containing("quick") == 1
+  })
+}
+
+test "a slice and an upload replace each other" {
+  with_server(() => {
+    ann = uploader("ann")
+    (source, id) = (store_file(ann, ["borrowed"]), open_session(ann))
+    sent = send_part(ann, id, 1, "sent")
+    sliced = send_slice(ann, id, 1, source, 0, 8).text_at("attempt")
+    expect finish(ann, id, [(1, sent)]).text_at("error") == "part_replaced"
+
+    again = send_part(ann, id, 1, "sent again")
+    expect finish(ann, id, [(1, sliced)]).text_at("error") == "part_replaced"
+    expect finish(ann, id, [(1, again)]).status() == 201
+    expect content(ann, id) == "sent again" and content(ann, source) == "borrowed"
+  })
+}
+
+test "a slice has to lie inside a finished file, and one that doesn't replaces nothing" {
+  with_server(() => {
+    ann = uploader("ann")
+    (source, id) = (store_file(ann, ["abc"]), open_session(ann))
+    empty = send_slice(ann, id, 1, source, 3, 0).text_at("attempt")
+    for (offset, length) in [(0, 4), (3, 1), (4, 0), (1 << 56, 1 << 56)] {
+      expect send_slice(ann, id, 1, source, offset, length).text_at("error")
+        == "slice_outside_source"
+    }
+
+    for (offset, length) in [(-1, 1), (1, -1), (1, Int.max_value())] {
+      expect send_slice(ann, id, 1, source, offset, length).status() == 400
+    }
+
+    expect send_slice(ann, id, 1, id, 0, 0).text_at("error") == "source_missing"
+    expect send_slice(uploader("bo"), id, 1, source, 0, 1).status() == 404
+    expect finish(ann, id, [(1, empty)]).int_at("size") == 0
+  })
+}
+
+test "slices of slices can't multiply extents past the limit" {
+  with_server(() => {
+    ann = uploader("ann")
+    source = open_session(ann)
+    byte = (1, send_part(ann, source, 1, "x"))
+    expect finish(ann, source, List.filled(5_000, byte)).status() == 201
+
+    id = open_session(ann)
+    for number in 1..=4 {
+      expect send_slice(ann, id, number, source, 0, 5_000).status() == 200
+    }
+
+    expect send_slice(ann, id, 5, source, 0, 1).text_at("error") == "too_many_extents"
+    expect ann.put("/sessions/{id}/parts/5", "x", :text).text_at("error") == "too_many_extents"
+
+    whole = (1, send_slice(ann, id, 1, source, 0, 5_000).text_at("attempt"))
+    expect finish(ann, id, List.filled(5, whole)).text_at("error") == "too_many_extents"
+    expect finish(ann, id, List.filled(4, whole)).int_at("size") == 20_000
+  })
+}
