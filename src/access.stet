@@ -1,5 +1,7 @@
 // Who may do what with a row. The role that a route needs is in its handler's first parameter.
 import error
+import server/saved_state { Tx }
+import ./roles { Role }
 import ./state { Session, State }
 
 // Someone else's session gets 404, as if it didn't exist.
@@ -12,4 +14,12 @@ pub fn own_session(state: State, member_id: Str, id: Str) -> Session {
   }
 
   fail error.not_found()
+}
+
+// Fails unless the file exists, and the change is its owner's or an administrator's.
+pub fn permit_delete(state: State, tx: Tx, id: Str) {
+  owner = error.found(state.files.read(id, file => file.owner))
+  if owner != tx.user_id and tx.role < Role.admin.level {
+    fail error.forbidden("only its owner or an administrator can delete a file", code: "not_yours")
+  }
 }

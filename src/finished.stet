@@ -17,6 +17,7 @@ pub fn add_routes(edit router: http.Router<Text>) {
   router.with(long_list, group => group.write("POST /sessions/:id/complete", complete))
   router.read("GET /files", list)
   router.read("GET /files/:id", show)
+  router.write("DELETE /files/:id", delete)
 }
 
 data FileView is Json { id: Text, name: Text, owner: Text, size: Int, finished_at: Moment }
@@ -48,4 +49,12 @@ fn list(_: SignedIn<Text>, request: Request, wanted: Wanted) -> Page<FileView> {
 
 fn show(_: SignedIn<Text>, request: Request, id: Str) -> FileView {
   database.read(request, state => view(id, error.found(state.files.get(id))))
+}
+
+fn delete(uploader: Uploader, request: Request, id: Str) -> Response {
+  database.write(request, uploader.caller, (state, tx) => {
+    access.permit_delete(state, tx, id)
+    state.delete_file(id)
+    http.empty(204)
+  })
 }

@@ -1,6 +1,6 @@
 import tasks
 import server/scenarios { becomes_true, count_files_containing }
-import ./scene { finish, member, open_session, send_part, uploader, with_server }
+import ./scene { finish, member, open_session, send_part, store_file, uploader, with_server }
 
 with scenarios
 
@@ -74,5 +74,19 @@ test "of a completion and a new attempt at the same time, just one succeeds" {
     } else {
       expect completed.text_at("error") == "part_replaced" and replaced.status() == 200
     }
+  })
+}
+
+test "only its owner or an administrator deletes a file" {
+  with_server(() => {
+    ann = uploader("ann")
+    (first, second) = (store_file(ann, ["first"]), store_file(ann, ["second"]))
+    expect uploader("bo").delete("/files/{first}").status() == 403
+    expect ann.delete("/files/{first}").status() == 204
+    expect ann.delete("/files/{first}").status() == 404
+    expect ann.get("/files/{first}/content").status() == 404
+
+    expect member("ada", "admin").delete("/files/{second}").status() == 204
+    expect ann.get("/files").int_at("items.size") == 0
   })
 }

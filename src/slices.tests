@@ -1,5 +1,8 @@
 // Scenes in which one file borrows from another.
-import server/scenarios { count_files_containing, count_writes_containing }
+import tasks
+import server/scenarios {
+  becomes_true, power_loss, start, wait, count_files_containing, count_writes_containing,
+}
 import ./scene {
   content, finish, open_session, send_part, send_slice, store_file, store_slice, uploader,
   with_server,
@@ -79,5 +82,57 @@ test "slices of slices can't multiply extents past the limit" {
     whole = (1, send_slice(ann, id, 1, source, 0, 5_000).text_at("attempt"))
     expect finish(ann, id, List.filled(5, whole)).text_at("error") == "too_many_extents"
     expect finish(ann, id, List.filled(4, whole)).int_at("size") == 20_000
+  })
+}
+
+test "deleting a file keeps the pieces that were borrowed, until the last borrower goes" {
+  with_server(() => {
+    ann = uploader("ann")
+    source = store_file(ann, ["not borrowed", "lent to a child", "lent to a grandchild"])
+    child = store_slice(ann, source, 12, 35)
+    grandchild = store_slice(ann, child, 25, 10)
+
+    expect ann.delete("/files/{source}").status() == 204
+    expect becomes_true(1m, () => count_files_containing("not borrowed") == 0)
+    expect content(ann, child) == "lent to a childlent to a grandchild"
+
+    expect ann.delete("/files/{child}").status() == 204
+    expect becomes_true(1m, () => count_files_containing("lent to a child") == 0)
+    power_loss()
+    start([])
+    expect content(ann, grandchild) == "grandchild"
+
+    expect ann.delete("/files/{grandchild}").status() == 204
+    expect becomes_true(1m, () => count_files_containing("grandchild") == 0)
+  })
+}
+
+test "a slice that races with its source's deletion is refused, or else can be completed" {
+  with_server(() => {
+    (ann, bo) = (uploader("ann"), uploader("bo"))
+    (source, id) = (store_file(ann, ["abc", "def"]), open_session(bo))
+    (sliced, deleted) = simulate(only: [], () => {
+      tasks.all(() => send_slice(bo, id, 1, source, 2, 2), () => ann.delete("/files/{source}"))
+    })
+
+    expect deleted.status() == 204
+    wait(1m)
+    if sliced.status() == 200 {
+      expect finish(bo, id, [(1, sliced.text_at("attempt"))]).status() == 201
+      expect content(bo, id) == "cd"
+    } else {
+      expect sliced.text_at("error") == "source_missing"
+    }
+  })
+}
+
+test "a session's slice outlives its source" {
+  with_server(() => {
+    ann = uploader("ann")
+    (source, id) = (store_file(ann, ["abc", "def"]), open_session(ann))
+    attempt = send_slice(ann, id, 1, source, 2, 2).text_at("attempt")
+    expect ann.delete("/files/{source}").status() == 204
+    wait(1m)
+    expect finish(ann, id, [(1, attempt)]).status() == 201 and content(ann, id) == "cd"
   })
 }

@@ -11,6 +11,7 @@ import server/store
 import ./extents { Extent }
 import ./limits
 import ./refusal { Refusal }
+import ./roles { Role }
 
 // A label for people, and the name that a download is saved under. It needn't be unique.
 pub type FileName = Text where 1 <= it.size <= 255
@@ -170,6 +171,13 @@ fn State.join(self, session_id: Str, listing: [Listed]) -> List<Extent> {
 pub fn State.drop_session(edit self, id: Str) {
   @sessions.remove(id)
   for (_, part) in @parts.remove_range(:under(id)) { @free_unneeded_pieces(part.extents) }
+}
+
+// Removes a file, and those of its pieces that nothing else needs.
+pub fn State.delete_file(edit self, id: Str) {
+  file = @files.get(id) else panic("the caller has found the file")
+  @files.remove(id)
+  @free_unneeded_pieces(file.extents)
 }
 
 fn State.is_needed(self, piece: Str) -> Bool {

@@ -27,14 +27,14 @@ fn file_of(piece: Str, upto: Size) -> File {
 
 // Returns the rule that this edit breaks, or "". Before it, Ann has the session "s", whose first
 // part is all of the piece "p", the empty session "empty", and the file "f" of the piece "q".
-fn broken_rule(user_id: Str, make_edit: fn(edit State)) -> Text {
+fn broken_rule(user_id: Str, role: Role = :uploader, make_edit: fn(edit State)) -> Text {
   var before = State {}
   for id in ["s", "empty"] { before.sessions.put(id, session) }
   before.pieces.put("p", piece_of("four"))
   before.parts.put(("s", 1), part_of("p", 4))
   before.pieces.put("q", piece_of("file"))
   before.files.put("f", file_of("q", 4))
-  var after = copy before, tx = saved_state.fake_tx(user_id, Moment.epoch())
+  var after = copy before, tx = saved_state.fake_tx(user_id, Moment.epoch(), role.level)
   make_edit(edit after)
   saved_state.run_rules(before, after, edit tx)
   if tx.broken_rule is some(broken) { "{broken}" } else { "" }
@@ -56,6 +56,17 @@ test "only its owner changes a session's parts" {
   expect broken_rule("ann", state => state.parts.put(("unknown", 1), part_of("p", 4))) == rule
 }
 
+test "only its owner makes a file, and only they or an admin delete it" {
+  rule = "only its owner makes a file, and only they or an admin delete it"
+  expect broken_rule("ann", state => state.delete_file("f")) == ""
+  expect broken_rule("ada", :admin, state => state.delete_file("f")) == ""
+  expect broken_rule("bo", state => state.delete_file("f")) == rule
+
+  bos = File { ..file_of("p", 4), owner: "bo" }
+  expect broken_rule("bo", state => state.files.put("s", bos)) == rule
+  expect broken_rule("ann", state => state.files.put("s", bos)) == rule
+}
+
 test "a finished file never changes" {
   expect broken_rule("ann", state => state.files.put("f", file_of("q", 3)))
     == "a finished file never changes"
@@ -70,7 +81,7 @@ test "new extents point at stored bytes" {
   rule = "new extents point at stored bytes"
   (piece, upto) = each(("p", 5), ("unknown", 1))
   expect broken_rule("ann", state => state.parts.put(("s", 2), part_of(piece, upto))) == rule
-  expect broken_rule("ann", state => state.files.put("g", file_of(piece, upto))) == rule
+  expect broken_rule("ann", state => state.files.put("empty", file_of(piece, upto))) == rule
 }
 
 test "a piece is kept just as long as it's needed" {

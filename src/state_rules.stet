@@ -32,6 +32,15 @@ pub State is saved_state.Stored {
 
     tx.guard_rule("a part belongs to an open session", parts_have_sessions and sessions_take_parts)
 
+    own_files = files.all_changes(before.files, (id, old_row, new_row) => match (old_row, new_row) {
+      (some(file), _) => file.owner == tx.user_id or tx.role >= Role.admin.level
+      (none, some(file)) =>
+        file.owner == tx.user_id and before.sessions.get(id)?.owner == tx.user_id
+      (none, none) => true
+    })
+
+    tx.guard_rule("only its owner makes a file, and only they or an admin delete it", own_files)
+
     files_are_fixed = files.all_changes(before.files, (_, old_row, new_row) => {
       old_row is none or new_row is none
     })
