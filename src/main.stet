@@ -10,6 +10,7 @@ import server/config
 import server/http
 import server/members
 import server/saved_state
+import ./abandoned
 import ./accounts
 import ./downloads
 import ./finished
@@ -25,6 +26,7 @@ fn add_routes(edit router: http.Router<Text>) {
   parts.add_routes(edit router)
   finished.add_routes(edit router)
   downloads.add_routes(edit router)
+  abandoned.add_routes(edit router)
   router.health("/healthz", () => true)
 }
 

@@ -47,6 +47,7 @@ fn upload(
   id: Str,
   number: PartNumber,
 ) {
+  mark_used(uploader, id)
   attachments.receive(
     request,
     rules.caller(uploader.caller),
@@ -61,6 +62,14 @@ fn upload(
       http.json_of(200, view(number, part))
     },
   )
+}
+
+// A part may take hours to arrive, and a session that was idle before it mustn't look abandoned
+// all that time. This leaves any refusal to the upload, which may be a repeat that gets none.
+fn mark_used(uploader: Uploader, id: Str) {
+  database.change(rules.caller(uploader.caller), (state, tx) => {
+    if access.owns_session(state, tx.user_id, id) { state.mark_used(id, tx.now) }
+  })
 }
 
 fn borrow(

@@ -14,7 +14,7 @@ pub fn add_routes(edit router: http.Router<Text>) {
   router.write("DELETE /sessions/:id", drop)
 }
 
-data SessionView is Json {
+pub data SessionView is Json {
   id: Text,
   name: Text,
   owner: Text,
@@ -24,7 +24,7 @@ data SessionView is Json {
   last_used_at: Moment,
 }
 
-fn view(state: State, id: Str, session: Session) -> SessionView {
+pub fn view(state: State, id: Str, session: Session) -> SessionView {
   SessionView {
     id,
     name: session.name,

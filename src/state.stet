@@ -41,10 +41,13 @@ pub data Piece { stored: attachments.File, uploader: Text, stored_at: Moment }
 
 pub fn Piece.size(self) -> Int { @stored.blob.size }
 
-pub data SessionIndexes { owner: store.Index<Text> }
+pub data SessionIndexes { owner: store.Index<Text>, last_used_at: store.Index<Moment> }
 
 pub SessionIndexes is store.Indexes<Text, Session> {
-  fn add_keys(edit self, _id: Text, session: Session) { @owner.add(session.owner) }
+  fn add_keys(edit self, _id: Text, session: Session) {
+    @owner.add(session.owner)
+    @last_used_at.add(session.last_used_at)
+  }
 }
 
 pub data PartIndexes {
@@ -136,6 +139,10 @@ fn State.put_part(edit self, session_id: Str, number: PartNumber, part: Part, no
   }
 
   if replaced is some(earlier) { @free_unneeded_pieces(earlier.extents) }
+  @mark_used(session_id, now)
+}
+
+pub fn State.mark_used(edit self, session_id: Str, now: Moment) {
   _ = @sessions.update(session_id, session => { session.last_used_at = now })
 }
 
@@ -171,6 +178,13 @@ fn State.join(self, session_id: Str, listing: [Listed]) -> List<Extent> {
 pub fn State.drop_session(edit self, id: Str) {
   @sessions.remove(id)
   for (_, part) in @parts.remove_range(:under(id)) { @free_unneeded_pieces(part.extents) }
+}
+
+// Drops one session that hasn't been used since `cutoff`. Returns false if there are none.
+pub fn State.drop_one_abandoned(edit self, cutoff: Moment) -> Bool {
+  [id] = @sessions.all_by(it => it.last_used_at).through(cutoff).limit(1).keys() else return false
+  @drop_session(id)
+  true
 }
 
 // Removes a file, and those of its pieces that nothing else needs.

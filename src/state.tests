@@ -41,7 +41,9 @@ fn broken_rule(user_id: Str, role: Role = :uploader, make_edit: fn(edit State)) 
 }
 
 test "only its owner changes a session" {
-  rule = "only its owner changes a session"
+  rule = "only its owner changes a session, though an admin may drop it"
+  expect broken_rule("ada", :admin, state => state.drop_session("s")) == ""
+  expect broken_rule("ada", :admin, state => state.sessions.put("t", session)) == rule
   expect broken_rule("ann", state => state.sessions.remove("empty")) == ""
   expect broken_rule("bo", state => state.sessions.remove("empty")) == rule
   expect broken_rule("bo", state => state.sessions.put("t", session)) == rule
@@ -50,7 +52,8 @@ test "only its owner changes a session" {
 }
 
 test "only its owner changes a session's parts" {
-  rule = "only its owner changes a session's parts"
+  rule = "only its owner changes an open session's parts"
+  expect broken_rule("ada", :admin, state => state.parts.put(("s", 2), part_of("p", 4))) == rule
   expect broken_rule("ann", state => state.parts.put(("s", 2), part_of("p", 4))) == ""
   expect broken_rule("bo", state => state.parts.put(("s", 2), part_of("p", 4))) == rule
   expect broken_rule("ann", state => state.parts.put(("unknown", 1), part_of("p", 4))) == rule

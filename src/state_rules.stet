@@ -10,17 +10,20 @@ pub State is saved_state.Stored {
     // A new table won't compile until it's listed here.
     State { sessions, parts, files, pieces } = after
 
+    is_admin = tx.role >= Role.admin.level
     own_sessions = sessions.all_changes(before.sessions, (_, old_row, new_row) => {
       [old_row?.owner, new_row?.owner].all(owner => owner is none or owner == tx.user_id)
+        or (is_admin and new_row is none)
     })
 
-    tx.guard_rule("only its owner changes a session", own_sessions)
+    tx.guard_rule("only its owner changes a session, though an admin may drop it", own_sessions)
 
     own_parts = parts.all_changes(before.parts, ((session_id, _), _, _) => {
-      (before.sessions.get(session_id) else sessions.get(session_id))?.owner == tx.user_id
+      before.sessions.get(session_id)?.owner == tx.user_id
+        or (is_admin and not sessions.has(session_id))
     })
 
-    tx.guard_rule("only its owner changes a session's parts", own_parts)
+    tx.guard_rule("only its owner changes an open session's parts", own_parts)
 
     parts_have_sessions = parts.all_changes(before.parts, ((session_id, _), _, new_row) => {
       new_row is none or sessions.has(session_id)
@@ -33,7 +36,7 @@ pub State is saved_state.Stored {
     tx.guard_rule("a part belongs to an open session", parts_have_sessions and sessions_take_parts)
 
     own_files = files.all_changes(before.files, (id, old_row, new_row) => match (old_row, new_row) {
-      (some(file), _) => file.owner == tx.user_id or tx.role >= Role.admin.level
+      (some(file), _) => file.owner == tx.user_id or is_admin
       (none, some(file)) =>
         file.owner == tx.user_id and before.sessions.get(id)?.owner == tx.user_id
       (none, none) => true

@@ -1,0 +1,95 @@
+import tasks
+import server/scenarios {
+  Reply, TestClient, becomes_true, count_files_containing, day, move_clock, wait,
+}
+import ./scene {
+  content, finish, member, open_session, send_part, send_slice, store_file, uploader, with_server,
+}
+
+with scenarios
+
+fn clear_after_a_day(admin: TestClient) -> Reply {
+  admin.post("/admin/sessions/clear", `{"idle_seconds":86400}`)
+}
+
+test "clearing drops the idle sessions, and neither a recently used one nor a file" {
+  with_server(() => {
+    (ann, admin) = (uploader("ann"), member("ada", "admin"))
+    file = store_file(ann, ["a finished file"])
+    (idle, sent_to, sliced_to) = (open_session(ann), open_session(ann), open_session(ann))
+    _ = send_part(ann, idle, 1, "abandoned bytes")
+    expect send_slice(ann, idle, 2, file, 0, 5).status() == 200
+    _ = open_session(ann)
+
+    move_clock(day - 1m)
+    expect clear_after_a_day(admin).int_at("cleared") == 0
+    _ = send_part(ann, sent_to, 1, "new")
+    expect send_slice(ann, sliced_to, 1, file, 0, 5).status() == 200
+
+    move_clock(2m)
+    expect admin.get("/admin/sessions").int_at("items.size") == 4
+    listed = admin.get("/admin/sessions?idle_seconds=86400")
+    expect listed.int_at("items.size") == 2 and listed.contains(idle)
+    expect clear_after_a_day(ann).status() == 403
+    expect admin.post("/admin/sessions/clear", `{}`).status() == 400
+    expect clear_after_a_day(admin).int_at("cleared") == 2
+
+    left = ann.get("/sessions")
+    expect left.int_at("items.size") == 2 and left.contains(sent_to) and left.contains(sliced_to)
+    expect becomes_true(1m, () => count_files_containing("abandoned bytes") == 0)
+    expect content(ann, file) == "a finished file"
+  })
+}
+
+test "an old session is spared once a part has begun to arrive" {
+  with_server(() => {
+    (ann, admin) = (uploader("ann"), member("ada", "admin"))
+    id = open_session(ann)
+    move_clock(day * 2)
+    (_, cleared) = tasks.all(
+      () => send_part(ann.with_slow_body(20s), id, 1, "a slow part"),
+      () => {
+        wait(10s)
+        clear_after_a_day(admin)
+      },
+    )
+
+    expect cleared.int_at("cleared") == 0
+  })
+}
+
+test "an administrator drops one session, even while a part is arriving" {
+  with_server(() => {
+    (ann, admin) = (uploader("ann"), member("ada", "admin"))
+    id = open_session(ann)
+    (sent, dropped) = tasks.all(
+      () => ann.with_slow_body(20s).put("/sessions/{id}/parts/1", "a slow part", :text),
+      () => {
+        wait(10s)
+        admin.delete("/admin/sessions/{id}")
+      },
+    )
+
+    expect dropped.status() == 204 and sent.status() == 404
+    expect admin.delete("/admin/sessions/{id}").status() == 404
+    expect becomes_true(1m, () => count_files_containing("a slow part") == 0)
+  })
+}
+
+test "a session that's completed as it's cleared ends up whole or gone" {
+  with_server(() => {
+    (ann, admin) = (uploader("ann"), member("ada", "admin"))
+    id = open_session(ann)
+    listing = [(1, send_part(ann, id, 1, "abc"))]
+    move_clock(day * 2)
+    (completed, cleared) = simulate(only: [], () => {
+      tasks.all(() => finish(ann, id, listing), () => clear_after_a_day(admin))
+    })
+
+    if completed.status() == 201 {
+      expect cleared.int_at("cleared") == 0 and content(ann, id) == "abc"
+    } else {
+      expect cleared.int_at("cleared") == 1 and completed.status() == 404
+    }
+  })
+}
