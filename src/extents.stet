@@ -45,3 +45,15 @@ pub fn slice(extents: [Extent], from: Size, upto: Size) -> List<Extent> {
 
   kept
 }
+
+// Counts the bytes of one piece that these extents cover, however many of them cover each.
+pub fn bytes_covered(extents: [Extent], piece: Str) -> Int {
+  var covered = 0, reached = 0
+  for extent in extents.filter(it => it.piece == piece).sorted_by(it => it.from) {
+    if extent.upto <= reached { continue }
+    covered += extent.upto - max(extent.from, reached)
+    reached = extent.upto
+  }
+
+  covered
+}

@@ -22,3 +22,11 @@ test "every slice of a small file has just the bytes that were asked for" {
 }
 
 expect slice([], 0, 0) == []
+
+test "a byte that several extents cover counts once" (runs: List<(Bool, u8, u8)>) {
+  extents = runs.map(((is_wanted, from, more)) => {
+    Extent { piece: if is_wanted { "a" } else { "b" }, from, upto: Int(from) + more + 1 }
+  })
+
+  expect bytes_covered(extents, "a") == Set.of(spelled_out(extents)).count(place => place.0 == "a")
+}

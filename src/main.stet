@@ -16,6 +16,7 @@ import ./downloads
 import ./finished
 import ./limits
 import ./parts
+import ./pieces
 import ./roles { Role }
 import ./sessions
 import ./state { database }
@@ -27,6 +28,7 @@ fn add_routes(edit router: http.Router<Text>) {
   finished.add_routes(edit router)
   downloads.add_routes(edit router)
   abandoned.add_routes(edit router)
+  pieces.add_routes(edit router)
   router.health("/healthz", () => true)
 }
 
