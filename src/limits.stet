@@ -10,3 +10,7 @@ pub const max_extents = 20_000
 // What one uploader's pieces may add up to, unless QUOTA_GIB says otherwise.
 pub const default_quota_gib = 1_024
 pub const max_pieces_per_uploader = 1_000_000
+
+// A slice uses no quota of bytes, so these limit the memory that one uploader's rows take.
+pub const max_sessions_per_uploader = 1_000
+pub const max_extents_per_uploader = 1_000_000

@@ -50,6 +50,9 @@ pub SessionIndexes is store.Indexes<Text, Session> {
   }
 }
 
+// An empty part or file has no extents, but it takes memory too, so the limits count it as one.
+fn counted(held: [Extent]) -> Size { max(held.size, 1) }
+
 pub data PartIndexes {
   piece: store.Index<Text>,
   session_bytes: store.Index<Text>,
@@ -59,15 +62,16 @@ pub data PartIndexes {
 pub PartIndexes is store.Indexes<(Text, Int), Part> {
   fn add_keys(edit self, key: (Text, Int), part: Part) {
     @session_bytes.add_amount(key.0, extents.total_size(part.extents))
-    @session_extents.add_amount(key.0, part.extents.size)
+    @session_extents.add_amount(key.0, counted(part.extents))
     for extent in part.extents { @piece.add(extent.piece) }
   }
 }
 
-pub data FileIndexes { piece: store.Index<Text> }
+pub data FileIndexes { piece: store.Index<Text>, owner_extents: store.Index<Text> }
 
 pub FileIndexes is store.Indexes<Text, File> {
   fn add_keys(edit self, _id: Text, file: File) {
+    @owner_extents.add_amount(file.owner, counted(file.extents))
     for extent in file.extents { @piece.add(extent.piece) }
   }
 }

@@ -34,6 +34,10 @@ fn broken_rule(user_id: Str, role: Role = :uploader, make_edit: fn(edit State)) 
   before.parts.put(("s", 1), part_of("p", 4))
   before.pieces.put("q", piece_of("file"))
   before.files.put("f", file_of("q", 4))
+  broken_from(before, user_id, role, make_edit)
+}
+
+fn broken_from(before: State, user_id: Str, role: Role, make_edit: fn(edit State)) -> Text {
   var after = copy before, tx = saved_state.fake_tx(user_id, Moment.epoch(), role.level)
   make_edit(edit after)
   saved_state.run_rules(before, after, edit tx)
@@ -105,4 +109,31 @@ test "a part belongs to an open session" {
     state.drop_session("empty")
     state.parts.put(("empty", 1), part_of("p", 4))
   }) == rule
+}
+
+test "an uploader has at most 1,000 open sessions" {
+  expect broken_rule("ann", state => for n in 2..1_000 { state.sessions.put("{n}", session) }) == ""
+  expect broken_rule("ann", state => for n in 2..1_001 { state.sessions.put("{n}", session) })
+    == "You have too many open sessions."
+}
+
+// Returns the rule that's broken when Ann, who has a million extents less two, adds empty parts.
+fn broken_by_empty_parts(count: Int) -> Text {
+  var before = State {}
+  before.sessions.put("s", session)
+  extents = List.filled(999_998, Extent { piece: "", from: 0, upto: 1 })
+  before.files.put("f", File { ..file_of("", 1), extents })
+  broken_from(
+    before,
+    "ann",
+    :uploader,
+    state => for number in 1..=count {
+      state.parts.put(("s", number), Part { attempt: "a", extents: [], sha256: none })
+    },
+  )
+}
+
+test "an uploader's sessions and files have at most a million extents" {
+  expect broken_by_empty_parts(2) == ""
+  expect broken_by_empty_parts(3) == "Your sessions and files have too many extents."
 }

@@ -76,6 +76,20 @@ pub State is saved_state.Stored {
       and parts.all_old_rows(before.parts, part => not after.wastes_any(part.extents))
       and files.all_old_rows(before.files, file => not after.wastes_any(file.extents))
     tx.guard_rule("a piece that isn't needed is freed", unneeded_are_freed)
+
+    // A request may break these two, so they have messages, which it gets with a 409.
+    open_sessions = sessions.count_by(it => it.owner, tx.user_id)
+    tx.guard_rule(
+      "an uploader's sessions are limited",
+      open_sessions <= limits.max_sessions_per_uploader,
+      message: "You have too many open sessions.",
+    )
+
+    tx.guard_rule(
+      "an uploader's extents are limited",
+      after.extents_held_by(tx.user_id) <= limits.max_extents_per_uploader,
+      message: "Your sessions and files have too many extents.",
+    )
   }
 }
 
@@ -89,4 +103,10 @@ fn State.wastes(self, piece: Str) -> Bool { @pieces.has(piece) and not @is_neede
 
 fn State.wastes_any(self, extents: [Extent]) -> Bool {
   extents.any(extent => @wastes(extent.piece))
+}
+
+fn State.extents_held_by(self, owner: Str) -> Int {
+  open_ids = @sessions.all_with_key(it => it.owner, owner).keys()
+  @files.sum_by(it => it.owner_extents, owner)
+    + open_ids.sum(id => @parts.sum_by(it => it.session_extents, id))
 }
