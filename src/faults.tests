@@ -1,0 +1,66 @@
+// `simulate` runs each of these many times, with a crash, a power loss, a full disk or a failed
+// sync at each write in turn.
+import tasks
+import server/scenarios { power_loss, start, wait }
+import ./scene {
+  content, finish, open_session, owner, send_part, store_file, store_slice, with_server,
+}
+
+with scenarios
+
+test "whatever fails, a part is its old attempt or all of its new one" {
+  with_server(() => {
+    olga = owner()
+    id = open_session(olga)
+    earlier = send_part(olga, id, 1, "the earlier attempt")
+    reply = simulate(() => {
+      sent = olga.put("/sessions/{id}/parts/1", "the later attempt", :text)
+      wait(1s)
+      sent
+    })
+
+    latest = olga.get("/sessions/{id}/parts").text_at("items.0.attempt")
+    if reply.end is :status(200) { expect latest == reply.text_at("attempt") }
+    expect finish(olga, id, [(1, latest)]).status() == 201
+    power_loss()
+    start([])
+    expect content(olga, id)
+      == if latest == earlier { "the earlier attempt" } else { "the later attempt" }
+  })
+}
+
+test "whatever fails, a completion that's tried again makes one whole file" {
+  with_server(() => {
+    olga = owner()
+    id = open_session(olga)
+    listing = [(1, send_part(olga, id, 1, "abc")), (2, send_part(olga, id, 2, "def"))]
+    _ = send_part(olga, id, 3, "not listed")
+    keyed = olga.with_header("idempotency-key", "k")
+    reply = simulate(() => finish(keyed, id, listing))
+
+    if reply.end is :status(201) { expect content(olga, id) == "abcdef" }
+    expect finish(keyed, id, listing).status() == 201
+    expect content(olga, id) == "abcdef" and olga.get("/files").int_at("items.size") == 1
+    expect olga.get("/admin/pieces").int_at("items.size") == 2
+  })
+}
+
+test "whatever fails as a file is deleted, its borrower stays whole" {
+  with_server(() => {
+    olga = owner()
+    source = store_file(olga, ["abc", "def", "ghi"])
+    borrower = store_slice(olga, source, 1, 4)
+    (deleted, read) = simulate(() => {
+      replies =
+        tasks.all(() => olga.delete("/files/{source}"), () => olga.get("/files/{borrower}/content"))
+      wait(1s)
+      replies
+    })
+
+    if read.end is :status(200) { expect read.body == "bcde" }
+    expect content(olga, borrower) == "bcde"
+    if olga.get("/files/{source}").status() == 200 {
+      expect deleted.end is not :status(204) and content(olga, source) == "abcdefghi"
+    }
+  })
+}
