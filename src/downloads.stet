@@ -6,11 +6,8 @@ import server/verbs { Verbs }
 import ./extents { Extent }
 import ./state { database }
 
-// A file of tiny extents opens thousands of pieces between one write to the socket and the next.
-const many_pieces = http.Options { cpu: 5s }
-
 pub fn add_routes(edit router: http.Router<Text>) {
-  router.with(many_pieces, group => group.stream("GET /files/:id/content", download))
+  router.stream("GET /files/:id/content", download)
 }
 
 fn download(_: SignedIn<Text>, edit out: http.Stream, request: Request, id: Str) {

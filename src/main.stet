@@ -21,15 +21,21 @@ import ./roles { Role }
 import ./sessions
 import ./state { database }
 
+// One request may free or open 20,000 pieces. That can take over a second, so under the default
+// limit the server could finish a file and then be unable to delete it.
+const many_pieces = http.Options { cpu: 10s }
+
 fn add_routes(edit router: http.Router<Text>) {
   accounts.add_routes(edit router)
-  sessions.add_routes(edit router)
-  parts.add_routes(edit router)
-  finished.add_routes(edit router)
-  downloads.add_routes(edit router)
-  abandoned.add_routes(edit router)
-  pieces.add_routes(edit router)
   router.health("/healthz", () => true)
+  router.with(many_pieces, group => {
+    sessions.add_routes(edit group)
+    parts.add_routes(edit group)
+    finished.add_routes(edit group)
+    downloads.add_routes(edit group)
+    abandoned.add_routes(edit group)
+    pieces.add_routes(edit group)
+  })
 }
 
 fn sign_in(request: http.SignInRequest) -> auth.SignIn<Text> {

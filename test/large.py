@@ -1,0 +1,164 @@
+#!/usr/bin/env python3
+"""Tries the built server at its limits, on real sockets and a real disk.
+
+It runs in an empty folder, with the server's path in PROGRAM and a free port in PORT. PART_MIB is
+the size of the large part, which slow/largest_part.sh raises to the limit.
+"""
+import hashlib
+import http.client
+import json
+import os
+import pathlib
+import subprocess
+import time
+from concurrent.futures import ThreadPoolExecutor
+
+MIB = 1 << 20
+PART_MIB = int(os.environ.get("PART_MIB", 64))
+LOGIN = {"name": "olga", "password": "a long password"}
+token = None
+
+
+def start():
+    settings = {**os.environ, "OWNER_NAME": LOGIN["name"], "OWNER_PASSWORD": LOGIN["password"]}
+    with open("server.log", "a") as log:
+        server = subprocess.Popen([os.environ["PROGRAM"]], env=settings, stdout=subprocess.PIPE, stderr=log)
+    assert server.stdout.readline(), "the server didn't start"
+    return server
+
+
+def send(method, path, body=None, headers={}):
+    headers = {**headers, "authorization": f"Bearer {token}"} if token else dict(headers)
+    if isinstance(body, dict):
+        body, headers["content-type"] = json.dumps(body), "application/json"
+    connection = http.client.HTTPConnection("127.0.0.1", int(os.environ["PORT"]), timeout=120)
+    connection.request(method, path, body, headers)
+    return connection.getresponse()
+
+
+def call(status, method, path, body=None, headers={}):
+    reply = send(method, path, body, headers)
+    text = reply.read()
+    assert reply.status == status, (method, path, reply.status, text)
+    return json.loads(text) if text else None
+
+
+def open_session():
+    return call(201, "POST", "/sessions", {"name": "a.bin"})["id"]
+
+
+def complete(session, parts):
+    listing = [{"number": part["number"], "attempt": part["attempt"]} for part in parts]
+    return call(201, "POST", f"/sessions/{session}/complete", {"parts": listing})["id"]
+
+
+def join_slices(slices):
+    session = open_session()
+    return complete(session, [
+        call(200, "PUT", f"/sessions/{session}/parts/{number}/slice",
+             {"file": file, "offset": offset, "length": length})
+        for number, (file, offset, length) in enumerate(slices, 1)
+    ])
+
+
+def sha256(chunks):
+    digest = hashlib.sha256()
+    for chunk in chunks:
+        digest.update(chunk)
+    return digest.hexdigest()
+
+
+def download(file):
+    reply = send("GET", f"/files/{file}/content")
+    assert reply.status == 200, reply.read()
+    return iter(lambda: reply.read(MIB), b"")
+
+
+def bytes_on_disk():
+    total = 0
+    for path in pathlib.Path("data").rglob("*"):
+        try:
+            total += path.stat().st_size
+        except FileNotFoundError:
+            pass  # The server has just freed it.
+    return total
+
+
+def large_body():
+    noise = hashlib.shake_128(b"noise").digest(MIB - 8)
+    return (index.to_bytes(8, "big") + noise for index in range(PART_MIB))
+
+
+def a_large_part_is_borrowed_without_a_copy():
+    size, session, expected = PART_MIB * MIB, open_session(), sha256(large_body())
+    path = f"/sessions/{session}/parts/1"
+    call(413, "PUT", path, b"", {"content-length": str((5 << 30) + 1)})
+    part = call(200, "PUT", path, large_body(), {"content-length": str(size)})
+    assert part["sha256"] == expected
+    source = complete(session, [part])
+
+    before = bytes_on_disk()
+    borrower = join_slices([(source, 0, size - 7), (source, size - 7, 7)])
+    repeated = join_slices([(source, 0, size)] * 20)
+    assert bytes_on_disk() - before < size // 10
+
+    # The source is deleted partway through the borrower's download.
+    chunks = download(borrower)
+    first = next(chunks)
+    call(204, "DELETE", f"/files/{source}")
+    assert sha256(chunk for some in ([first], chunks) for chunk in some) == expected
+    call(204, "DELETE", f"/files/{borrower}")
+
+    # A download of a file that's itself deleted ends short of its stated length.
+    reply = send("GET", f"/files/{repeated}/content")
+    call(204, "DELETE", f"/files/{repeated}")
+    received = sum(len(chunk) for chunk in iter(lambda: reply.read(MIB), b""))
+    assert received < int(reply.headers["content-length"]) == size * 20
+
+    deadline = time.monotonic() + 60
+    while bytes_on_disk() >= size:
+        assert time.monotonic() < deadline, "the piece is still on the disk"
+        time.sleep(0.2)
+
+
+def store_most_parts(numbers):
+    """Returns a file with a part for each of the numbers, and its bytes."""
+    session, bodies = open_session(), [b"%d," % number for number in numbers]
+    with ThreadPoolExecutor(16) as pool:
+        parts = list(pool.map(
+            lambda at: call(200, "PUT", f"/sessions/{session}/parts/{at + 1}", bodies[at]),
+            range(len(bodies))))
+    return complete(session, parts), b"".join(bodies)
+
+
+def the_most_parts_and_extents_survive_a_kill():
+    global server
+    sources = [store_most_parts(range(10_000)), store_most_parts(range(10_000, 20_000))]
+    joined = join_slices([(file, 1, len(body) - 1) for file, body in sources])
+    expected = b"".join(body[1:] for _, body in sources)
+    for file, _ in sources:
+        call(204, "DELETE", f"/files/{file}")
+
+    server.kill()
+    server.wait()
+    server = start()
+    assert b"".join(download(joined)) == expected
+    assert len(call(200, "GET", "/admin/pieces?limit=1000")["items"]) == 1000
+
+    # An abandoned session is the last to need all 20,000 pieces.
+    everything = {"file": joined, "offset": 0, "length": len(expected)}
+    call(200, "PUT", f"/sessions/{open_session()}/parts/1/slice", everything)
+    call(204, "DELETE", f"/files/{joined}")
+    assert call(200, "POST", "/admin/sessions/clear", {"idle_seconds": 0}) == {"cleared": 1}
+    assert call(200, "GET", "/admin/pieces")["items"] == []
+
+
+server = start()
+try:
+    token = call(200, "POST", "/login", LOGIN)["token"]
+    a_large_part_is_borrowed_without_a_copy()
+    the_most_parts_and_extents_survive_a_kill()
+    server.terminate()
+    assert server.wait(60) == 0, "the server didn't stop cleanly"
+finally:
+    server.kill()
