@@ -25,6 +25,12 @@ spec fn run(piece: Text, from: Int, upto: Int) -> [(Text, Int)] {
   range_list(from, upto).map(at => (piece, at))
 }
 
+pub proof fn places_join(first: [Extent], second: [Extent]) {
+  claim places(first + second) == places(first) + places(second)
+
+  if second.size > 0 { places_join(first, second[..second.size - 1]) }
+}
+
 // Returns the extents of the bytes from `from` up to but not including `upto`.
 pub fn slice(extents: [Extent], from: Size, upto: Size) -> List<Extent> {
   require from <= upto <= total_size(extents)

@@ -2,7 +2,7 @@
 //
 // An uploaded body is stored once, as a piece. Parts and files hold only extents, which point into
 // pieces. A piece is removed in the same change as the last extent that points into it.
-part state_rules
+part state_rules, state_terms
 
 import json { Json }
 import server/attachments
@@ -61,9 +61,19 @@ pub data PartIndexes {
 
 pub PartIndexes is store.Indexes<(Text, Int), Part> {
   fn add_keys(edit self, key: (Text, Int), part: Part) {
+    claim every id: Text {
+      @piece.has(id) == ((old @piece).has(id) or points_into(part.extents, id))
+    }
+
     @session_bytes.add_amount(key.0, extents.total_size(part.extents))
     @session_extents.add_amount(key.0, counted(part.extents))
-    for extent in part.extents { @piece.add(extent.piece) }
+    for index, extent in part.extents {
+      invariant every id: Text {
+        @piece.has(id) == ((old @piece).has(id) or points_into(part.extents[..index], id))
+      }
+
+      @piece.add(extent.piece)
+    }
   }
 }
 
@@ -71,8 +81,18 @@ pub data FileIndexes { piece: store.Index<Text>, owner_extents: store.Index<Text
 
 pub FileIndexes is store.Indexes<Text, File> {
   fn add_keys(edit self, _id: Text, file: File) {
+    claim every id: Text {
+      @piece.has(id) == ((old @piece).has(id) or points_into(file.extents, id))
+    }
+
     @owner_extents.add_amount(file.owner, counted(file.extents))
-    for extent in file.extents { @piece.add(extent.piece) }
+    for index, extent in file.extents {
+      invariant every id: Text {
+        @piece.has(id) == ((old @piece).has(id) or points_into(file.extents[..index], id))
+      }
+
+      @piece.add(extent.piece)
+    }
   }
 }
 
@@ -103,6 +123,19 @@ pub fn State.add_upload(
   number: PartNumber,
   stored: attachments.File,
 ) -> Part {
+  claim if succeeds {
+    @parts.row((session_id, number)) is some(saved) and identical(saved, result)
+  }
+
+  claim if succeeds and stored.blob.size == 0 { result.extents.is_empty() }
+  claim if succeeds and stored.blob.size > 0 {
+    result.extents is [whole]
+      and whole.from == 0
+      and whole.upto == stored.blob.size
+      and @pieces.row(whole.piece) is some(piece)
+      and identical(piece.stored, stored)
+  }
+
   var part = Part { attempt: tx.new_id(), extents: [], sha256: stored.sha256 }
 
   // An empty part needs no piece.
@@ -125,6 +158,16 @@ pub fn State.add_slice(
   number: PartNumber,
   slice: Slice,
 ) -> Part {
+  claim if succeeds {
+    @parts.row((session_id, number)) is some(saved) and identical(saved, result)
+  }
+
+  claim if succeeds {
+    (old self).files.row(slice.file) is some(file)
+      and extents.places(result.extents)
+        == extents.places(file.extents)[slice.offset..slice.offset + slice.length]
+  }
+
   source = @files.get(slice.file) else fail Refusal.source_missing
   size = extents.total_size(source.extents)
   if slice.length > size - slice.offset { fail Refusal.slice_outside_source(size) }
@@ -152,6 +195,17 @@ pub fn State.mark_used(edit self, session_id: Str, now: Moment) {
 
 // Turns an open session into a file of the listed attempts. Its other parts are dropped.
 pub fn State.complete(edit self, id: Str, listing: [Listed], now: Moment) -> File {
+  claim succeeds
+    == ((old self).is_up_to_date(id, listing)
+      and (old self).listed_extents(id, listing) <= limits.max_extents)
+  claim if succeeds { @files.row(id) is some(saved) and identical(saved, result) }
+  claim if succeeds {
+    extents.places(result.extents) == (old self).listed_places(id, listing)
+  }
+
+  claim if fails { identical(self, old self) }
+  claim @keeps_needed_pieces(old self)
+
   session = @sessions.get(id) else panic("the caller has found the session")
   file = File {
     owner: session.owner,
@@ -167,11 +221,23 @@ pub fn State.complete(edit self, id: Str, listing: [Listed], now: Moment) -> Fil
 }
 
 fn State.join(self, session_id: Str, listing: [Listed]) -> List<Extent> {
+  claim succeeds
+    == (@is_up_to_date(session_id, listing)
+      and @listed_extents(session_id, listing) <= limits.max_extents)
+  claim if succeeds {
+    extents.places(result) == @listed_places(session_id, listing)
+  }
+
   var joined = List<Extent>()
-  for listed in listing {
+  for index, listed in listing {
+    invariant @is_up_to_date(session_id, listing[..index])
+    invariant joined.size == @listed_extents(session_id, listing[..index]) <= limits.max_extents
+    invariant extents.places(joined) == @listed_places(session_id, listing[..index])
+
     part = @parts.get((session_id, listed.number)) else fail Refusal.part_missing(listed.number)
     if part.attempt != listed.attempt { fail Refusal.part_replaced(listed.number) }
     if joined.size + part.extents.size > limits.max_extents { fail Refusal.too_many_extents }
+    proof extents.places_join(joined, part.extents)
     joined.extend(part.extents)
   }
 
@@ -180,12 +246,35 @@ fn State.join(self, session_id: Str, listing: [Listed]) -> List<Extent> {
 
 // Removes a session and its parts.
 pub fn State.drop_session(edit self, id: Str) {
+  claim @sessions.row(id) is none and @sessions.differs_only_at(old @sessions, id)
+  claim every key: (Text, Int) {
+    if key.0 != id { identical(@parts.row(key), (old @parts).row(key)) }
+  }
+
+  claim identical(@files, old @files)
+  claim @keeps_needed_pieces(old self)
+
   @sessions.remove(id)
   for (_, part) in @parts.remove_range(:under(id)) { @free_unneeded_pieces(part.extents) }
 }
 
 // Drops one session that hasn't been used since `cutoff`. Returns false if there are none.
 pub fn State.drop_one_abandoned(edit self, cutoff: Moment) -> Bool {
+  claim every id: Text {
+    if (old @sessions).row(id) is some(session) and session.last_used_at > cutoff {
+      identical(@sessions.row(id), some(session)) and every number: Int {
+        identical(@parts.row((id, number)), (old @parts).row((id, number)))
+      }
+    }
+  }
+
+  claim result or every id: Text {
+    if @sessions.row(id) is some(session) { session.last_used_at > cutoff }
+  }
+
+  claim identical(@files, old @files)
+  claim @keeps_needed_pieces(old self)
+
   [id] = @sessions.all_by(it => it.last_used_at).through(cutoff).limit(1).keys() else return false
   @drop_session(id)
   true
@@ -193,17 +282,25 @@ pub fn State.drop_one_abandoned(edit self, cutoff: Moment) -> Bool {
 
 // Removes a file, and those of its pieces that nothing else needs.
 pub fn State.delete_file(edit self, id: Str) {
+  claim @files.row(id) is none and @files.differs_only_at(old @files, id)
+  claim identical(@parts, old @parts)
+  claim @keeps_needed_pieces(old self)
+
   file = @files.get(id) else panic("the caller has found the file")
   @files.remove(id)
   @free_unneeded_pieces(file.extents)
 }
 
 fn State.is_needed(self, piece: Str) -> Bool {
+  claim result == @needs(piece)
+
   @files.count_by(it => it.piece, piece) > 0 or @parts.count_by(it => it.piece, piece) > 0
 }
 
 // Call this with the extents of each row that has just been removed or replaced.
 fn State.free_unneeded_pieces(edit self, released: [Extent]) {
+  claim @keeps_needed_pieces(old self)
+
   for extent in released {
     if not @is_needed(extent.piece) { @pieces.remove(extent.piece) }
   }
