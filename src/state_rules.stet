@@ -1,5 +1,6 @@
 // The rules that every change has to pass, whichever route makes it. One that breaks a rule saves
-// nothing.
+// nothing. Those with a `proved require` are also proved of every route. The others rest on what a
+// proof can't see, such as a route's role, an upload's check or the rows that were saved earlier.
 part of state
 
 pub State is saved_state.Stored {
@@ -42,19 +43,23 @@ pub State is saved_state.Stored {
       (none, none) => true
     })
 
-    tx.guard_rule("only its owner makes a file, and only they or an admin delete it", own_files)
+    kept_own_files =
+      tx.keeps_rule("only its owner makes a file, and only they or an admin delete it", own_files)
+    proved require kept_own_files
 
     files_are_fixed = files.all_changes(before.files, (_, old_row, new_row) => {
       old_row is none or new_row is none
     })
 
-    tx.guard_rule("a finished file never changes", files_are_fixed)
+    kept_files_are_fixed = tx.keeps_rule("a finished file never changes", files_are_fixed)
+    proved require kept_files_are_fixed
 
     pieces_are_fixed = pieces.all_changes(before.pieces, (_, old_row, new_row) => {
       old_row is none or new_row is none
     })
 
-    tx.guard_rule("a piece never changes", pieces_are_fixed)
+    kept_pieces_are_fixed = tx.keeps_rule("a piece never changes", pieces_are_fixed)
+    proved require kept_pieces_are_fixed
 
     parts_are_stored = parts.all_changes(before.parts, (_, _, new_row) => {
       if new_row is some(part) { after.stores_all(part.extents) } else { true }
@@ -70,7 +75,8 @@ pub State is saved_state.Stored {
       new_row is not none or not after.is_needed(id)
     })
 
-    tx.guard_rule("a piece that's needed is kept", needed_are_kept)
+    kept_needed_are_kept = tx.keeps_rule("a piece that's needed is kept", needed_are_kept)
+    proved require kept_needed_are_kept
 
     unneeded_are_freed = pieces.all_changes(before.pieces, (id, _, _) => not after.wastes(id))
       and parts.all_old_rows(before.parts, part => not after.wastes_any(part.extents))
