@@ -60,3 +60,13 @@ test "a download resumes from any byte" {
     expect resuming.with_header("if-range", `"another"`).get(path).body == "abcdefgh"
   })
 }
+
+test "a file downloads whatever its name is" {
+  with_server(() => {
+    ann = uploader("ann")
+    for name in ["../../journal", "a\r\nx-added: 1", "\"", " ", "..", "é".repeat(127)] {
+      reply = ann.get("/files/{store_file(ann, ["abc"], name)}/content")
+      expect reply.body == "abc" and not reply.header_text.contains("\nx-added")
+    }
+  })
+}

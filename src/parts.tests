@@ -1,4 +1,6 @@
-import server/scenarios { becomes_true, close, count_files_containing, power_loss, start, write }
+import server/scenarios {
+  TestClient, becomes_true, close, count_files_containing, power_loss, start, write,
+}
 import ./scene { open_session, send_part, uploader, with_server }
 
 with scenarios
@@ -36,15 +38,19 @@ test "a new attempt replaces the last one, whose bytes leave the disk" {
   })
 }
 
+// The start of a request that promises `size` bytes for the first part.
+fn part_head(client: TestClient, id: Str, size: Int) -> Text {
+  login = client.headers.map(((name, value)) => "{name}: {value}\r\n").join("")
+  "PUT /sessions/{id}/parts/1 HTTP/1.1\r\nhost: localhost\r\n{login}content-length: {size}\r\n\r\n"
+}
+
 test "an attempt that's cut off replaces nothing" {
   with_server(() => {
     ann = uploader("ann")
     id = open_session(ann)
     whole = send_part(ann, id, 1, "whole")
 
-    login = ann.headers.map(((name, value)) => "{name}: {value}\r\n").join("")
-    head = "PUT /sessions/{id}/parts/1 HTTP/1.1\r\nhost: localhost\r\n{login}content-length: 99"
-    expect write("ann", "{head}\r\n\r\nonly half", 2s)[0].end is :gave_up
+    expect write("ann", "{part_head(ann, id, 99)}only half", 2s)[0].end is :gave_up
     close("ann")
 
     expect becomes_true(1m, () => count_files_containing("only half") == 0)
@@ -62,5 +68,23 @@ test "a part needs a number in range, and a session of the sender's" {
 
     expect bo.put("/sessions/{id}/parts/1", "x", :text).status() == 404
     expect bo.get("/sessions/{id}/parts").status() == 404
+  })
+}
+
+test "a part that's larger than the quota is refused before it's sent" {
+  with_server(() => {
+    start(["QUOTA_GIB=1"])
+    ann = uploader("ann")
+    refused = write("ann", part_head(ann, open_session(ann), (1 << 30) + 1), 2s)[0]
+    expect refused.status() == 403 and refused.text_at("error") == "over_quota"
+  })
+}
+
+test "a part that's sent again under its idempotency key stays the same attempt" {
+  with_server(() => {
+    ann = uploader("ann")
+    (id, keyed) = (open_session(ann), ann.with_header("idempotency-key", "k"))
+    expect send_part(keyed, id, 1, "abc") == send_part(keyed, id, 1, "abc")
+    expect keyed.put("/sessions/{id}/parts/2", "abc", :text).status() == 409
   })
 }
