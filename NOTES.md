@@ -21,3 +21,23 @@
    my file.
 7. Clearing abandoned sessions never takes one that was used more recently than the administrator
    said, and never touches a finished file.
+
+## Other rules that a user would notice
+- A part's latest attempt is the last one to finish arriving, even if it began first or has the
+  same bytes.
+- Completion drops the parts that weren't listed. An empty list is refused, so an empty file is
+  made from an empty part.
+- A slice holds its bytes from the moment that it's named, so its source may be deleted before the
+  session is completed.
+- A piece is freed whole or not at all. Borrowing one byte keeps all of it, and it goes on counting
+  against the quota of whoever uploaded it, even after they delete their file.
+- Deleting a file may cut short its own downloads that are under way, which then end before their
+  stated length.
+- A session is used when it's opened, when a part begins to arrive and when a part is saved. So
+  clearing with an idle time shorter than one part's transfer can drop a session in mid-part.
+- Someone else's session gets 404, as if it didn't exist.
+- A file's name is a label of 1 to 255 bytes. Two files may share one, and neither replaces the
+  other.
+- A removed member's files stay, and so do their sessions until they're cleared.
+- An administrator chooses a new member's first password, and so could sign in as them until they
+  change it.
