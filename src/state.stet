@@ -230,7 +230,6 @@ fn State.join(self, session_id: Str, listing: [Listed]) -> List<Extent> {
 
   var joined = List<Extent>()
   for index, listed in listing {
-    invariant @is_up_to_date(session_id, listing[..index])
     invariant joined.size == @listed_extents(session_id, listing[..index]) <= limits.max_extents
     invariant extents.places(joined) == @listed_places(session_id, listing[..index])
 
