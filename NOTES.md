@@ -41,3 +41,4 @@
 - A removed member's files stay, and so do their sessions until they're cleared.
 - An administrator chooses a new member's first password, and so could sign in as them until they
   change it.
+- Parts that are still arriving take disk space, but count against no quota until they're saved.

@@ -16,7 +16,7 @@ copy no bytes. A piece is freed as soon as nothing points into it.
 
 That makes the first account, and serves http://127.0.0.1:8080. The other settings are `HOST`,
 `PORT`, `HOSTS` (the names that it answers to), `DATA` (its folder, `data` by default) and
-`QUOTA_GIB`. In another shell, with curl and jq:
+`QUOTA_MIB`. In another shell, with curl and jq:
 
 ```sh
 token=$(curl -s 127.0.0.1:8080/login --json '{"name":"olga","password":"a long password"}' | jq -r .token)
@@ -41,6 +41,9 @@ api /admin/pieces
 api /admin/sessions/clear --json '{"idle_seconds":86400}'
 api /admin/members --json '{"name":"ann","password":"her first password","role":"uploader"}'
 ```
+
+The pieces' bytes are in the data folder's pieces/, outside the store, so a backup has to copy that
+folder too.
 
 ## Routes
 The roles are `reader`, `uploader`, `admin` and `owner`, and each may do what those before it may.
@@ -69,8 +72,8 @@ The roles are `reader`, `uploader`, `admin` and `owner`, and each may do what th
 | admin | `PUT /admin/members/:id/role`, `DELETE /admin/members/:id` | Changes or removes someone in a lower role |
 
 A list returns `items` and `next`. Pass `next` as `?from=` for the following page, and `limit` for
-up to 1,000 items. To retry a part or a completion and get the first reply again, send the same
-`Idempotency-Key` header. A refusal has a `message`, and a code in `error`:
+up to 1,000 items. To retry a slice or a completion and get the first reply again, send the same
+`Idempotency-Key` header. An upload is always a new attempt. A refusal has a `message`, and a code in `error`:
 
 | Status | Code | When |
 |-|-|-|
@@ -84,8 +87,8 @@ up to 1,000 items. To retry a part or a completion and get the first reply again
 ## Limits
 Parts are numbered from 1 to 10,000, and a list may have as many entries. An uploaded part may be
 5 GiB, and take six hours. It's one extent, and a slice has one for each extent that it overlaps.
-Each uploader may have 1,000 open sessions, a million extents, a million pieces, and `QUOTA_GIB`
-(1,024 by default) of bytes.
+Each uploader may have 1,000 open sessions, a million extents, a million pieces, and `QUOTA_MIB`
+of bytes (1 TiB by default).
 
 ## What's proved, and what's tested
 The proofs are about which byte of which piece stands at each position in a part or a file. They
@@ -105,10 +108,11 @@ take the store's word for its tables, and don't cover the bytes on the disk.
 
 **Checked on every change,** which saves nothing if one fails: new extents point at stored bytes, a
 piece that nothing needs is freed, a part belongs to an open session, only its owner changes a
-session (though an administrator may drop it), and the limits on an uploader's sessions and extents.
+session (though an administrator may drop it), and the limits on an uploader's sessions, extents
+and pieces.
 
 **Only tested:** storing a body, downloading and ranges, roles and sign-in, the administrators'
 reports, races, and surviving crashes and disk faults. Random sequences of requests are compared
 with a model that copies every byte. test/large.py runs the built server with 10,000 parts and
 20,000 pieces, and slow/largest_part.sh with a part of 5 GiB. The limits of a million pieces and
-six hours are the library's to enforce, and aren't tested here.
+six hours aren't tested.

@@ -4,13 +4,9 @@ import server/saved_state { Tx }
 import ./roles { Role }
 import ./state { Session, State }
 
-pub fn owns_session(state: State, member_id: Str, id: Str) -> Bool {
-  state.sessions.get(id)?.owner == member_id
-}
-
 // Someone else's session gets 404, as if it didn't exist.
 pub fn own_session(state: State, member_id: Str, id: Str) -> Session {
-  if owns_session(state, member_id, id) { return error.found(state.sessions.get(id)) }
+  if state.sessions.get(id) is some(session) and session.owner == member_id { return session }
 
   // A client that missed the reply to its completion mustn't conclude that its upload is lost.
   if state.files.read(id, file => file.owner == member_id) == true {

@@ -1,9 +1,9 @@
 // The route that sends a finished file, or one range of it, straight from its pieces.
 import error
-import server/blobs
 import server/http { Request, SignedIn }
 import server/verbs { Verbs }
 import ./extents { Extent }
+import ./piece_files
 import ./state { database }
 
 pub fn add_routes(edit router: http.Router<Text>) {
@@ -37,13 +37,7 @@ fn download(_: SignedIn<Text>, edit out: http.Stream, request: Request, id: Str)
 // the response short of its stated length, so the reader can't take it for the whole file.
 fn send_bytes(wanted: [Extent], edit to: http.BodyWriter) {
   for extent in wanted {
-    piece = error.found(database.state().pieces.get(extent.piece))
-    blobs.read(
-      database.upload_folder(),
-      piece.stored.blob,
-      extent.from,
-      extent.upto,
-      chunk => to.add(chunk),
-    )
+    if not database.state().pieces.has(extent.piece) { fail error.not_found() }
+    piece_files.read(extent, chunk => to.add(chunk))
   }
 }

@@ -9,6 +9,7 @@ import ./scene {
 with scenarios
 
 test "whatever fails, a part is its old attempt or all of its new one" {
+  set_time_limit(5m)
   with_server(() => {
     olga = owner()
     id = open_session(olga)
@@ -30,6 +31,7 @@ test "whatever fails, a part is its old attempt or all of its new one" {
 }
 
 test "whatever fails, a completion that's tried again makes one whole file" {
+  set_time_limit(5m)
   with_server(() => {
     olga = owner()
     id = open_session(olga)
@@ -46,6 +48,7 @@ test "whatever fails, a completion that's tried again makes one whole file" {
 }
 
 test "whatever fails as a file is deleted, its borrower stays whole" {
+  set_time_limit(5m)
   with_server(() => {
     olga = owner()
     source = store_file(olga, ["abc", "def", "ghi"])
@@ -58,6 +61,8 @@ test "whatever fails as a file is deleted, its borrower stays whole" {
     })
 
     if read.end is :status(200) { expect read.body == "bcde" }
+    power_loss()
+    start([])
     expect content(olga, borrower) == "bcde"
     if olga.get("/files/{source}").status() == 200 {
       expect deleted.end is not :status(204) and content(olga, source) == "abcdefghi"

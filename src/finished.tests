@@ -1,5 +1,5 @@
 import tasks
-import server/scenarios { becomes_true, count_files_containing }
+import server/scenarios { becomes_true, count_files_containing, wait }
 import ./scene { finish, member, open_session, send_part, store_file, uploader, with_server }
 
 with scenarios
@@ -65,8 +65,17 @@ test "of a completion and a new attempt at the same time, just one succeeds" {
     ann = uploader("ann")
     id = open_session(ann)
     listing = [(1, send_part(ann, id, 1, "abc"))]
+
+    // An upload takes longer, so without a head start it would hardly ever win.
+    head_start = each(0ms, 5ms, 1s)
     (completed, replaced) = simulate(only: [], () => {
-      tasks.all(() => finish(ann, id, listing), () => ann.put("/sessions/{id}/parts/1", "x", :text))
+      tasks.all(
+        () => {
+          wait(head_start)
+          finish(ann, id, listing)
+        },
+        () => ann.put("/sessions/{id}/parts/1", "x", :text),
+      )
     })
 
     if completed.status() == 201 {

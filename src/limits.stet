@@ -7,8 +7,8 @@ pub const max_parts = 10_000
 // them until one change held up every other.
 pub const max_extents = 20_000
 
-// What one uploader's pieces may add up to, unless QUOTA_GIB says otherwise.
-pub const default_quota_gib = 1_024
+// What one uploader's pieces may add up to, unless QUOTA_MIB says otherwise.
+pub const default_quota_mib = 1 << 20
 pub const max_pieces_per_uploader = 1_000_000
 
 // A slice uses no quota of bytes, so these limit the memory that one uploader's rows take.

@@ -4,10 +4,10 @@
 import cores
 import settings
 import system
-import server/attachments
 import server/auth
 import server/config
 import server/http
+import server/jobs { Queue }
 import server/members
 import server/saved_state
 import ./abandoned
@@ -16,6 +16,7 @@ import ./downloads
 import ./finished
 import ./limits
 import ./parts
+import ./piece_files { Removals, Storage }
 import ./pieces
 import ./roles { Role }
 import ./sessions
@@ -28,6 +29,10 @@ const many_pieces = http.Options { cpu: 10s }
 fn add_routes(edit router: http.Router<Text>) {
   accounts.add_routes(edit router)
   router.health("/healthz", () => true)
+  router.background(() => {
+    Removals {}.run_calls(database, :one_peer, job => job.value.remove_files())
+  })
+
   router.with(many_pieces, group => {
     sessions.add_routes(edit group)
     parts.add_routes(edit group)
@@ -52,15 +57,14 @@ pub fn main() {
     logged_params: ["id"],
   }
 
-  quota_gib = settings.int("QUOTA_GIB", min: 1, max: 1 << 24) else limits.default_quota_gib
-  quotas = attachments.Options {
-    max_bytes_per_owner: quota_gib << 30,
-    max_files_per_owner: limits.max_pieces_per_uploader,
-  }
+  quota_mib = settings.int("QUOTA_MIB", min: 1, max: 1 << 34) else limits.default_quota_mib
+  data_folder = settings.path("DATA") else "data"
+  storage = Storage { folder: "{data_folder}/pieces", quota_bytes: quota_mib << 20 }
 
   // Check the settings first, since opening the data may upgrade it, and that can't be undone.
   http_config.validate(host)
-  with saved_state.Store = database.open(saved_state.Options { files: quotas }) {
+  with saved_state.Store = database.open(), settings.Given = settings.give(storage) {
+    piece_files.remove_strays(id => database.state().pieces.has(id))
     members.add_admin_from_env("OWNER_NAME", "OWNER_PASSWORD", database, role: Role.owner.level)
     cores.each(config.core_count(port), _ => {
       http.serve(

@@ -1,6 +1,6 @@
 // The routes that send a session's parts, and list them.
+import error
 import json { Json }
-import server/attachments
 import server/http { Request, Response }
 import server/rules
 import server/verbs { Verbs }
@@ -8,6 +8,7 @@ import ./access
 import ./extents
 import ./limits
 import ./paging { Page, Wanted }
+import ./piece_files { Saved }
 import ./roles { Uploader }
 import ./state { database, Part, PartNumber, Slice }
 
@@ -47,29 +48,57 @@ fn upload(
   id: Str,
   number: PartNumber,
 ) {
-  mark_used(uploader, id)
-  attachments.receive(
-    request,
-    rules.caller(uploader.caller),
-    database.upload_folder(),
-    limits.max_part_bytes,
-    edit out,
-    database,
-    // This runs before the body is read, and again in the change that saves it.
-    (state, tx) => access.own_session(state, tx.user_id, id).owner,
-    (state, tx, stored) => {
-      part = state.add_upload(edit tx, id, number, stored) catch refusal { fail refusal.error() }
-      http.json_of(200, view(number, part))
-    },
-  )
+  quota = piece_files.storage().quota_bytes
+  if request.header("content-length")?.to_int() is some(size) and size > quota { fail over_quota() }
+
+  // A part may take hours to arrive, and a session that was idle before it mustn't look abandoned
+  // all that time.
+  piece = database.change(rules.caller(uploader.caller), (state, tx) => {
+    _ = access.own_session(state, tx.user_id, id)
+    state.mark_used(id, tx.now)
+    tx.new_id()
+  })
+
+  stored = piece_files.save(piece, () => out.next_chunk(request))
+  response = record(uploader, request, id, number, stored, quota) catch failure {
+    // If the change may have been saved, the file has to stay. The next start sorts that out.
+    if failure.had_no_effect() { discard(piece) }
+    fail failure
+  }
+
+  if stored.size == 0 { discard(piece) }
+  out.send(response)
 }
 
-// A part may take hours to arrive, and a session that was idle before it mustn't look abandoned
-// all that time. This leaves any refusal to the upload, which may be a repeat that gets none.
-fn mark_used(uploader: Uploader, id: Str) {
-  database.change(rules.caller(uploader.caller), (state, tx) => {
-    if access.owns_session(state, tx.user_id, id) { state.mark_used(id, tx.now) }
+fn record(
+  uploader: Uploader,
+  request: Request,
+  id: Str,
+  number: PartNumber,
+  stored: Saved,
+  quota: Size,
+) -> Response {
+  // A streamed body can't be compared with an earlier one, so each upload is a new attempt.
+  database.write(request, rules.caller(uploader.caller).ignore_idempotency_key(), (state, tx) => {
+    // The session may have been completed or dropped while the part arrived.
+    _ = access.own_session(state, tx.user_id, id)
+    part = state.add_upload(edit tx, id, number, stored) catch refusal { fail refusal.error() }
+
+    // This comes last, since the attempt that was replaced may have freed some of the quota.
+    if state.pieces.sum_by(it => it.uploader_bytes, tx.user_id) > quota { fail over_quota() }
+    http.json_of(200, view(number, part))
   })
+}
+
+fn over_quota() -> error.Error {
+  error.forbidden("you have no room for this part", code: "over_quota")
+}
+
+// Removes a file that didn't become a piece. The client's answer doesn't depend on that.
+fn discard(piece: Str) {
+  as_cleanup(() => piece_files.remove([piece])) catch failure {
+    Log.line("a stray file stays until the next start: {failure}")
+  }
 }
 
 fn borrow(

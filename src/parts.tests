@@ -1,5 +1,6 @@
 import server/scenarios {
-  TestClient, becomes_true, close, count_files_containing, power_loss, start, write,
+  TestClient, becomes_true, close, count_files_containing, kill, power_loss, set_disk_fault, start,
+  write,
 }
 import ./scene { open_session, send_part, uploader, with_server }
 
@@ -73,18 +74,53 @@ test "a part needs a number in range, and a session of the sender's" {
 
 test "a part that's larger than the quota is refused before it's sent" {
   with_server(() => {
-    start(["QUOTA_GIB=1"])
+    start(["QUOTA_MIB=1"])
     ann = uploader("ann")
-    refused = write("ann", part_head(ann, open_session(ann), (1 << 30) + 1), 2s)[0]
+    refused = write("ann", part_head(ann, open_session(ann), (1 << 20) + 1), 2s)[0]
     expect refused.status() == 403 and refused.text_at("error") == "over_quota"
   })
 }
 
-test "a part that's sent again under its idempotency key stays the same attempt" {
+test "a part that's sent again is a new attempt, even under one idempotency key" {
   with_server(() => {
     ann = uploader("ann")
     (id, keyed) = (open_session(ann), ann.with_header("idempotency-key", "k"))
-    expect send_part(keyed, id, 1, "abc") == send_part(keyed, id, 1, "abc")
-    expect keyed.put("/sessions/{id}/parts/2", "abc", :text).status() == 409
+    expect send_part(keyed, id, 1, "abc") != send_part(keyed, id, 1, "abc")
+  })
+}
+
+test "a crash in the middle of a part leaves nothing on the disk" {
+  with_server(() => {
+    ann = uploader("ann")
+    half = "only half".repeat(30_000)
+    _ = write("ann", part_head(ann, open_session(ann), half.size * 2) + half, 2s)
+    expect count_files_containing("only half") == 1
+    kill()
+    start([])
+    expect count_files_containing("only half") == 0
+  })
+}
+
+test "a full disk refuses a part, and keeps the attempt before it" {
+  with_server(() => {
+    ann = uploader("ann")
+    id = open_session(ann)
+    earlier = send_part(ann, id, 1, "the first try")
+    set_disk_fault(:full)
+    expect ann.put("/sessions/{id}/parts/1", "the second try", :text).status() == 507
+    set_disk_fault(:ok)
+    expect ann.get("/sessions/{id}/parts").text_at("items.0.attempt") == earlier
+    expect count_files_containing("the first try") == 1
+  })
+}
+
+test "an uploader at their quota can replace a part, but not add one" {
+  with_server(() => {
+    start(["QUOTA_MIB=1"])
+    ann = uploader("ann")
+    id = open_session(ann)
+    for letter in ["a", "b"] { _ = send_part(ann, id, 1, letter.repeat(1 << 20)) }
+    expect ann.put("/sessions/{id}/parts/2", "too much", :text).text_at("error") == "over_quota"
+    expect count_files_containing("too much") == 0
   })
 }

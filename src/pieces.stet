@@ -30,8 +30,8 @@ data PieceView is Json {
 fn view(state: State, id: Str, piece: Piece) -> PieceView {
   PieceView {
     id,
-    size: piece.size(),
-    sha256: piece.stored.sha256,
+    size: piece.size,
+    sha256: piece.sha256,
     uploader: piece.uploader,
     stored_at: piece.stored_at,
     files: state.files.count_by(it => it.piece, id),

@@ -5,11 +5,11 @@
 part state_rules, state_terms
 
 import json { Json }
-import server/attachments
 import server/saved_state { Tx }
 import server/store
 import ./extents { Extent }
 import ./limits
+import ./piece_files { Freed, Removals, Saved }
 import ./refusal { Refusal }
 import ./roles { Role }
 
@@ -36,10 +36,16 @@ pub Listed is Json
 // A finished file, which keeps the id of its session.
 pub data File { owner: Text, name: FileName, finished_at: Moment, extents: List<Extent> }
 
-// The library deletes the bytes from the disk once no row holds `stored`.
-pub data Piece { stored: attachments.File, uploader: Text, stored_at: Moment }
+// An uploaded body, whose bytes are in piece_files.stet's folder.
+pub data Piece { size: Size, sha256: Text, uploader: Text, stored_at: Moment }
 
-pub fn Piece.size(self) -> Int { @stored.blob.size }
+pub data PieceIndexes { uploader_bytes: store.Index<Text> }
+
+pub PieceIndexes is store.Indexes<Text, Piece> {
+  fn add_keys(edit self, _id: Text, piece: Piece) {
+    @uploader_bytes.add_amount(piece.uploader, piece.size)
+  }
+}
 
 pub data SessionIndexes { owner: store.Index<Text>, last_used_at: store.Index<Moment> }
 
@@ -101,7 +107,7 @@ pub type State {
   // A part's key is its session's id and its number.
   pub readonly parts: store.Table<(Text, Int), Part, store.InMemory, PartIndexes> = store.Table(),
   pub readonly files: store.Table<Text, File, store.InMemory, FileIndexes> = store.Table(),
-  pub readonly pieces: store.Table<Text, Piece> = store.Table(),
+  pub readonly pieces: store.Table<Text, Piece, store.InMemory, PieceIndexes> = store.Table(),
 }
 
 pub State is store.Tables
@@ -121,28 +127,34 @@ pub fn State.add_upload(
   edit tx: Tx,
   session_id: Str,
   number: PartNumber,
-  stored: attachments.File,
+  stored: Saved,
 ) -> Part {
   claim if succeeds {
     @parts.row((session_id, number)) is some(saved) and identical(saved, result)
   }
 
-  claim if succeeds and stored.blob.size == 0 { result.extents.is_empty() }
-  claim if succeeds and stored.blob.size > 0 {
+  claim if succeeds and stored.size == 0 { result.extents.is_empty() }
+  claim if succeeds and stored.size > 0 {
     result.extents is [whole]
       and whole.from == 0
-      and whole.upto == stored.blob.size
-      and @pieces.row(whole.piece) is some(piece)
-      and identical(piece.stored, stored)
+      and whole.upto == stored.size
+      and whole.piece == stored.piece
+      and @pieces.row(whole.piece)?.size == stored.size
   }
 
   var part = Part { attempt: tx.new_id(), extents: [], sha256: stored.sha256 }
 
   // An empty part needs no piece.
-  if stored.blob.size > 0 {
-    piece = tx.new_id()
-    @pieces.insert(piece, Piece { stored, uploader: tx.user_id, stored_at: tx.now })
-    part.extents.push(Extent { piece, from: 0, upto: stored.blob.size })
+  if stored.size > 0 {
+    piece = Piece {
+      size: stored.size,
+      sha256: stored.sha256,
+      uploader: tx.user_id,
+      stored_at: tx.now,
+    }
+
+    @pieces.insert(stored.piece, piece)
+    part.extents.push(Extent { piece: stored.piece, from: 0, upto: stored.size })
   }
 
   @put_part(session_id, number, part, tx.now)

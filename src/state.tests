@@ -9,7 +9,7 @@ const session = Session {
 }
 
 fn piece_of(text: Str) -> Piece {
-  Piece { stored: attachments.fake_file(text), uploader: "ann", stored_at: Moment.epoch() }
+  Piece { size: text.size, sha256: text, uploader: "ann", stored_at: Moment.epoch() }
 }
 
 fn part_of(piece: Str, upto: Size) -> Part {

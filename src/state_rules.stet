@@ -3,9 +3,27 @@
 // proof can't see, such as a route's role, an upload's check or the rows that were saved earlier.
 part of state
 
+import server/jobs { Queue }
+
 pub State is saved_state.Stored {
   keeps_members = true
-  keeps_files = true
+  keeps_jobs = true
+
+  // However a piece is freed, the same change queues the removal of its file.
+  fn add_to_change(before: State, edit after: State, edit tx: Tx) {
+    var freed = List<Text>()
+    _ = after.pieces.all_changes(before.pieces, (id, _, new_row) => {
+      if new_row is none { freed.push(id) }
+      true
+    })
+
+    for batch in freed.chunks(500) {
+      Removals {}.add(edit tx, tx.user_id, Freed { pieces: batch })
+    }
+
+    // Freeing pieces is the way out of a full disk, so the jobs' own rows mustn't prevent it.
+    if after.pieces.size() < before.pieces.size() { tx.allow_when_full() }
+  }
 
   fn rules(before: State, after: State, edit tx: Tx) {
     // A new table won't compile until it's listed here.
@@ -83,7 +101,7 @@ pub State is saved_state.Stored {
       and files.all_old_rows(before.files, file => not after.wastes_any(file.extents))
     tx.guard_rule("a piece that isn't needed is freed", unneeded_are_freed)
 
-    // A request may break these two, so they have messages, which it gets with a 409.
+    // A request may break these three, so they have messages, which it gets with a 409.
     open_sessions = sessions.count_by(it => it.owner, tx.user_id)
     tx.guard_rule(
       "an uploader's sessions are limited",
@@ -96,12 +114,18 @@ pub State is saved_state.Stored {
       after.extents_held_by(tx.user_id) <= limits.max_extents_per_uploader,
       message: "Your sessions and files have too many extents.",
     )
+
+    tx.guard_rule(
+      "an uploader's pieces are limited",
+      pieces.count_by(it => it.uploader_bytes, tx.user_id) <= limits.max_pieces_per_uploader,
+      message: "Too many of the stored pieces are yours.",
+    )
   }
 }
 
 fn State.stores_all(self, extents: [Extent]) -> Bool {
   extents.all(extent => {
-    @pieces.get(extent.piece) is some(piece) and extent.upto <= piece.size()
+    @pieces.get(extent.piece) is some(piece) and extent.upto <= piece.size
   })
 }
 

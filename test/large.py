@@ -121,7 +121,15 @@ def a_large_part_is_borrowed_without_a_copy():
         time.sleep(0.2)
 
 
-def store_most_parts(numbers):
+def a_damaged_piece_is_never_sent_as_whole():
+    file, _ = store_numbers([1, 2])
+    piece = call(200, "GET", "/admin/pieces")["items"][0]["id"]
+    os.truncate(f"data/pieces/{piece}", 1)
+    call(500, "GET", f"/files/{file}/content")
+    call(204, "DELETE", f"/files/{file}")
+
+
+def store_numbers(numbers):
     """Returns a file with a part for each of the numbers, and its bytes."""
     session, bodies = open_session(), [b"%d," % number for number in numbers]
     with ThreadPoolExecutor(16) as pool:
@@ -133,7 +141,7 @@ def store_most_parts(numbers):
 
 def the_most_parts_and_extents_survive_a_kill():
     global server
-    sources = [store_most_parts(range(10_000)), store_most_parts(range(10_000, 20_000))]
+    sources = [store_numbers(range(10_000)), store_numbers(range(10_000, 20_000))]
     joined = join_slices([(file, 1, len(body) - 1) for file, body in sources])
     expected = b"".join(body[1:] for _, body in sources)
     for file, _ in sources:
@@ -157,6 +165,7 @@ server = start()
 try:
     token = call(200, "POST", "/login", LOGIN)["token"]
     a_large_part_is_borrowed_without_a_copy()
+    a_damaged_piece_is_never_sent_as_whole()
     the_most_parts_and_extents_survive_a_kill()
     server.terminate()
     assert server.wait(60) == 0, "the server didn't stop cleanly"

@@ -1,0 +1,74 @@
+// The pieces' bytes, in a file for each that's named by its id. A file is synced before the change
+// that adds its piece, and removed only after the change that frees it. So a crash can leave a file
+// without a piece, but never a piece without its file.
+import codec
+import error
+import file_details
+import io
+import json { Json }
+import settings
+import sha256 { Sha256 }
+import server/jobs
+import ./extents { Extent }
+
+// main provides this.
+pub data Storage { folder: Path, quota_bytes: Size }
+
+pub fn storage() -> Frozen<Storage> { settings.Given<Storage>.get() }
+
+fn path_of(piece: Str) -> Path { "{storage().folder}/{piece}" }
+
+// A file that's safely on the disk.
+pub data Saved { piece: Text, size: Size, sha256: Text }
+
+// Saves the chunks that `source` returns. If it fails, no file appears.
+pub fn save(piece: Str, source: fn() -> List<u8>? fails error.Error) -> Saved {
+  var hash = Sha256.new()
+  io.save_with(path_of(piece), add => {
+    while source() is some(chunk) {
+      hash.add(chunk)
+      add(chunk)
+    }
+  })
+
+  Saved { piece, size: hash.size(), sha256: codec.hex(hash.digest()) }
+}
+
+// Passes the extent's bytes to `add`, a chunk at a time.
+pub fn read(extent: Extent, add: fn([u8]) fails error.Error) {
+  file = file_details.open_yielding(path_of(extent.piece))
+
+  // Otherwise the next extent's bytes would be sent in place of the missing ones.
+  if file.size() < extent.upto {
+    fail error.other("the piece {extent.piece} has been cut short")
+  }
+
+  file.read_with(extent.from, extent.size(), chunk => add(chunk))
+}
+
+pub fn remove(pieces: [Text]) {
+  for piece in pieces { io.remove(path_of(piece), durable: false) }
+  io.sync(storage().folder)
+}
+
+// Removes whatever a crash left behind. It would take a part that's still arriving for a stray, so
+// call it only before the server starts.
+pub fn remove_strays(is_piece: fn(Str) -> Bool) {
+  io.make_folders(storage().folder)
+  remove(io.list_names(storage().folder).filter(name => not is_piece(name)))
+}
+
+// Pieces that a change has freed, and whose files are still to be removed.
+pub data Freed { pieces: List<Text> }
+pub Freed is Json { is_saved = true }
+
+pub fn Freed.remove_files(self) {
+  remove(@pieces) catch failure { fail failure.error() }
+}
+
+pub data Removals {}
+
+pub Removals is jobs.Queue {
+  name = "removals"
+  Value = Freed
+}
