@@ -9,6 +9,8 @@
   expires by itself.
 - **What becomes of a piece that nothing needs?** It is freed at once. So the administrators' list
   has just the pieces that are still needed, and says what needs each.
+- **What should a start do with pieces that its store doesn't know?** Refuse to serve, and leave them
+  for the operator. That goes for an older backup's store too, and not just a missing one.
 
 ## What must always hold
 1. A finished file is exactly the listed parts, in order, byte for byte, and never changes.
@@ -21,6 +23,7 @@
    my file.
 7. Clearing abandoned sessions never takes one that was used more recently than the administrator
    said, and never touches a finished file.
+8. A start that finds pieces but not their store destroys none of them, and nor does a later one.
 
 ## Other rules that a user would notice
 - A part's latest attempt is the last one to finish arriving, even if it began first or has the
@@ -42,3 +45,8 @@
 - An administrator chooses a new member's first password, and so could sign in as them until they
   change it.
 - Parts that are still arriving take disk space, but count against no quota until they're saved.
+- A file in pieces/ with no row is the store's own stray if its id was made between the store's
+  first upload and its latest, or if its name isn't an id. So two stores that took uploads over the
+  same period can't tell each other's pieces from strays.
+- A stray that was left by a release from before that rule may stop the first start after the
+  upgrade, until it's moved away.

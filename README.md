@@ -43,7 +43,10 @@ api /admin/members --json '{"name":"ann","password":"her first password","role":
 ```
 
 The pieces' bytes are in the data folder's pieces/, outside the store, so a backup has to copy that
-folder too.
+folder too. A start removes the files that a crash left there. But if it finds a piece that the
+store doesn't know, as when the store is missing or comes from an older backup, it removes nothing
+and exits with 1. Its message names the first and the last such file. Put the right store's files
+back, over any that the refused start made, or move those pieces out of the folder.
 
 ## Routes
 The roles are `reader`, `uploader`, `admin` and `owner`, and each may do what those before it may.

@@ -3,7 +3,8 @@
 import tasks
 import server/scenarios { power_loss, start, wait }
 import ./scene {
-  content, finish, open_session, owner, send_part, store_file, store_slice, with_server,
+  content, finish, open_session, owner, pieces_on_disk, send_part, store_file, store_slice,
+  with_server,
 }
 
 with scenarios
@@ -27,6 +28,7 @@ test "whatever fails, a part is its old attempt or all of its new one" {
     start([])
     expect content(olga, id)
       == if latest == earlier { "the earlier attempt" } else { "the later attempt" }
+    expect pieces_on_disk().values() == [content(olga, id)]
   })
 }
 

@@ -21,6 +21,7 @@ import ./pieces
 import ./roles { Role }
 import ./sessions
 import ./state { database }
+import ./sweep
 
 // One request may free or open 20,000 pieces. That can take over a second, so under the default
 // limit the server could finish a file and then be unable to delete it.
@@ -64,7 +65,7 @@ pub fn main() {
   // Check the settings first, since opening the data may upgrade it, and that can't be undone.
   http_config.validate(host)
   with saved_state.Store = database.open(), settings.Given = settings.give(storage) {
-    piece_files.remove_strays(id => database.state().pieces.has(id))
+    sweep.remove_strays(database.state())
     members.add_admin_from_env("OWNER_NAME", "OWNER_PASSWORD", database, role: Role.owner.level)
     cores.each(config.core_count(port), _ => {
       http.serve(

@@ -51,12 +51,9 @@ fn upload(
   quota = piece_files.storage().quota_bytes
   if request.header("content-length")?.to_int() is some(size) and size > quota { fail over_quota() }
 
-  // A part may take hours to arrive, and a session that was idle before it mustn't look abandoned
-  // all that time.
   piece = database.change(rules.caller(uploader.caller), (state, tx) => {
     _ = access.own_session(state, tx.user_id, id)
-    state.mark_used(id, tx.now)
-    tx.new_id()
+    state.begin_upload(edit tx, id)
   })
 
   stored = piece_files.save(piece, () => out.next_chunk(request))

@@ -51,11 +51,10 @@ pub fn remove(pieces: [Text]) {
   io.sync(storage().folder)
 }
 
-// Removes whatever a crash left behind. It would take a part that's still arriving for a stray, so
-// call it only before the server starts.
-pub fn remove_strays(is_piece: fn(Str) -> Bool) {
+// Lists the folder in order, and makes it first if it's missing.
+pub fn names() -> List<Text> {
   io.make_folders(storage().folder)
-  remove(io.list_names(storage().folder).filter(name => not is_piece(name)))
+  io.list_names(storage().folder)
 }
 
 // Pieces that a change has freed, and whose files are still to be removed.

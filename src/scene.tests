@@ -1,6 +1,6 @@
 // Steps that the scenes share. A scene runs the real server on a simulated network, disk and clock.
 import json
-import server/scenarios { Reply, TestClient, anonymous, as_user }
+import server/scenarios { Reply, TestClient, anonymous, as_user, main_host }
 import ./main
 
 pub fn with_server(scene: fn()) {
@@ -81,4 +81,16 @@ pub fn content(client: TestClient, file: Str) -> Text {
   reply = client.get("/files/{file}/content")
   expect reply.status() == 200
   reply.body
+}
+
+// The name and the contents of each file in the pieces' folder.
+pub fn pieces_on_disk() -> Map<Text, Text> {
+  main_host().edit_disk(disk => {
+    var found = Map<Text, Text>()
+    for path, bytes in disk.files {
+      if path.strip_prefix("data/pieces/") is some(name) { found[name] = bytes.utf8_lossy() }
+    }
+
+    found
+  })
 }

@@ -8,6 +8,7 @@ import json { Json }
 import server/saved_state { Tx }
 import server/store
 import ./extents { Extent }
+import ./id_span { IdSpan }
 import ./limits
 import ./piece_files { Freed, Removals, Saved }
 import ./refusal { Refusal }
@@ -108,6 +109,8 @@ pub type State {
   pub readonly parts: store.Table<(Text, Int), Part, store.InMemory, PartIndexes> = store.Table(),
   pub readonly files: store.Table<Text, File, store.InMemory, FileIndexes> = store.Table(),
   pub readonly pieces: store.Table<Text, Piece, store.InMemory, PieceIndexes> = store.Table(),
+  // Any file that this store leaves in the pieces' folder without a row has its id in this span.
+  pub readonly piece_ids: IdSpan = :empty,
 }
 
 pub State is store.Tables
@@ -119,6 +122,18 @@ pub fn State.open_session(edit self, edit tx: Tx, name: FileName) -> Text {
   id = tx.new_id()
   @sessions.insert(id, Session { owner: tx.user_id, name, opened_at: tx.now, last_used_at: tx.now })
   id
+}
+
+// Returns the id for a body that's about to arrive. Save this change before the body's file.
+pub fn State.begin_upload(edit self, edit tx: Tx, session_id: Str) -> Text {
+  claim @piece_ids.has(result)
+
+  // A part may take hours to arrive, and a session that was idle before it mustn't look abandoned
+  // all that time.
+  @mark_used(session_id, tx.now)
+  piece = tx.new_id()
+  @piece_ids.widen_to(piece)
+  piece
 }
 
 // Makes an uploaded body the latest attempt at a part of an open session.
@@ -201,7 +216,7 @@ fn State.put_part(edit self, session_id: Str, number: PartNumber, part: Part, no
   @mark_used(session_id, now)
 }
 
-pub fn State.mark_used(edit self, session_id: Str, now: Moment) {
+fn State.mark_used(edit self, session_id: Str, now: Moment) {
   _ = @sessions.update(session_id, session => { session.last_used_at = now })
 }
 

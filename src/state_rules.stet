@@ -17,6 +17,9 @@ pub State is saved_state.Stored {
       true
     })
 
+    // A piece that was saved before the store had `piece_ids` isn't in that span yet.
+    for id in freed { after.piece_ids.widen_to(id) }
+
     for batch in freed.chunks(500) {
       Removals {}.add(edit tx, tx.user_id, Freed { pieces: batch })
     }
@@ -27,7 +30,7 @@ pub State is saved_state.Stored {
 
   fn rules(before: State, after: State, edit tx: Tx) {
     // A new table won't compile until it's listed here.
-    State { sessions, parts, files, pieces } = after
+    State { sessions, parts, files, pieces, piece_ids: _ } = after
 
     is_admin = tx.role >= Role.admin.level
     own_sessions = sessions.all_changes(before.sessions, (_, old_row, new_row) => {

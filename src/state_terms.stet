@@ -44,3 +44,6 @@ spec fn State.keeps_needed_pieces(self, earlier: State) -> Bool {
     if @needs(piece) { identical(@pieces.row(piece), earlier.pieces.row(piece)) }
   }
 }
+
+// No change has been made to it.
+pub spec fn State.is_new(self) -> Bool { identical(self, State {}) }

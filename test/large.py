@@ -16,13 +16,13 @@ from concurrent.futures import ThreadPoolExecutor
 MIB = 1 << 20
 PART_MIB = int(os.environ.get("PART_MIB", 64))
 LOGIN = {"name": "olga", "password": "a long password"}
+SETTINGS = {**os.environ, "OWNER_NAME": LOGIN["name"], "OWNER_PASSWORD": LOGIN["password"]}
 token = None
 
 
 def start():
-    settings = {**os.environ, "OWNER_NAME": LOGIN["name"], "OWNER_PASSWORD": LOGIN["password"]}
     with open("server.log", "a") as log:
-        server = subprocess.Popen([os.environ["PROGRAM"]], env=settings, stdout=subprocess.PIPE, stderr=log)
+        server = subprocess.Popen([os.environ["PROGRAM"]], env=SETTINGS, stdout=subprocess.PIPE, stderr=log)
     assert server.stdout.readline(), "the server didn't start"
     return server
 
@@ -139,6 +139,20 @@ def store_numbers(numbers):
     return complete(session, parts), b"".join(bodies)
 
 
+def starts_without_the_store_are_refused():
+    """Moves the store's files aside for two starts, as happens halfway through a restore."""
+    pieces = set(os.listdir("data/pieces"))
+    store = [name for name in os.listdir("data") if name != "pieces"]
+    for name in store:
+        os.renames(f"data/{name}", f"aside/{name}")
+    for _ in range(2):
+        refused = subprocess.run([os.environ["PROGRAM"]], env=SETTINGS, capture_output=True, timeout=60)
+        assert refused.returncode == 1 and b"Restore the store" in refused.stderr, refused
+        assert set(os.listdir("data/pieces")) == pieces
+    for name in store:
+        os.replace(f"aside/{name}", f"data/{name}")
+
+
 def the_most_parts_and_extents_survive_a_kill():
     global server
     sources = [store_numbers(range(10_000)), store_numbers(range(10_000, 20_000))]
@@ -149,6 +163,7 @@ def the_most_parts_and_extents_survive_a_kill():
 
     server.kill()
     server.wait()
+    starts_without_the_store_are_refused()
     server = start()
     assert b"".join(download(joined)) == expected
     assert len(call(200, "GET", "/admin/pieces?limit=1000")["items"]) == 1000

@@ -1,0 +1,59 @@
+// The sweep at the start, which removes the files that a crash left in the pieces' folder.
+//
+// That the store has no row for a file doesn't make it a stray, since the store may be missing, or
+// older than the folder, as it is halfway through a restore. So the store remembers the span of ids
+// that it has given to files, and a piece from outside that span stops the start.
+import ./piece_files
+import ./state { State }
+
+// The folder has pieces that can't have come from this store.
+pub data UnknownPieces { count: Int, first: Text, last: Text }
+
+pub UnknownPieces is Shown {
+  fn text(self) -> LogLine {
+    "the store doesn't know {@count} of the files in pieces/, from {@first} to {@last}. Restore the store that goes with them, or move them out of that folder"
+  }
+}
+
+// It would take a part that's still arriving for a stray, so call it only before the server starts.
+pub fn remove_strays(state: State) {
+  claim before piece_files.remove(removed) {
+    every name in removed {
+      state.pieces.row(name) is none and not is_unknown(state, name)
+    }
+  }
+
+  claim before piece_files.remove(_) {
+    last piece_files.names() returned names and every name in names { not is_unknown(state, name) }
+  }
+
+  piece_files.remove(strays(state, piece_files.names()))
+}
+
+fn strays(state: State, names: [Text]) -> List<Text> {
+  claim fails == any name in names { is_unknown(state, name) }
+  claim if succeeds {
+    every name: Text {
+      result.has(name) == (names.has(name) and state.pieces.row(name) is none)
+    }
+  }
+
+  // A store that was made just now, or by a start that was refused, takes no piece for a stray.
+  claim if state.is_new() and names.any(name => is_id(name)) { fails }
+
+  unknown = names.filter(name => is_unknown(state, name))
+  if unknown.first() is some(first) and unknown.last() is some(last) {
+    fail UnknownPieces { count: unknown.size, first, last }
+  }
+
+  names.filter(name => not state.pieces.has(name))
+}
+
+fn is_unknown(state: State, name: Str) -> Bool {
+  is_id(name) and not state.pieces.has(name) and not state.piece_ids.has(name)
+}
+
+// A body that's still being written has another kind of name, and is no store's piece.
+fn is_id(name: Str) -> Bool {
+  name.size == 32 and name.bytes.all(byte => byte is '0'..='9' | 'a'..='f')
+}

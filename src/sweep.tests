@@ -1,0 +1,104 @@
+import server/scenarios {
+  becomes_true, kill, main_host, move_clock, remove_file, run_command, send_sigterm, start, day,
+  wait, write_file,
+}
+import ./scene { content, open_session, owner, pieces_on_disk, send_part, store_file, with_server }
+
+with scenarios
+
+// The paths and contents of the store's files.
+type StoreFiles = List<(Text, List<u8>)>
+
+fn stop_and_copy_store() -> StoreFiles {
+  send_sigterm()
+  copy_store()
+}
+
+fn copy_store() -> StoreFiles {
+  main_host().edit_disk(disk => disk.files.filter_map((path, bytes) => {
+    if path.starts_with("data/pieces/") { none } else { (copy path, copy bytes) }
+  }))
+}
+
+fn replace_store(files: StoreFiles) {
+  for (path, _) in copy_store() { remove_file(path) }
+  for (path, bytes) in files { write_file(path, bytes) }
+}
+
+// The second start finds whatever store the first one left.
+fn expect_starts_refused(unknown: Int) {
+  before = pieces_on_disk()
+  for _ in 0..2 {
+    refused = run_command("")
+    expect refused.exit_code == 1 and refused.stderr.contains("doesn't know {unknown} of the files")
+    expect pieces_on_disk() == before
+  }
+}
+
+test "pieces without their store stop every start, and are whole once it's back" {
+  with_server(() => {
+    olga = owner()
+    file = store_file(olga, ["abc", "def"])
+    _ = send_part(olga, open_session(olga), 1, "ghi")
+    moved_aside = stop_and_copy_store()
+    replace_store([])
+    expect_starts_refused(3)
+
+    for (path, bytes) in moved_aside { write_file(path, bytes) }
+    start([])
+    expect content(olga, file) == "abcdef" and pieces_on_disk().size == 3
+  })
+}
+
+test "a store from an older backup doesn't start until the newer pieces are moved away" {
+  with_server(() => {
+    olga = owner()
+    older = store_file(olga, ["older"])
+    backup = stop_and_copy_store()
+    start([])
+    _ = store_file(olga, ["newer"])
+    send_sigterm()
+    replace_store(backup)
+    expect_starts_refused(1)
+
+    for name, bytes in pieces_on_disk() {
+      if bytes == "newer" { remove_file("data/pieces/{name}") }
+    }
+
+    start([])
+    expect content(olga, older) == "older"
+  })
+}
+
+test "a store that has been used doesn't take an earlier store's pieces for its own strays" {
+  with_server(() => {
+    _ = store_file(owner(), ["restored"])
+    send_sigterm()
+    restored = pieces_on_disk()
+    replace_store([])
+    for name, _ in restored { remove_file("data/pieces/{name}") }
+
+    move_clock(day)
+    start([])
+    _ = store_file(owner(), ["new"])
+    send_sigterm()
+    for name, bytes in restored { write_file("data/pieces/{name}", bytes) }
+    expect_starts_refused(1)
+  })
+}
+
+test "a start removes this store's own strays, even if it has no pieces" {
+  with_server(() => {
+    olga = owner()
+    file = store_file(olga, ["abc"])
+    freed = pieces_on_disk()
+    expect olga.delete("/files/{file}").status() == 204
+    expect becomes_true(1m, () => pieces_on_disk().is_empty())
+    wait(5s)
+    kill()
+
+    for name, bytes in freed { write_file("data/pieces/{name}", bytes) }
+    start([])
+    expect pieces_on_disk().is_empty()
+  })
+}
