@@ -157,7 +157,8 @@ pub fn State.add_upload(
       and @pieces.row(whole.piece)?.size == stored.size
   }
 
-  var part = Part { attempt: tx.new_id(), extents: [], sha256: stored.sha256 }
+  attempt = @next_attempt(session_id, number, tx.new_id())
+  var part = Part { attempt, extents: [], sha256: stored.sha256 }
 
   // An empty part needs no piece.
   if stored.size > 0 {
@@ -200,9 +201,19 @@ pub fn State.add_slice(
   if slice.length > size - slice.offset { fail Refusal.slice_outside_source(size) }
 
   borrowed = extents.slice(source.extents, slice.offset, slice.offset + slice.length)
-  part = Part { attempt: tx.new_id(), extents: borrowed, sha256: none }
+  attempt = @next_attempt(session_id, number, tx.new_id())
+  part = Part { attempt, extents: borrowed, sha256: none }
   @put_part(session_id, number, part, tx.now)
   part
+}
+
+// A part's attempts sort in the order that they were saved, so none has an earlier one's id. The
+// store says that its ids always rise, but makes no claim of it, so this doesn't depend on that.
+fn State.next_attempt(self, session_id: Str, number: PartNumber, new_id: Str) -> Text {
+  claim if @parts.row((session_id, number)) is some(latest) { result > latest.attempt }
+
+  latest = @parts.read((session_id, number), part => part.attempt) else return new_id
+  if new_id > latest { new_id } else { latest + "0" }
 }
 
 fn State.put_part(edit self, session_id: Str, number: PartNumber, part: Part, now: Moment) {

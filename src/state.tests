@@ -63,6 +63,21 @@ test "only its owner changes a session's parts" {
   expect broken_rule("ann", state => state.parts.put(("unknown", 1), part_of("p", 4))) == rule
 }
 
+test "a part gives way only to a later attempt" {
+  rule = "a part gives way only to a later attempt"
+  (attempt, broken) = each(("b", ""), ("a", rule), ("0", rule))
+  expect broken_rule("ann", state => state.parts.put(("s", 1), Part { ..part_of("p", 3), attempt }))
+    == broken
+  expect broken_rule("ann", state => state.parts.remove(("s", 1))) == rule
+}
+
+test "an attempt's id is new even if the store's isn't" {
+  var state = State {}
+  state.parts.put(("s", 1), part_of("p", 4))
+  expect ["b", "a", "0"].map(id => state.next_attempt("s", 1, id)) == ["b", "a0", "a0"]
+  expect state.next_attempt("s", 2, "a") == "a"
+}
+
 test "only its owner makes a file, and only they or an admin delete it" {
   rule = "only its owner makes a file, and only they or an admin delete it"
   expect broken_rule("ann", state => state.delete_file("f")) == ""
@@ -97,7 +112,13 @@ test "a piece is kept just as long as it's needed" {
 
   rule = "a piece that isn't needed is freed"
   expect broken_rule("ann", state => state.pieces.put("r", piece_of("spare"))) == rule
-  expect broken_rule("ann", state => state.parts.remove(("s", 1))) == rule
+  expect broken_rule("ann", state => {
+    state.sessions.remove("s")
+    state.parts.remove(("s", 1))
+  }) == rule
+
+  replacement = Part { ..part_of("q", 4), attempt: "b" }
+  expect broken_rule("ann", state => state.parts.put(("s", 1), replacement)) == rule
   expect broken_rule("ann", state => state.files.remove("f")) == rule
 }
 

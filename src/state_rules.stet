@@ -57,6 +57,18 @@ pub State is saved_state.Stored {
 
     tx.guard_rule("a part belongs to an open session", parts_have_sessions and sessions_take_parts)
 
+    // If a part could be removed from an open session, its attempts could start again.
+    attempts_rise = parts.all_changes(before.parts, ((session_id, _), old_row, new_row) => {
+      match (old_row, new_row) {
+        (some(earlier), some(later)) => later.attempt > earlier.attempt
+        (some(_), none) => not sessions.has(session_id)
+        (none, _) => true
+      }
+    })
+
+    kept_attempts_rise = tx.keeps_rule("a part gives way only to a later attempt", attempts_rise)
+    proved require kept_attempts_rise
+
     own_files = files.all_changes(before.files, (id, old_row, new_row) => match (old_row, new_row) {
       (some(file), _) => file.owner == tx.user_id or is_admin
       (none, some(file)) =>
