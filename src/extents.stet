@@ -31,15 +31,25 @@ pub proof fn places_join(first: [Extent], second: [Extent]) {
   if second.size > 0 { places_join(first, second[..second.size - 1]) }
 }
 
+// How many of the extents hold some of the bytes from `from` up to but not including `upto`.
+pub spec fn overlapped(extents: [Extent], from: Int, upto: Int) -> Int {
+  if extents.is_empty() { return 0 }
+  earlier = extents[..extents.size - 1]
+  is_overlapped = max(from, places(earlier).size) < min(upto, places(extents).size)
+  overlapped(earlier, from, upto) + if is_overlapped { 1 } else { 0 }
+}
+
 // Returns the extents of the bytes from `from` up to but not including `upto`.
 pub fn slice(extents: [Extent], from: Size, upto: Size) -> List<Extent> {
   require from <= upto <= total_size(extents)
   claim places(result) == places(extents)[from..upto]
+  claim result.size == overlapped(extents, from, upto)
 
   var kept = List<Extent>(), start = 0
   for index, extent in extents {
     invariant start == places(extents[..index]).size
     invariant places(kept) == places(extents[..index])[min(from, start)..min(upto, start)]
+    invariant kept.size == overlapped(extents[..index], from, upto)
 
     (first, end) = (max(from - start, 0), min(upto - start, extent.size()))
     if first < end {

@@ -3,6 +3,7 @@ import error
 import json { Json }
 import server/http { Request, Response }
 import server/rules
+import server/saved_state
 import server/verbs { Verbs }
 import ./access
 import ./extents
@@ -105,6 +106,9 @@ fn borrow(
   number: PartNumber,
   slice: Slice,
 ) -> Response {
+  // It reads and writes no bytes but the store's own.
+  claim never uses files except [saved_state.Store]
+
   database.write(request, uploader.caller, (state, tx) => {
     _ = access.own_session(state, tx.user_id, id)
     part = state.add_slice(edit tx, id, number, slice) catch refusal { fail refusal.error() }

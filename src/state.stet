@@ -127,6 +127,8 @@ pub fn State.open_session(edit self, edit tx: Tx, name: FileName) -> Text {
 // Returns the id for a body that's about to arrive. Save this change before the body's file.
 pub fn State.begin_upload(edit self, edit tx: Tx, session_id: Str) -> Text {
   claim @piece_ids.has(result)
+  claim @records_use(old self, session_id, (old tx).now)
+  claim identical(self, State { ..old self, sessions: @sessions, piece_ids: @piece_ids })
 
   // A part may take hours to arrive, and a session that was idle before it mustn't look abandoned
   // all that time.
@@ -144,8 +146,12 @@ pub fn State.add_upload(
   number: PartNumber,
   stored: Saved,
 ) -> Part {
-  claim if succeeds {
-    @parts.row((session_id, number)) is some(saved) and identical(saved, result)
+  claim succeeds == (old self).has_room(session_id, number, 1)
+  claim if fails { identical(self, old self) }
+  claim if succeeds { @sets_just_one_part(old self, session_id, number, result) }
+  claim if succeeds { @records_use(old self, session_id, (old tx).now) }
+  claim every piece: Text {
+    if piece != stored.piece { @keeps_or_frees(old self, piece) }
   }
 
   claim if succeeds and stored.size == 0 { result.extents.is_empty() }
@@ -161,19 +167,21 @@ pub fn State.add_upload(
   var part = Part { attempt, extents: [], sha256: stored.sha256 }
 
   // An empty part needs no piece.
-  if stored.size > 0 {
-    piece = Piece {
-      size: stored.size,
-      sha256: stored.sha256,
-      uploader: tx.user_id,
-      stored_at: tx.now,
-    }
-
-    @pieces.insert(stored.piece, piece)
-    part.extents.push(Extent { piece: stored.piece, from: 0, upto: stored.size })
+  if stored.size == 0 {
+    @put_part(session_id, number, part, tx.now)
+    return part
   }
 
+  part.extents.push(Extent { piece: stored.piece, from: 0, upto: stored.size })
   @put_part(session_id, number, part, tx.now)
+  piece = Piece {
+    size: stored.size,
+    sha256: stored.sha256,
+    uploader: tx.user_id,
+    stored_at: tx.now,
+  }
+
+  @pieces.insert(stored.piece, piece)
   part
 }
 
@@ -186,9 +194,20 @@ pub fn State.add_slice(
   number: PartNumber,
   slice: Slice,
 ) -> Part {
-  claim if succeeds {
-    @parts.row((session_id, number)) is some(saved) and identical(saved, result)
-  }
+  claim succeeds
+    == ((old self).files.row(slice.file) is some(file)
+      and slice.offset + slice.length <= extents.places(file.extents).size
+      and (old self).has_room(
+        session_id,
+        number,
+        extents.overlapped(file.extents, slice.offset, slice.offset + slice.length),
+      ))
+  claim if fails { identical(self, old self) }
+  claim if succeeds { @sets_just_one_part(old self, session_id, number, result) }
+  claim if succeeds { @records_use(old self, session_id, (old tx).now) }
+
+  // A slice stores no piece.
+  claim every piece: Text { @keeps_or_frees(old self, piece) }
 
   claim if succeeds {
     (old self).files.row(slice.file) is some(file)
@@ -217,12 +236,14 @@ fn State.next_attempt(self, session_id: Str, number: PartNumber, new_id: Str) ->
 }
 
 fn State.put_part(edit self, session_id: Str, number: PartNumber, part: Part, now: Moment) {
-  replaced = @parts.get((session_id, number))
-  @parts.put((session_id, number), part)
-  if @parts.sum_by(it => it.session_extents, session_id) > limits.max_extents {
-    fail Refusal.too_many_extents
-  }
+  claim succeeds == (old self).has_room(session_id, number, part.extents.size)
 
+  replaced = @parts.get((session_id, number))
+  released = if replaced is some(earlier) { counted(earlier.extents) } else { 0 }
+  others = @parts.sum_by(it => it.session_extents, session_id) - released
+  if others + counted(part.extents) > limits.max_extents { fail Refusal.too_many_extents }
+
+  @parts.put((session_id, number), part)
   if replaced is some(earlier) { @free_unneeded_pieces(earlier.extents) }
   @mark_used(session_id, now)
 }
@@ -239,6 +260,10 @@ pub fn State.complete(edit self, id: Str, listing: [Listed], now: Moment) -> Fil
   claim if succeeds { @files.row(id) is some(saved) and identical(saved, result) }
   claim if succeeds {
     extents.places(result.extents) == (old self).listed_places(id, listing)
+  }
+
+  claim if succeeds {
+    @drops_just(old self, id) and @files.differs_only_at(old @files, id)
   }
 
   claim if fails { identical(self, old self) }
@@ -283,11 +308,7 @@ fn State.join(self, session_id: Str, listing: [Listed]) -> List<Extent> {
 
 // Removes a session and its parts.
 pub fn State.drop_session(edit self, id: Str) {
-  claim @sessions.row(id) is none and @sessions.differs_only_at(old @sessions, id)
-  claim every key: (Text, Int) {
-    if key.0 != id { identical(@parts.row(key), (old @parts).row(key)) }
-  }
-
+  claim @drops_just(old self, id)
   claim identical(@files, old @files)
   claim @keeps_needed_pieces(old self)
 

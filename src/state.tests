@@ -158,3 +158,28 @@ test "an uploader's sessions and files have at most a million extents" {
   expect broken_by_empty_parts(2) == ""
   expect broken_by_empty_parts(3) == "Your sessions and files have too many extents."
 }
+
+// The claims take the index's word for a session's count of extents.
+test "a session takes 20,000 extents, where an empty part is one and a replaced part is none" {
+  var state = State {}, tx = saved_state.fake_tx("ann", Moment.epoch())
+  extents = List.filled(20_000, Extent { piece: "p", from: 0, upto: 1 })
+  state.files.put("f", File { ..file_of("p", 1), extents })
+  for (id, number, length, fits) in [
+    ("other", 1, 20_000, true),
+    ("s", 1, 19_999, true),
+    ("s", 2, 2, false),
+    ("s", 2, 0, true),
+    ("s", 3, 0, false),
+    ("s", 2, 1, true),
+    ("s", 1, 20_000, false),
+    ("s", 1, 19_998, true),
+    ("s", 3, 0, true),
+  ] {
+    slice = Slice { file: "f", offset: 0, length }
+    if fits {
+      expect state.add_slice(edit tx, id, number, slice).extents.size == length
+    } else {
+      expect state.add_slice(edit tx, id, number, slice) fails :too_many_extents
+    }
+  }
+}

@@ -45,5 +45,56 @@ spec fn State.keeps_needed_pieces(self, earlier: State) -> Bool {
   }
 }
 
+// The piece is just as it was in `earlier`, or else it's gone and nothing needs it.
+spec fn State.keeps_or_frees(self, earlier: State, piece: Str) -> Bool {
+  identical(@pieces.row(piece), earlier.pieces.row(piece))
+    or (@pieces.row(piece) is none and not @needs(piece))
+}
+
+// The session would be within its limit if this part had `count` extents.
+spec fn State.has_room(self, session_id: Str, number: Int, count: Int) -> Bool {
+  own = if @parts.row((session_id, number)) is some(part) { max(part.extents.size, 1) } else { 0 }
+  @parts.sum_by(it => it.session_extents, session_id) - own + max(count, 1) <= limits.max_extents
+}
+
+// This part is a new attempt, and every other part and every file is as it was in `earlier`.
+spec fn State.sets_just_one_part(
+  self,
+  earlier: State,
+  session_id: Str,
+  number: Int,
+  part: Part,
+) -> Bool {
+  identical(@parts.row((session_id, number)), some(part))
+    and (if earlier.parts.row((session_id, number)) is some(replaced) {
+      part.attempt > replaced.attempt
+    })
+    and @parts.differs_only_at(earlier.parts, (session_id, number))
+    and identical(@files, earlier.files)
+}
+
+// The sessions are as they were in `earlier`, except that this one was last used `now`.
+spec fn State.records_use(self, earlier: State, id: Str, now: Moment) -> Bool {
+  @sessions.differs_only_at(earlier.sessions, id)
+    and if earlier.sessions.row(id) is some(session) {
+      identical(@sessions.row(id), some(Session { ..session, last_used_at: now }))
+    } else {
+      @sessions.row(id) is none
+    }
+}
+
+// This session and its parts are gone, and the others are as they were in `earlier`.
+spec fn State.drops_just(self, earlier: State, id: Str) -> Bool {
+  @sessions.row(id) is none
+    and @sessions.differs_only_at(earlier.sessions, id)
+    and every key: (Text, Int) {
+      if key.0 == id {
+        @parts.row(key) is none
+      } else {
+        identical(@parts.row(key), earlier.parts.row(key))
+      }
+    }
+}
+
 // No change has been made to it.
 pub spec fn State.is_new(self) -> Bool { identical(self, State {}) }
