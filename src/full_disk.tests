@@ -1,0 +1,83 @@
+// Removing things is the only way out of a full disk, so it has to work on one. These scenes use up
+// the disk's free bytes, since `set_disk_fault(:full)` would also refuse the store's own reserve.
+import server/scenarios { TestClient, becomes_true, main_host, power_loss, start }
+import ./scene {
+  content, logged_in, open_session, owner, pieces_on_disk, send_part, send_slice, store_file,
+  store_slice, uploader, with_server,
+}
+
+with scenarios
+
+const large = "x".repeat(2 << 20)
+
+// Leaves no room for a part, or for another row in the store's journal.
+fn fill_disk(client: TestClient, session_id: Str) {
+  main_host().edit_disk(disk => { disk.free_bytes = 0 })
+  new_session = "\{\"name\":\"{"n".repeat(255)}\"}"
+  var status = 201
+  while status == 201 { status = client.post("/sessions", new_session).status() }
+  expect status == 507
+  expect client.put("/sessions/{session_id}/parts/9", "no room", :text).status() == 507
+}
+
+fn expect_room_again(client: TestClient) {
+  expect becomes_true(1m, () => pieces_on_disk().is_empty())
+  file = store_file(client, ["room again"])
+  power_loss()
+  start([])
+  expect content(client, file) == "room again" and client.get("/files").int_at("items.size") == 1
+}
+
+test "deleting a file makes room on a full disk" {
+  with_server(() => {
+    ann = uploader("ann")
+    file = store_file(ann, [large])
+    fill_disk(ann, open_session(ann))
+    deleter = match each("as she is", "with a key", "after a restart") {
+      "as she is" => ann
+      "with a key" => ann.with_header("idempotency-key", "k")
+      else => {
+        power_loss()
+        start([])
+        logged_in("ann")
+      }
+    }
+
+    expect deleter.delete("/files/{file}").status() == 204
+    expect_room_again(ann)
+  })
+}
+
+test "dropping or clearing a session makes room on a full disk" {
+  with_server(() => {
+    (ann, olga) = (uploader("ann"), owner())
+    id = open_session(ann)
+    _ = send_part(ann, id, 1, large)
+    fill_disk(ann, id)
+    match each("drop", "admin's drop", "clear") {
+      "drop" => expect ann.delete("/sessions/{id}").status() == 204
+      "admin's drop" => expect olga.delete("/admin/sessions/{id}").status() == 204
+      else => expect olga.post("/admin/sessions/clear", `{"idle_seconds":0}`).status() == 200
+    }
+
+    expect_room_again(ann)
+    expect ann.get("/sessions/{id}").status() == 404
+  })
+}
+
+test "a full disk lets each borrower go, though only the last frees anything" {
+  with_server(() => {
+    ann = uploader("ann")
+    source = store_file(ann, [large])
+    (borrower, id) = (store_slice(ann, source, 0, 3), open_session(ann))
+    expect send_slice(ann, id, 1, source, 0, 1).status() == 200
+    fill_disk(ann, id)
+
+    expect ann.with_header("idempotency-key", each("", "k")).delete("/files/{source}").status()
+      == 204
+    expect ann.delete("/sessions/{id}").status() == 204
+    expect content(ann, borrower) == "xxx"
+    expect ann.delete("/files/{borrower}").status() == 204
+    expect_room_again(ann)
+  })
+}
