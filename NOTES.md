@@ -24,6 +24,7 @@
 7. Clearing abandoned sessions never takes one that was used more recently than the administrator
    said, and never touches a finished file.
 8. A start that finds pieces but not their store destroys none of them, and nor does a later one.
+9. A file can be deleted, and a session dropped, on a full disk, and that makes room again.
 
 ## Other rules that a user would notice
 - A part's latest attempt is the last one to finish arriving, even if it began first or has the
@@ -50,3 +51,6 @@
   same period can't tell each other's pieces from strays.
 - A stray that was left by a release from before that rule may stop the first start after the
   upgrade, until it's moved away.
+- On a full disk, removals are saved in the store's reserve of about 1.3 MB. The largest takes most
+  of that, so it can get 507 once other changes, such as an administrator's, have drawn on it.
+  Removing something with fewer pieces first makes room.

@@ -68,6 +68,8 @@ test "whatever fails as a file is deleted, its borrower stays whole" {
     expect content(olga, borrower) == "bcde"
     if olga.get("/files/{source}").status() == 200 {
       expect deleted.end is not :status(204) and content(olga, source) == "abcdefghi"
+    } else {
+      expect pieces_on_disk().values().sorted() == ["abc", "def"]
     }
   })
 }

@@ -1,9 +1,16 @@
 // Removing things is the only way out of a full disk, so it has to work on one. These scenes use up
 // the disk's free bytes, since `set_disk_fault(:full)` would also refuse the store's own reserve.
-import server/scenarios { TestClient, becomes_true, main_host, power_loss, start }
+import server/rules
+import server/saved_state { Tx }
+import server/scenarios {
+  TestClient, becomes_true, main_host, power_loss, run_command, send_sigterm, start, write_file,
+}
+import ./main
+import ./piece_files { Saved }
+import ./state { database, Listed, Slice, State }
 import ./scene {
-  content, logged_in, open_session, owner, pieces_on_disk, send_part, send_slice, store_file,
-  store_slice, uploader, with_server,
+  owner_settings, content, logged_in, open_session, owner, pieces_on_disk, send_part, send_slice,
+  store_file, store_slice, uploader, with_server,
 }
 
 with scenarios
@@ -12,10 +19,14 @@ const large = "x".repeat(2 << 20)
 
 // Leaves no room for a part, or for another row in the store's journal.
 fn fill_disk(client: TestClient, session_id: Str) {
-  main_host().edit_disk(disk => { disk.free_bytes = 0 })
   new_session = "\{\"name\":\"{"n".repeat(255)}\"}"
   var status = 201
-  while status == 201 { status = client.post("/sessions", new_session).status() }
+  while status == 201 {
+    // The store may have freed some by compacting.
+    main_host().edit_disk(disk => { disk.free_bytes = 0 })
+    status = client.post("/sessions", new_session).status()
+  }
+
   expect status == 507
   expect client.put("/sessions/{session_id}/parts/9", "no room", :text).status() == 507
 }
@@ -78,6 +89,66 @@ test "a full disk lets each borrower go, though only the last frees anything" {
     expect ann.delete("/sessions/{id}").status() == 204
     expect content(ann, borrower) == "xxx"
     expect ann.delete("/files/{borrower}").status() == 204
+    expect_room_again(ann)
+  })
+}
+
+test "a file is deleted on a full disk after administrators have used their share of the reserve" {
+  with_server(() => {
+    olga = owner()
+    file = store_file(olga, [large])
+    fill_disk(olga, open_session(olga))
+    expect olga.delete("/files/{file}").status() == 204
+    expect_room_again(olga)
+  })
+}
+
+// Saves a session of 20,000 pieces, and prints their ids. Uploading them would take minutes here.
+fn seed_largest_session() {
+  with saved_state.Store = database.open() {
+    id = database.change(rules.no_caller(), (state, tx) => state.open_session(edit tx, "largest"))
+    database.change(rules.no_caller(), (state, tx) => add_most_pieces(edit state, edit tx, id))
+    Console.print(database.state().pieces.all().keys().join(" "))
+  }
+}
+
+fn seed(_program: Str) -> u8 {
+  seed_largest_session() catch _ { return 1 }
+  0
+}
+
+fn add_most_pieces(edit state: State, edit tx: Tx, session_id: Str) {
+  for part in 1..=10_000 {
+    source = state.open_session(edit tx, "source")
+    var listing = List<Listed>()
+    for number in 1..=2 {
+      saved = Saved { piece: tx.new_id(), size: 1, sha256: "" }
+      listing.push(Listed {
+        number,
+        attempt: state.add_upload(edit tx, source, number, saved).attempt,
+      })
+    }
+
+    _ = state.complete(source, listing, tx.now)
+    _ = state.add_slice(edit tx, session_id, part, Slice { file: source, offset: 0, length: 2 })
+    state.delete_file(source)
+  }
+}
+
+test "the largest session is dropped on a full disk" {
+  set_time_limit(5m)
+  scenarios.run(main.main, settings: owner_settings, other_programs: seed, () => {
+    send_sigterm()
+    pieces = run_command("", program: "seed").stdout.words().map(id => copy id)
+    expect pieces.size == 20_000
+    for id in [pieces[0], pieces[19_999]] { write_file("data/pieces/{id}", large) }
+    start([])
+
+    (ann, olga) = (uploader("ann"), owner())
+    largest = olga.get("/admin/sessions")
+    expect largest.int_at("items.0.parts") == 10_000
+    fill_disk(ann, open_session(ann))
+    expect olga.delete("/admin/sessions/{largest.text_at("items.0.id")}").status() == 204
     expect_room_again(ann)
   })
 }

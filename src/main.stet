@@ -7,7 +7,6 @@ import system
 import server/auth
 import server/config
 import server/http
-import server/jobs { Queue }
 import server/members
 import server/saved_state
 import ./abandoned
@@ -16,7 +15,7 @@ import ./downloads
 import ./finished
 import ./limits
 import ./parts
-import ./piece_files { Removals, Storage }
+import ./piece_files { Storage }
 import ./pieces
 import ./roles { Role }
 import ./sessions
@@ -30,9 +29,7 @@ const many_pieces = http.Options { cpu: 10s }
 fn add_routes(edit router: http.Router<Text>) {
   accounts.add_routes(edit router)
   router.health("/healthz", () => true)
-  router.background(() => {
-    Removals {}.run_calls(database, :one_peer, job => job.value.remove_files())
-  })
+  router.background(() => sweep.remove_freed())
 
   router.with(many_pieces, group => {
     sessions.add_routes(edit group)

@@ -5,10 +5,8 @@ import codec
 import error
 import file_details
 import io
-import json { Json }
 import settings
 import sha256 { Sha256 }
-import server/jobs
 import ./extents { Extent }
 
 // main provides this.
@@ -55,19 +53,4 @@ pub fn remove(pieces: [Text]) {
 pub fn names() -> List<Text> {
   io.make_folders(storage().folder)
   io.list_names(storage().folder)
-}
-
-// Pieces that a change has freed, and whose files are still to be removed.
-pub data Freed { pieces: List<Text> }
-pub Freed is Json { is_saved = true }
-
-pub fn Freed.remove_files(self) {
-  remove(@pieces) catch failure { fail failure.error() }
-}
-
-pub data Removals {}
-
-pub Removals is jobs.Queue {
-  name = "removals"
-  Value = Freed
 }

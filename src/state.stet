@@ -10,7 +10,7 @@ import server/store
 import ./extents { Extent }
 import ./id_span { IdSpan }
 import ./limits
-import ./piece_files { Freed, Removals, Saved }
+import ./piece_files { Saved }
 import ./refusal { Refusal }
 import ./roles { Role }
 
@@ -111,6 +111,9 @@ pub type State {
   pub readonly pieces: store.Table<Text, Piece, store.InMemory, PieceIndexes> = store.Table(),
   // Any file that this store leaves in the pieces' folder without a row has its id in this span.
   pub readonly piece_ids: IdSpan = :empty,
+  // The freed pieces whose files are still to be removed. Saving these would make the largest
+  // removal too big for the store's reserve on a full disk, and a start finds them anyway.
+  pub readonly freed: store.Table<Text, (), store.Unsaved> = store.Table(),
 }
 
 pub State is store.Tables
@@ -362,4 +365,9 @@ fn State.free_unneeded_pieces(edit self, released: [Extent]) {
   for extent in released {
     if not @is_needed(extent.piece) { @pieces.remove(extent.piece) }
   }
+}
+
+// Call this once these pieces' files are gone.
+pub fn State.forget_freed(edit self, pieces: [Text]) {
+  for piece in pieces { @freed.remove(piece) }
 }

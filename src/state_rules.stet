@@ -3,11 +3,9 @@
 // proof can't see, such as a route's role, an upload's check or the rows that were saved earlier.
 part of state
 
-import server/jobs { Queue }
-
 pub State is saved_state.Stored {
   keeps_members = true
-  keeps_jobs = true
+  keeps_jobs = true  // An earlier release's data may have some.
 
   // However a piece is freed, the same change queues the removal of its file.
   fn add_to_change(before: State, edit after: State, edit tx: Tx) {
@@ -18,19 +16,18 @@ pub State is saved_state.Stored {
     })
 
     // A piece that was saved before the store had `piece_ids` isn't in that span yet.
-    for id in freed { after.piece_ids.widen_to(id) }
-
-    for batch in freed.chunks(500) {
-      Removals {}.add(edit tx, tx.user_id, Freed { pieces: batch })
+    for id in freed {
+      after.piece_ids.widen_to(id)
+      after.freed.put(id, ())
     }
 
-    // Freeing pieces is the way out of a full disk, so the jobs' own rows mustn't prevent it.
-    if after.pieces.size() < before.pieces.size() { tx.allow_when_full() }
+    // Freeing pieces is the way out of a full disk, so those rows mustn't prevent it.
+    if not freed.is_empty() { tx.allow_when_full() }
   }
 
   fn rules(before: State, after: State, edit tx: Tx) {
     // A new table won't compile until it's listed here.
-    State { sessions, parts, files, pieces, piece_ids: _ } = after
+    State { sessions, parts, files, pieces, piece_ids: _, freed: _ } = after
 
     is_admin = tx.role >= Role.admin.level
     own_sessions = sessions.all_changes(before.sessions, (_, old_row, new_row) => {

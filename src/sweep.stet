@@ -1,10 +1,14 @@
-// The sweep at the start, which removes the files that a crash left in the pieces' folder.
+// Removes the files in the pieces' folder that have no row: at the start, those that a crash left,
+// and from then on, those of the pieces that are freed.
 //
 // That the store has no row for a file doesn't make it a stray, since the store may be missing, or
 // older than the folder, as it is halfway through a restore. So the store remembers the span of ids
 // that it has given to files, and a piece from outside that span stops the start.
+import tasks
+import server/rules
+import server/store
 import ./piece_files
-import ./state { State }
+import ./state { database, State }
 
 // The folder has pieces that can't have come from this store.
 pub data UnknownPieces { count: Int, first: Text, last: Text }
@@ -56,4 +60,39 @@ fn is_unknown(state: State, name: Str) -> Bool {
 // A body that's still being written has another kind of name, and is no store's piece.
 fn is_id(name: Str) -> Bool {
   name.size == 32 and name.bytes.all(byte => byte is '0'..='9' | 'a'..='f')
+}
+
+// Removes the files of freed pieces, for as long as the server runs.
+pub fn remove_freed() {
+  var passed = ""
+  while store.on_sync.wait_until(forever, () => database.state().freed.size() > 0) {
+    if tasks.is_canceled() { return }
+    batch = database.state().freed.all().after(passed).limit(500).keys()
+    passed = batch.last() else ""
+    if batch.is_empty() { continue }
+
+    remove_batch(batch) catch failure {
+      Log.line("some freed pieces' files couldn't be removed yet: {failure}")
+
+      // Leave the first for the next round, so that one bad file can't hold up the rest for good.
+      passed = batch[0]
+      _ = tasks.sleep(1s)
+    }
+  }
+}
+
+fn remove_batch(freed: [Text]) {
+  remove_unless_pieces(database.state(), freed)
+  database.change(rules.no_caller(), (state, tx) => {
+    state.forget_freed(freed)
+    tx.allow_when_full()
+  })
+}
+
+fn remove_unless_pieces(state: State, names: [Text]) {
+  claim before piece_files.remove(removed) {
+    every name in removed { state.pieces.row(name) is none }
+  }
+
+  piece_files.remove(names.filter(name => not state.pieces.has(name)))
 }

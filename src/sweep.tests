@@ -102,3 +102,18 @@ test "a start removes this store's own strays, even if it has no pieces" {
     expect pieces_on_disk().is_empty()
   })
 }
+
+test "a freed piece's file that can't be removed is tried again, and holds up no other" {
+  with_server(() => {
+    olga = owner()
+    file = store_file(olga, ["a", "b", "c"])
+    stuck = pieces_on_disk().keys().sorted()[each(0..3)]
+    main_host().edit_disk(disk => disk.denied.push("data/pieces/{stuck}"))
+    expect olga.delete("/files/{file}").status() == 204
+    wait(10s)
+    expect pieces_on_disk().keys() == [stuck]
+
+    main_host().edit_disk(disk => disk.denied.clear())
+    expect becomes_true(10s, () => pieces_on_disk().is_empty())
+  })
+}
