@@ -22,11 +22,20 @@ import ./sessions
 import ./state { database }
 import ./sweep
 
+// Each of these has a claim that says which files it may remove.
+claim never uses piece_files.remove except [
+  sweep.remove_strays,
+  sweep.remove_unless_pieces,
+  parts.upload,
+]
+
 // One request may free or open 20,000 pieces. That can take over a second, so under the default
 // limit the server could finish a file and then be unable to delete it.
 const many_pieces = http.Options { cpu: 10s }
 
 fn add_routes(edit router: http.Router<Text>) {
+  claim never uses sweep.remove_strays
+
   accounts.add_routes(edit router)
   router.health("/healthz", () => true)
   router.background(() => sweep.remove_freed())

@@ -49,6 +49,18 @@ fn upload(
   id: Str,
   number: PartNumber,
 ) {
+  // It removes only the file that it saved, and only if that's empty or surely wasn't recorded.
+  claim before piece_files.remove(removed) {
+    last piece_files.save(_, _) returned saved
+      and removed == [saved.piece]
+      and (saved.size == 0
+        or any record(_, _, _, _, _, _) failed failure { failure.had_no_effect() })
+  }
+
+  claim before record(_, _, _, _, recorded, _) {
+    piece_files.save returned recorded and not record called
+  }
+
   quota = piece_files.storage().quota_bytes
   if request.header("content-length")?.to_int() is some(size) and size > quota { fail over_quota() }
 

@@ -21,6 +21,8 @@ pub data Saved { piece: Text, size: Size, sha256: Text }
 
 // Saves the chunks that `source` returns. If it fails, no file appears.
 pub fn save(piece: Str, source: fn() -> List<u8>? fails error.Error) -> Saved {
+  claim if succeeds { result.piece == piece }
+
   var hash = Sha256.new()
   io.save_with(path_of(piece), add => {
     while source() is some(chunk) {
@@ -45,6 +47,10 @@ pub fn read(extent: Extent, add: fn([u8]) fails error.Error) {
 }
 
 pub fn remove(pieces: [Text]) {
+  claim before io.remove(path, _) {
+    any piece in pieces { path_of(piece) returned path }
+  }
+
   for piece in pieces { io.remove(path_of(piece), durable: false) }
   io.sync(storage().folder)
 }

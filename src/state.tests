@@ -132,6 +132,14 @@ test "a part belongs to an open session" {
   }) == rule
 }
 
+test "no piece's id is forgotten" {
+  before = State { piece_ids: :between("b", "d") }
+  span: IdSpan = each(IdSpan.empty, :between("c", "e"), :between("a", "c"))
+  expect broken_from(before, "ann", :uploader, state => { state.piece_ids = span })
+    == "no piece's id is forgotten"
+  expect broken_from(before, "ann", :uploader, state => state.piece_ids.widen_to("a")) == ""
+}
+
 test "an uploader has at most 1,000 open sessions" {
   expect broken_rule("ann", state => for n in 2..1_000 { state.sessions.put("{n}", session) }) == ""
   expect broken_rule("ann", state => for n in 2..1_001 { state.sessions.put("{n}", session) })

@@ -27,7 +27,7 @@ pub State is saved_state.Stored {
 
   fn rules(before: State, after: State, edit tx: Tx) {
     // A new table won't compile until it's listed here.
-    State { sessions, parts, files, pieces, piece_ids: _, freed: _ } = after
+    State { sessions, parts, files, pieces, piece_ids, freed: _ } = after
 
     is_admin = tx.role >= Role.admin.level
     own_sessions = sessions.all_changes(before.sessions, (_, old_row, new_row) => {
@@ -112,6 +112,15 @@ pub State is saved_state.Stored {
       and parts.all_old_rows(before.parts, part => not after.wastes_any(part.extents))
       and files.all_old_rows(before.files, file => not after.wastes_any(file.extents))
     tx.guard_rule("a piece that isn't needed is freed", unneeded_are_freed)
+
+    // Otherwise a start after a crash could take the store's own stray for an unknown piece.
+    span_only_grows = match before.piece_ids {
+      :empty => true
+      :between(first, last) => first > last or (piece_ids.has(first) and piece_ids.has(last))
+    }
+
+    kept_span_only_grows = tx.keeps_rule("no piece's id is forgotten", span_only_grows)
+    proved require kept_span_only_grows
 
     // A request may break these three, so they have messages, which it gets with a 409.
     open_sessions = sessions.count_by(it => it.owner, tx.user_id)
