@@ -39,17 +39,28 @@ pub spec fn overlapped(extents: [Extent], from: Int, upto: Int) -> Int {
   overlapped(earlier, from, upto) + if is_overlapped { 1 } else { 0 }
 }
 
+// Each of `inner` is some or all of one of `outer`.
+pub spec fn lie_within(inner: [Extent], outer: [Extent]) -> Bool {
+  every cut in inner {
+    any whole in outer {
+      cut.piece == whole.piece and whole.from <= cut.from and cut.upto <= whole.upto
+    }
+  }
+}
+
 // Returns the extents of the bytes from `from` up to but not including `upto`.
 pub fn slice(extents: [Extent], from: Size, upto: Size) -> List<Extent> {
   require from <= upto <= total_size(extents)
   claim places(result) == places(extents)[from..upto]
   claim result.size == overlapped(extents, from, upto)
+  claim lie_within(result, extents)
 
   var kept = List<Extent>(), start = 0
   for index, extent in extents {
     invariant start == places(extents[..index]).size
     invariant places(kept) == places(extents[..index])[min(from, start)..min(upto, start)]
     invariant kept.size == overlapped(extents[..index], from, upto)
+    invariant lie_within(kept, extents)
 
     (first, end) = (max(from - start, 0), min(upto - start, extent.size()))
     if first < end {

@@ -157,6 +157,7 @@ pub fn State.add_upload(
     if piece != stored.piece { @keeps_or_frees(old self, piece) }
   }
 
+  claim if (old self).is_whole() { @is_whole() }
   claim if succeeds and stored.size == 0 { result.extents.is_empty() }
   claim if succeeds and stored.size > 0 {
     result.extents is [whole]
@@ -208,6 +209,7 @@ pub fn State.add_slice(
   claim if fails { identical(self, old self) }
   claim if succeeds { @sets_just_one_part(old self, session_id, number, result) }
   claim if succeeds { @records_use(old self, session_id, (old tx).now) }
+  claim if (old self).is_whole() { @is_whole() }
 
   // A slice stores no piece.
   claim every piece: Text { @keeps_or_frees(old self, piece) }
@@ -271,6 +273,7 @@ pub fn State.complete(edit self, id: Str, listing: [Listed], now: Moment) -> Fil
 
   claim if fails { identical(self, old self) }
   claim @keeps_needed_pieces(old self)
+  claim if (old self).is_whole() { @is_whole() }
 
   session = @sessions.get(id) else panic("the caller has found the session")
   file = File {
@@ -294,10 +297,13 @@ fn State.join(self, session_id: Str, listing: [Listed]) -> List<Extent> {
     extents.places(result) == @listed_places(session_id, listing)
   }
 
+  claim if succeeds and @is_whole() { @has_bytes_of(result) }
+
   var joined = List<Extent>()
   for index, listed in listing {
     invariant joined.size == @listed_extents(session_id, listing[..index]) <= limits.max_extents
     invariant extents.places(joined) == @listed_places(session_id, listing[..index])
+    invariant if @is_whole() { @has_bytes_of(joined) }
 
     part = @parts.get((session_id, listed.number)) else fail Refusal.part_missing(listed.number)
     if part.attempt != listed.attempt { fail Refusal.part_replaced(listed.number) }
@@ -314,6 +320,7 @@ pub fn State.drop_session(edit self, id: Str) {
   claim @drops_just(old self, id)
   claim identical(@files, old @files)
   claim @keeps_needed_pieces(old self)
+  claim if (old self).is_whole() { @is_whole() }
 
   @sessions.remove(id)
   for (_, part) in @parts.remove_range(:under(id)) { @free_unneeded_pieces(part.extents) }
@@ -335,6 +342,7 @@ pub fn State.drop_one_abandoned(edit self, cutoff: Moment) -> Bool {
 
   claim identical(@files, old @files)
   claim @keeps_needed_pieces(old self)
+  claim if (old self).is_whole() { @is_whole() }
 
   [id] = @sessions.all_by(it => it.last_used_at).through(cutoff).limit(1).keys() else return false
   @drop_session(id)
@@ -346,6 +354,7 @@ pub fn State.delete_file(edit self, id: Str) {
   claim @files.row(id) is none and @files.differs_only_at(old @files, id)
   claim identical(@parts, old @parts)
   claim @keeps_needed_pieces(old self)
+  claim if (old self).is_whole() { @is_whole() }
 
   file = @files.get(id) else panic("the caller has found the file")
   @files.remove(id)

@@ -141,6 +141,11 @@ pub State is saved_state.Stored {
       pieces.count_by(it => it.uploader_bytes, tx.user_id) <= limits.max_pieces_per_uploader,
       message: "Too many of the stored pieces are yours.",
     )
+
+    // These need a fact about the rows that the change didn't touch, which every change keeps true.
+    if not tx.skips_proof {
+      proved require if before.is_whole() { after.is_whole() }
+    }
   }
 }
 

@@ -98,3 +98,21 @@ spec fn State.drops_just(self, earlier: State, id: Str) -> Bool {
 
 // No change has been made to it.
 pub spec fn State.is_new(self) -> Bool { identical(self, State {}) }
+
+spec fn State.has_bytes_of(self, held: [Extent]) -> Bool {
+  every extent in held {
+    @pieces.row(extent.piece) is some(piece) and extent.upto <= piece.size
+  }
+}
+
+// Every byte of every file and part is in a stored piece.
+spec fn State.is_whole(self) -> Bool {
+  (every id: Text {
+    if @files.row(id) is some(file) { @has_bytes_of(file.extents) }
+  })
+    and (every key: (Text, Int) {
+      if @parts.row(key) is some(part) { @has_bytes_of(part.extents) }
+    })
+}
+
+pub proof fn new_state_is_whole() { claim State {}.is_whole() }
