@@ -4,6 +4,7 @@ import json { Json }
 import server/http { Request, Response, Staff }
 import server/rules
 import server/verbs { Verbs }
+import ./access
 import ./paging { Page, Wanted }
 import ./sessions { SessionView }
 import ./state { database }
@@ -33,7 +34,8 @@ fn list(_: Staff<Text>, request: Request, filter: Filter, wanted: Wanted) -> Pag
 }
 
 fn drop(admin: Staff<Text>, request: Request, id: Str) -> Response {
-  database.write(request, admin, (state, _) => {
+  database.write(request, admin, (state, tx) => {
+    access.permit_clearing(tx)
     if not state.sessions.has(id) { fail error.not_found() }
     state.drop_session(id)
     http.empty(204)
@@ -49,9 +51,14 @@ data Cleared is Json { cleared: Int }
 fn clear(admin: Staff<Text>, clearing: Clearing) -> Cleared {
   cutoff = Clock.now() - Duration.from_seconds(clearing.idle_seconds)
   var cleared = 0
-  while database.change(rules.staff(admin), (state, _) => state.drop_one_abandoned(cutoff)) {
-    cleared += 1
-  }
+  while clear_one(admin, cutoff) { cleared += 1 }
 
   Cleared { cleared }
+}
+
+fn clear_one(admin: Staff<Text>, cutoff: Moment) -> Bool {
+  database.change(rules.staff(admin), (state, tx) => {
+    access.permit_clearing(tx)
+    state.drop_one_abandoned(cutoff)
+  })
 }

@@ -23,3 +23,8 @@ pub fn permit_delete(state: State, tx: Tx, id: Str) {
     fail error.forbidden("only its owner or an administrator can delete a file", code: "not_yours")
   }
 }
+
+// A staff route has checked this already, but a proof about its change can't see that.
+pub fn permit_clearing(tx: Tx) {
+  if tx.role < Role.admin.level { fail error.forbidden() }
+}

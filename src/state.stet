@@ -158,6 +158,7 @@ pub fn State.add_upload(
   }
 
   claim if (old self).is_whole() { @is_whole() }
+  claim if (old self).needs_every_piece() { @needs_every_piece() }
   claim if succeeds and stored.size == 0 { result.extents.is_empty() }
   claim if succeeds and stored.size > 0 {
     result.extents is [whole]
@@ -210,6 +211,7 @@ pub fn State.add_slice(
   claim if succeeds { @sets_just_one_part(old self, session_id, number, result) }
   claim if succeeds { @records_use(old self, session_id, (old tx).now) }
   claim if (old self).is_whole() { @is_whole() }
+  claim if (old self).needs_every_piece() { @needs_every_piece() }
 
   // A slice stores no piece.
   claim every piece: Text { @keeps_or_frees(old self, piece) }
@@ -274,6 +276,7 @@ pub fn State.complete(edit self, id: Str, listing: [Listed], now: Moment) -> Fil
   claim if fails { identical(self, old self) }
   claim @keeps_needed_pieces(old self)
   claim if (old self).is_whole() { @is_whole() }
+  claim if (old self).needs_every_piece() { @needs_every_piece() }
 
   session = @sessions.get(id) else panic("the caller has found the session")
   file = File {
@@ -321,9 +324,33 @@ pub fn State.drop_session(edit self, id: Str) {
   claim identical(@files, old @files)
   claim @keeps_needed_pieces(old self)
   claim if (old self).is_whole() { @is_whole() }
+  claim if (old self).needs_every_piece() { @needs_every_piece() }
 
   @sessions.remove(id)
-  for (_, part) in @parts.remove_range(:under(id)) { @free_unneeded_pieces(part.extents) }
+  keys = @parts.keys_in(:under(id))
+  for index, key in keys {
+    invariant every other: (Text, Int) {
+      if keys[..index].has(other) {
+        @parts.row(other) is none
+      } else {
+        identical(@parts.row(other), (old @parts).row(other))
+      }
+    }
+
+    invariant @keeps_needed_pieces(old self)
+    invariant if (old self).needs_every_piece() { @needs_every_piece() }
+
+    @drop_part(key)
+  }
+}
+
+fn State.drop_part(edit self, key: (Text, Int)) {
+  claim @keeps_needed_pieces(old self)
+  claim if (old self).needs_every_piece() { @needs_every_piece() }
+
+  part = @parts.get(key) else panic("the caller has found the part")
+  @parts.remove(key)
+  @free_unneeded_pieces(part.extents)
 }
 
 // Drops one session that hasn't been used since `cutoff`. Returns false if there are none.
@@ -343,6 +370,7 @@ pub fn State.drop_one_abandoned(edit self, cutoff: Moment) -> Bool {
   claim identical(@files, old @files)
   claim @keeps_needed_pieces(old self)
   claim if (old self).is_whole() { @is_whole() }
+  claim if (old self).needs_every_piece() { @needs_every_piece() }
 
   [id] = @sessions.all_by(it => it.last_used_at).through(cutoff).limit(1).keys() else return false
   @drop_session(id)
@@ -355,6 +383,7 @@ pub fn State.delete_file(edit self, id: Str) {
   claim identical(@parts, old @parts)
   claim @keeps_needed_pieces(old self)
   claim if (old self).is_whole() { @is_whole() }
+  claim if (old self).needs_every_piece() { @needs_every_piece() }
 
   file = @files.get(id) else panic("the caller has found the file")
   @files.remove(id)
@@ -370,6 +399,8 @@ fn State.is_needed(self, piece: Str) -> Bool {
 // Call this with the extents of each row that has just been removed or replaced.
 fn State.free_unneeded_pieces(edit self, released: [Extent]) {
   claim @keeps_needed_pieces(old self)
+  claim every piece: Text { @keeps_or_frees(old self, piece) }
+  claim every extent in released { @pieces.row(extent.piece) is none or @needs(extent.piece) }
 
   for extent in released {
     if not @is_needed(extent.piece) { @pieces.remove(extent.piece) }

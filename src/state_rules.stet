@@ -1,6 +1,5 @@
 // The rules that every change has to pass, whichever route makes it. One that breaks a rule saves
-// nothing. Those with a `proved require` are also proved of every route. The others rest on what a
-// proof can't see, such as a route's role, an upload's check or the rows that were saved earlier.
+// nothing. Those with a `proved require` are also proved of every route.
 part of state
 
 pub State is saved_state.Stored {
@@ -35,14 +34,17 @@ pub State is saved_state.Stored {
         or (is_admin and new_row is none)
     })
 
-    tx.guard_rule("only its owner changes a session, though an admin may drop it", own_sessions)
+    kept_own_sessions =
+      tx.keeps_rule("only its owner changes a session, though an admin may drop it", own_sessions)
+    proved require kept_own_sessions
 
     own_parts = parts.all_changes(before.parts, ((session_id, _), _, _) => {
       before.sessions.get(session_id)?.owner == tx.user_id
         or (is_admin and not sessions.has(session_id))
     })
 
-    tx.guard_rule("only its owner changes an open session's parts", own_parts)
+    kept_own_parts = tx.keeps_rule("only its owner changes an open session's parts", own_parts)
+    proved require kept_own_parts
 
     parts_have_sessions = parts.all_changes(before.parts, ((session_id, _), _, new_row) => {
       new_row is none or sessions.has(session_id)
@@ -52,7 +54,11 @@ pub State is saved_state.Stored {
       new_row is not none or parts.count_under(id) == 0
     })
 
-    tx.guard_rule("a part belongs to an open session", parts_have_sessions and sessions_take_parts)
+    kept_parts_in_sessions = tx.keeps_rule(
+      "a part belongs to an open session",
+      parts_have_sessions and sessions_take_parts,
+    )
+    proved require kept_parts_in_sessions
 
     // If a part could be removed from an open session, its attempts could start again.
     attempts_rise = parts.all_changes(before.parts, ((session_id, _), old_row, new_row) => {
@@ -145,6 +151,7 @@ pub State is saved_state.Stored {
     // These need a fact about the rows that the change didn't touch, which every change keeps true.
     if not tx.skips_proof {
       proved require if before.is_whole() { after.is_whole() }
+      proved require if before.needs_every_piece() { after.needs_every_piece() }
     }
   }
 }

@@ -115,4 +115,10 @@ spec fn State.is_whole(self) -> Bool {
     })
 }
 
-pub proof fn new_state_is_whole() { claim State {}.is_whole() }
+spec fn State.needs_every_piece(self) -> Bool {
+  every piece: Text {
+    if @pieces.row(piece) is not none { @needs(piece) }
+  }
+}
+
+pub proof fn new_state_is_valid() { claim State {}.is_whole() and State {}.needs_every_piece() }
