@@ -191,3 +191,23 @@ test "a session takes 20,000 extents, where an empty part is one and a replaced 
     }
   }
 }
+
+test "an uploader has at most a million pieces" {
+  set_time_limit(5m)
+  var before = State {}
+  before.sessions.put("s", session)
+  before.pieces.put("bo's", Piece { ..piece_of("four"), uploader: "bo" })
+  for n in 0..999_999 { before.pieces.put(n.zero_pad(6), piece_of("four")) }
+
+  for (count, broken) in [(1, ""), (2, "Too many of the stored pieces are yours.")] {
+    expect broken_from(
+      before,
+      "ann",
+      :uploader,
+      state => for number in 1..=count {
+        state.pieces.put("new {number}", piece_of("four"))
+        state.parts.put(("s", number), part_of("new {number}", 4))
+      },
+    ) == broken
+  }
+}
