@@ -39,6 +39,7 @@
   stated length.
 - A session is used when it's opened, when a part begins to arrive and when a part is saved. So
   clearing with an idle time shorter than one part's transfer can drop a session in mid-part.
+- A `Range` from byte 0 of an empty file gets 200, and not 416.
 - Someone else's session gets 404, as if it didn't exist.
 - A file's name is a label of 1 to 255 bytes. Two files may share one, and neither replaces the
   other.

@@ -1,7 +1,10 @@
 // Compares the server with a plain model of the spec, which copies every byte and shares nothing.
-import server/scenarios { TestClient, power_loss, start, wait }
+// Each byte remembers the body that it was uploaded in, and that alone says what has to be stored.
+import tasks
+import server/scenarios { Reply, TestClient, move_clock, power_loss, start, wait }
 import ./scene {
-  content, finish, open_session, owner, send_part, send_slice, store_file, with_server,
+  content, finish, open_session, owner, pieces_on_disk, send_part, send_slice, uploader,
+  with_server,
 }
 
 with scenarios
@@ -10,122 +13,378 @@ with scenarios
 type Few = Int where 0 <= it <= 2
 type Length = Int where 0 <= it <= 6
 
-// A `Few` picks a session, a part or a file. A listed attempt is the latest, unless it's `stale`.
-type Step =
-  | send(Few, Few, Length)
-  | borrow(Few, Few, Few, Length, Length)
-  | complete(Few, List<Few>)
-  | complete_stale(Few, Few)
-  | complete_all(Few)
-  | drop(Few)
-  | delete(Few)
+// Olga is an administrator.
+type Caller = ann | bo | olga
 
-data Attempt { id: Text, bytes: Text }
-data Upload { id: Text, attempts: Map<Int, List<Attempt>> = Map() }
-data Stored { id: Text, bytes: Text }
-type Model { client: TestClient, uploads: List<Upload>, files: List<Stored>, bytes_sent: Int = 0 }
+type Step =
+  | send(upload: Few, part: Few, length: Length)
+  | send_twice_at_once(upload: Few, part: Few)
+  | borrow(upload: Few, part: Few, file: Few, offset: Length, length: Length)
+  | borrow_while_deleting(part: Few, file: Few, delay_ms: Length)
+  | complete(upload: Few, parts: List<Few>)
+  | complete_stale(upload: Few, part: Few)
+  | complete_all(upload: Few)
+  | drop(upload: Few, by: Caller)
+  | intrude(upload: Few, by: Caller)
+  | delete(file: Few, by: Caller)
+  | read_range(file: Few, by: Caller, first: Length, more: Length)
+  | clear(idle_hours: Few, by: Caller)
+  | pass_hours(Few)
+  | lose_power
+
+data Byte { value: u8, piece: Text, at: Int }
+data Attempt { id: Text, bytes: List<Byte> }
+
+data Upload {
+  id: Text,
+  owner: Caller,
+  idle_hours: Int = 0,
+  attempts: Map<Int, List<Attempt>> = Map(),
+}
+
+data Stored { id: Text, owner: Caller, bytes: List<Byte> }
+
+type Model {
+  clients: List<TestClient>,
+  uploads: List<Upload> = [],
+  files: List<Stored> = [],
+  bodies: Map<Text, Text> = Map(),  // every body that was ever uploaded, by its piece's id
+  bytes_sent: Int = 0,
+}
+
+fn text_of(bytes: [Byte]) -> Text { bytes.map(byte => byte.value).utf8_lossy() }
+
+fn Model.client(self, caller: Caller) -> TestClient { @clients[Int(caller)] }
+
+fn Model.new_upload(self, caller: Caller) -> Upload {
+  Upload { id: open_session(@client(caller)), owner: caller }
+}
+
+// Opens a session in place of one that has ended.
+fn Model.reopen(edit self, upload: Int) { @uploads[upload] = @new_upload(@uploads[upload].owner) }
 
 // Each byte differs from the 89 before it, so that a slice that's out of place shows.
-fn Model.fresh_bytes(edit self, length: Int) -> Text {
-  var bytes = ""
+fn Model.fresh_body(edit self, length: Int) -> Text {
+  var body = ""
   for _ in 0..length {
-    bytes.push_char(Char(u8(33 + @bytes_sent % 90)))
+    body.push_char(Char(u8(33 + @bytes_sent % 90)))
     @bytes_sent += 1
   }
 
-  bytes
+  body
 }
 
-fn Model.record(edit self, upload: Few, number: Int, attempt: Attempt) {
+// Returns the bytes of a body that has just been uploaded. Only the disk says what its id is.
+fn Model.find_uploaded(edit self, body: Str) -> List<Byte> {
+  if body.is_empty() { return [] }
+  found = pieces_on_disk().filter_map((id, text) => {
+    if text == body and not @bodies.has(id) { copy id } else { none }
+  })
+
+  expect found.size == 1
+  @bodies[found[0]] = body
+  List.filled_by(body.size, at => Byte { value: body[at], piece: found[0], at })
+}
+
+fn Model.record(edit self, upload: Int, number: Int, attempt: Attempt) {
+  earlier = @uploads[upload].attempts.get_or_insert(number, [])
+  expect earlier.all(it => it.id != attempt.id)
   @uploads[upload].attempts.get_or_insert(number, []).push(attempt)
+  @uploads[upload].idle_hours = 0
+}
+
+// Sends a body of each length as the same part, all at once.
+fn Model.send(edit self, upload: Few, number: Int, lengths: [Int]) {
+  (id, client) = (copy @uploads[upload].id, @client(@uploads[upload].owner))
+  bodies = lengths.map(length => @fresh_body(length))
+  sent = tasks.map(bodies, body => (send_part(client, id, number, body), copy body))
+
+  // Attempts sort in the order that they were saved, and only the last one's bytes are kept.
+  for index, (attempt, body) in sent.sorted() {
+    bytes = if index == sent.size - 1 { @find_uploaded(body) } else { [] }
+    @record(upload, number, Attempt { id: attempt, bytes })
+  }
+}
+
+fn Model.borrow(edit self, upload: Few, number: Int, source: Stored, offset: Int, length: Int) {
+  session = @uploads[upload]
+  reply = send_slice(@client(session.owner), session.id, number, source.id, offset, length)
+  if offset + length > source.bytes.size {
+    expect reply.text_at("error") == "slice_outside_source"
+    return
+  }
+
+  bytes = source.bytes[offset..offset + length]
+  @record(upload, number, Attempt { id: reply.text_at("attempt"), bytes })
+}
+
+// Every session borrows all of a file just as it's deleted. Each gets all of it or is refused.
+fn Model.borrow_while_deleting(edit self, number: Int, file: Few, delay: Duration) {
+  source = @files.remove(file)
+  (borrowers, deleter) =
+    (@uploads.map(it => (@client(it.owner), copy it.id)), @client(source.owner))
+  (replies, deleted) = tasks.all(
+    () => tasks.map_index(borrowers.size, at => {
+      (client, id) = borrowers[at]
+      wait(2ms * at)
+      send_slice(client, id, number, source.id, 0, source.bytes.size)
+    }),
+    () => {
+      wait(delay)
+      deleter.delete("/files/{source.id}")
+    },
+  )
+
+  expect deleted.status() == 204
+  for upload, reply in replies {
+    if reply.status() == 200 {
+      @record(upload, number, Attempt { id: reply.text_at("attempt"), bytes: source.bytes })
+    } else {
+      expect reply.text_at("error") == "source_missing"
+    }
+  }
 }
 
 fn Model.complete(edit self, upload: Few, numbers: [Int]) {
   if numbers.is_empty() { return }
-  var listing = List<(Int, Text)>(), bytes = "", is_missing = false
+  session = @uploads[upload]
+  var listing = List<(Int, Text)>(), bytes = List<Byte>(), is_missing = false
   for number in numbers {
-    if @uploads[upload].attempts.get(number) is some([.., latest]) {
+    if session.attempts.get(number) is some([.., latest]) {
       listing.push((number, latest.id))
-      bytes.add(latest.bytes)
+      bytes.extend(latest.bytes)
     } else {
       listing.push((number, "never sent"))
       is_missing = true
     }
   }
 
-  reply = finish(@client, @uploads[upload].id, listing)
+  reply = finish(@client(session.owner), session.id, listing)
   if is_missing {
     expect reply.text_at("error") == "part_missing"
     return
   }
 
   expect reply.int_at("size") == bytes.size
-  @files.insert(0, Stored { id: @uploads[upload].id, bytes })
-  @uploads[upload] = Upload { id: open_session(@client) }
+  @files.insert(0, Stored { id: session.id, owner: session.owner, bytes })
+  @reopen(upload)
+}
+
+// Lists each of a part's replaced attempts in turn.
+fn Model.complete_stale(self, session: Upload, number: Int) {
+  attempts = session.attempts.get(number) else return
+  for stale in attempts[..attempts.size - 1] {
+    reply = finish(@client(session.owner), session.id, [(number, stale.id)])
+    expect reply.text_at("error") == "part_replaced"
+  }
+}
+
+fn Model.drop(edit self, upload: Few, caller: Caller) {
+  session = @uploads[upload]
+  route = if caller is :olga { "/admin/sessions" } else { "/sessions" }
+  is_allowed = caller is :olga or caller == session.owner
+  expect @client(caller).delete("{route}/{session.id}").status()
+    == if is_allowed { 204 } else { 404 }
+  if is_allowed { @reopen(upload) }
+}
+
+// Not even an administrator can add to or finish someone else's session.
+fn Model.intrude(self, session: Upload, caller: Caller) {
+  if caller == session.owner { return }
+  client = @client(caller)
+  expect client.put("/sessions/{session.id}/parts/1", "intruder", :text).status() == 404
+  if @files.first() is some(file) {
+    expect send_slice(client, session.id, 1, file.id, 0, 0).status() == 404
+  }
+
+  for number, attempts in session.attempts {
+    expect finish(client, session.id, [(number, attempts[attempts.size - 1].id)]).status() == 404
+  }
+}
+
+fn Model.delete(edit self, file: Few, caller: Caller) {
+  stored = @files.get(file) else return
+  is_allowed = caller is :olga or caller == stored.owner
+  expect @client(caller).delete("/files/{stored.id}").status() == if is_allowed { 204 } else { 403 }
+  if is_allowed { @files.remove(file) }
+}
+
+fn Model.read_range(self, file: Stored, caller: Caller, first: Int, last: Int) {
+  reply =
+    @client(caller).with_header("range", "bytes={first}-{last}").get("/files/{file.id}/content")
+  size = file.bytes.size
+
+  // HTTP lets a server ignore a range of an empty file (RFC 9110, 14.2), as ours does from byte 0.
+  if size == 0 and first == 0 {
+    expect reply.status() == 200 and reply.body == ""
+    return
+  }
+
+  if first >= size {
+    expect reply.status() == 416
+    return
+  }
+
+  upto = min(last + 1, size)
+  expect reply.status() == 206 and reply.body == text_of(file.bytes[first..upto])
+  expect reply.header("content-range") == "bytes {first}-{upto - 1}/{size}"
+}
+
+// The extra half hour is far more than the time that all of a test's requests take.
+fn Model.clear(edit self, idle_hours: Few, caller: Caller) {
+  body = "\{\"idle_seconds\":{idle_hours * 3_600 + 1_800}}"
+  reply = @client(caller).post("/admin/sessions/clear", body)
+  if caller is not :olga {
+    expect reply.status() == 403
+    return
+  }
+
+  expect reply.int_at("cleared") == @uploads.count(it => it.idle_hours > idle_hours)
+  for upload in 0..@uploads.size {
+    if @uploads[upload].idle_hours > idle_hours { @reopen(upload) }
+  }
 }
 
 fn Model.take_step(edit self, step: Step) {
   match step {
-    :send(upload, part, length) => {
-      bytes = @fresh_bytes(length)
-      id = send_part(@client, @uploads[upload].id, part + 1, bytes)
-      @record(upload, part + 1, Attempt { id, bytes })
-    }
-    :borrow(upload, part, file, offset, length) => {
-      source = @files.get(file) else return
-      reply = send_slice(@client, @uploads[upload].id, part + 1, source.id, offset, length)
-      if offset + length > source.bytes.size {
-        expect reply.text_at("error") == "slice_outside_source"
-        return
-      }
-
-      bytes = source.bytes[offset..offset + length]
-      @record(upload, part + 1, Attempt { id: reply.text_at("attempt"), bytes })
+    :send(upload, part, length) => @send(upload, part + 1, [length])
+    :send_twice_at_once(upload, part) => @send(upload, part + 1, [2, 3])
+    :borrow(upload, part, file, offset, length) =>
+      @borrow(upload, part + 1, @files.get(file) else return, offset, length)
+    :borrow_while_deleting(part, file, delay_ms) => if file < @files.size {
+      @borrow_while_deleting(part + 1, file, 1ms * delay_ms)
     }
     :complete(upload, parts) => @complete(upload, parts.map(part => part + 1))
+    :complete_stale(upload, part) => @complete_stale(@uploads[upload], part + 1)
     :complete_all(upload) => @complete(upload, @uploads[upload].attempts.keys())
-    :complete_stale(upload, part) => {
-      some([.., stale, _]) = @uploads[upload].attempts.get(part + 1) else return
-      reply = finish(@client, @uploads[upload].id, [(part + 1, stale.id)])
-      expect reply.text_at("error") == "part_replaced"
+    :drop(upload, caller) => @drop(upload, caller)
+    :intrude(upload, caller) => @intrude(@uploads[upload], caller)
+    :delete(file, caller) => @delete(file, caller)
+    :read_range(file, caller, first, more) =>
+      @read_range(@files.get(file) else return, caller, first, first + more)
+    :clear(idle_hours, caller) => @clear(idle_hours, caller)
+    :pass_hours(hours) => {
+      move_clock(1h * hours)
+      for edit upload in @uploads { upload.idle_hours += hours }
     }
-    :drop(upload) => {
-      expect @client.delete("/sessions/{@uploads[upload].id}").status() == 204
-      @uploads[upload] = Upload { id: open_session(@client) }
-    }
-    :delete(file) => if file < @files.size {
-      expect @client.delete("/files/{@files.remove(file).id}").status() == 204
+    :lose_power => {
+      power_loss()
+      start([])
     }
   }
 }
 
-fn Model.check_files(self) {
-  expect @client.get("/files?limit=1000").int_at("items.size") == @files.size
-  for file in @files { expect content(@client, file.id) == file.bytes }
+// Returns a line for each item of a list, with these of its fields, in sorted order.
+fn lines_of(reply: Reply, fields: [Str]) -> List<Text> {
+  List
+    .filled_by(reply.int_at("items.size"), at => {
+      fields.map(field => reply.text_at("items.{at}.{field}")).join(" ")
+    })
+    .sorted()
 }
 
-test "the server agrees with a model that copies every byte" (steps: [Step; 40]) {
-  set_time_limit(5m)
-  with_server(() => {
-    client = owner()
-    var model = Model {
-      client,
-      uploads: List.filled_by(3, _ => Upload { id: open_session(client) }),
-      files: [Stored { id: store_file(client, ["abc", "de", "fghijkl"]), bytes: "abcdefghijkl" }],
-    }
+// A file, or a part's latest attempt, by the name that the administrators' lists give it.
+data Holder { name: Text, bytes: List<Byte> }
 
-    for step in steps {
+fn Holder.positions_in(self, piece: Str) -> List<Int> {
+  @bytes.filter(byte => byte.piece == piece).map(byte => byte.at)
+}
+
+fn Holder.line(self, piece: Str) -> Text { "{@name} {Set.of(@positions_in(piece)).size}" }
+
+// A body of which some byte is still in use.
+data Needed { id: Text, body: Text, files: List<Holder>, parts: List<Holder> }
+
+fn Model.needed_pieces(self) -> List<Needed> {
+  all_files = @files.map(file => Holder { name: file.id, bytes: file.bytes })
+  all_parts = @uploads.flat_map(upload => upload.attempts.map((number, attempts) => {
+    Holder { name: "{upload.id} {number}", bytes: attempts[attempts.size - 1].bytes }
+  }))
+
+  @bodies.filter_map((id, body) => {
+    files = all_files.filter(it => not it.positions_in(id).is_empty())
+    parts = all_parts.filter(it => not it.positions_in(id).is_empty())
+    if files.is_empty() and parts.is_empty() { none } else { Needed { id, body, files, parts } }
+  })
+}
+
+fn Model.check_pieces(self) {
+  needed = @needed_pieces()
+  expect lines_of(@client(:olga).get("/admin/pieces"), ["id", "size", "files", "parts"])
+    == needed.map(it => "{it.id} {it.body.size} {it.files.size} {it.parts.size}").sorted()
+
+  wait(100ms)  // Whatever was freed leaves the disk.
+  expect pieces_on_disk() == Map.of(needed, it => (copy it.id, copy it.body))
+}
+
+fn Model.check_everything(self) {
+  @check_pieces()
+  admin = @client(:olga)
+  for piece in @needed_pieces() {
+    path = "/admin/pieces/{piece.id}"
+    used = (piece.files + piece.parts).flat_map(it => it.positions_in(piece.id))
+    expect admin.get(path).int_at("needed_bytes") == Set.of(used).size
+    expect lines_of(admin.get("{path}/files"), ["id", "needed_bytes"])
+      == piece.files.map(it => it.line(piece.id)).sorted()
+    expect lines_of(admin.get("{path}/parts"), ["session", "number", "needed_bytes"])
+      == piece.parts.map(it => it.line(piece.id)).sorted()
+  }
+
+  expect lines_of(admin.get("/admin/sessions"), ["id", "parts"])
+    == @uploads.map(it => "{it.id} {it.attempts.size}").sorted()
+  expect lines_of(admin.get("/files"), ["id", "size"])
+    == @files.map(it => "{it.id} {it.bytes.size}").sorted()
+  for file in @files { expect content(admin, file.id) == text_of(file.bytes) }
+}
+
+fn compare_with_model(steps: [Step]) {
+  with_server(() => {
+    var model = Model { clients: [uploader("ann"), uploader("bo"), owner()] }
+    for caller in [Caller.ann, :ann, :bo] { model.uploads.push(model.new_upload(caller)) }
+
+    // There are three files to begin with, which overlap.
+    for part, length in [3, 2, 7] { model.send(0, part + 1, [length]) }
+    model.take_step(:complete_all(0))
+    for upload in 1..3 { model.take_step(:borrow(upload, 0, 0, upload * 2, 6)) }
+    for upload in 1..3 { model.take_step(:complete_all(upload)) }
+
+    for index, step in steps {
       model.take_step(step)
-      if step is :delete(_) | :drop(_) { model.check_files() }
+      if index % 8 == 7 or step is :delete(..) | :drop(..) | :clear(..) {
+        model.check_everything()
+      } else {
+        model.check_pieces()
+      }
     }
 
     for upload in 0..3 { model.take_step(:complete_all(upload)) }
-    wait(5s)  // Whatever was freed leaves the disk.
-    power_loss()
-    start([])
-    model.check_files()
+    model.take_step(:lose_power)
+    model.check_everything()
 
-    for _ in 0..model.files.size { model.take_step(:delete(0)) }
-    expect client.get("/admin/pieces").int_at("items.size") == 0
+    for _ in 0..model.files.size { model.take_step(:delete(0, :olga)) }
+    model.check_everything()
+    expect pieces_on_disk().is_empty()
   })
+}
+
+test "the server agrees with a model that copies every byte" (steps: [Step; 40]) {
+  set_time_limit(10m)
+  compare_with_model(steps)
+}
+
+test "it agrees as sessions are cleared one by one, and the last borrower frees a piece" {
+  compare_with_model([
+    :borrow(0, 0, 2, 0, 6),
+    :pass_hours(1),
+    :borrow(2, 1, 2, 1, 3),
+    :borrow(0, 1, 0, 6, 6),  // A refused slice doesn't count as a use.
+    :delete(2, :bo),
+    :delete(2, :ann),
+    :pass_hours(1),
+    :send(1, 0, 4),
+    :clear(2, :olga),
+    :clear(1, :olga),
+    :clear(0, :olga),
+    :read_range(0, :bo, 0, 3),
+  ])
 }
