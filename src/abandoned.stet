@@ -7,7 +7,7 @@ import server/verbs { Verbs }
 import ./access
 import ./paging { Page, Wanted }
 import ./sessions { SessionView }
-import ./state { database }
+import ./state { database, State }
 
 pub fn add_routes(edit router: http.Router<Text>) {
   router.read("GET /admin/sessions", list)
@@ -49,6 +49,14 @@ data Cleared is Json { cleared: Int }
 // Each session is found and dropped in a change of its own. So other writers get their turns, and
 // a session that comes back into use meanwhile is spared.
 fn clear(admin: Staff<Text>, clearing: Clearing) -> Cleared {
+  claim before clear_one(_, used_by) {
+    any Clock.now() returned now {
+      used_by == now - Duration.from_ms(clearing.idle_seconds * 1_000)
+    }
+  }
+
+  claim if succeeds { last clear_one returned false }
+
   cutoff = Clock.now() - Duration.from_seconds(clearing.idle_seconds)
   var cleared = 0
   while clear_one(admin, cutoff) { cleared += 1 }
@@ -57,6 +65,8 @@ fn clear(admin: Staff<Text>, clearing: Clearing) -> Cleared {
 }
 
 fn clear_one(admin: Staff<Text>, cutoff: Moment) -> Bool {
+  claim before State.drop_one_abandoned(_, used_by) { used_by == cutoff }
+
   database.change(rules.staff(admin), (state, tx) => {
     access.permit_clearing(tx)
     state.drop_one_abandoned(cutoff)

@@ -6,6 +6,8 @@ import ./state { Session, State }
 
 // Someone else's session gets 404, as if it didn't exist.
 pub fn own_session(state: State, member_id: Str, id: Str) -> Session {
+  claim succeeds == (state.sessions.row(id)?.owner == member_id)
+
   if state.sessions.get(id) is some(session) and session.owner == member_id { return session }
 
   // A client that missed the reply to its completion mustn't conclude that its upload is lost.
@@ -16,8 +18,26 @@ pub fn own_session(state: State, member_id: Str, id: Str) -> Session {
   fail error.not_found()
 }
 
+type Lookup = found(Session) | refused(error.Error)
+
+fn look_up(state: State, member_id: Str, id: Str) -> Lookup {
+  :found(own_session(state, member_id, id) catch failure { return :refused(failure) })
+}
+
+// Someone else's session gets the very same refusal as one that doesn't exist.
+pub proof fn hides_sessions(with_it: State, without_it: State, member_id: Str, id: Str) {
+  require with_it.sessions.row(id) is some(session) and session.owner != member_id
+  require without_it.sessions.row(id) is none and identical(with_it.files, without_it.files)
+
+  claim identical(look_up(with_it, member_id, id), look_up(without_it, member_id, id))
+}
+
 // Fails unless the file exists, and the change is its owner's or an administrator's.
 pub fn permit_delete(state: State, tx: Tx, id: Str) {
+  claim succeeds
+    == (state.files.row(id) is some(file)
+      and (file.owner == tx.user_id or tx.role >= Role.admin.level))
+
   owner = error.found(state.files.read(id, file => file.owner))
   if owner != tx.user_id and tx.role < Role.admin.level {
     fail error.forbidden("only its owner or an administrator can delete a file", code: "not_yours")

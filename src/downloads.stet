@@ -36,6 +36,11 @@ fn download(_: SignedIn<Text>, edit out: http.Stream, request: Request, id: Str)
 // A piece is gone only if the file has been deleted since the download began. Failing then cuts
 // the response short of its stated length, so the reader can't take it for the whole file.
 fn send_bytes(wanted: [Extent], edit to: http.BodyWriter) {
+  claim before piece_files.read(extent, _) { wanted.get(piece_files.read.calls.size) == extent }
+  claim if succeeds {
+    piece_files.read.calls.size == wanted.size and piece_files.read never failed
+  }
+
   for extent in wanted {
     if not database.state().pieces.has(extent.piece) { fail error.not_found() }
     piece_files.read(extent, chunk => to.add(chunk))

@@ -1,9 +1,10 @@
 // Tests of the whole server, which find each route by themselves.
 import server/access_test { Customer }
 import server/request_search
-import server/scenarios
+import server/scenarios { anonymous }
+import server/two_worlds
 import ./scene {
-  logged_in, open_session, owner, send_part, send_slice, store_file, uploader, with_server,
+  logged_in, member, open_session, owner, send_part, send_slice, store_file, uploader, with_server,
 }
 
 with scenarios
@@ -35,4 +36,19 @@ test "each route keeps uploaders apart" {
 // This fails if a generated request breaks a rule in state.stet, causes a panic or gets a 500.
 test "no sequence of requests breaks a rule" (seed: request_search.Seed) {
   request_search.run(with_server, seed, set_up_customer)
+}
+
+test "no other uploader or reader can tell that Ann has a session, or what it borrows" {
+  set_time_limit(5m)
+  two_worlds.run(with_server, worlds => {
+    (ann, bo, rita) = (uploader("ann"), uploader("bo"), member("rita", "reader"))
+    file = store_file(bo, ["a file of bo"])
+    _ = send_part(bo, open_session(bo), 1, "a part of bo")
+    _ = worlds.secretly(owner: ann, outsiders: [bo, rita, anonymous()], () => {
+      opened = ann.post("/sessions", `{"name":"secret.bin"}`)
+      _ = send_part(ann, opened.text_at("id"), 1, "a part of ann")
+      expect send_slice(ann, opened.text_at("id"), 2, file, 2, 4).status() == 200
+      opened
+    })
+  })
 }
