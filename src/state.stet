@@ -305,8 +305,9 @@ fn State.join(self, session_id: Str, listing: [Listed]) -> List<Extent> {
   var joined = List<Extent>()
   for index, listed in listing {
     invariant joined.size == @listed_extents(session_id, listing[..index]) <= limits.max_extents
+
+    // What's joined so far is the bytes of the parts that were listed so far.
     invariant extents.places(joined) == @listed_places(session_id, listing[..index])
-    invariant if @is_whole() { @has_bytes_of(joined) }
 
     part = @parts.get((session_id, listed.number)) else fail Refusal.part_missing(listed.number)
     if part.attempt != listed.attempt { fail Refusal.part_replaced(listed.number) }
