@@ -94,28 +94,53 @@ Each uploader may have 1,000 open sessions, a million extents, a million pieces,
 of bytes (1 TiB by default).
 
 ## What's proved, and what's tested
-The proofs are about which byte of which piece stands at each position in a part or a file. They
-take the store's word for its tables, and don't cover the bytes on the disk.
+The proofs are about which byte of which piece stands at each position in a part or a file, and
+about which pieces' files are read and removed. They take the store's word for its tables, don't
+cover the bytes on the disk, and say nothing of a request that panics.
 
-**Proved:**
+**Proved of every route:**
+- None changes a finished file or a piece, or removes a piece that a file or a part points into. So
+  deleting a file never damages one that borrowed from it.
+- Every byte of every file and part is in a stored piece, and every stored piece is needed by a file
+  or a part. Both are true of a new store, and every change keeps them true.
+- A part belongs to an open session, and goes only with that session or for an attempt whose id
+  sorts later. So a replaced attempt's id never comes back while its session is open. That a closed
+  session's own id is never used again is the store's word.
+- Only its owner changes a session or its parts, or makes its file. Only they or an administrator
+  drop the session or delete the file.
+
+**Proved of one step,** where it's only tested that a route passes on what the request said:
 - A finished file is exactly the listed parts, in the list's order.
 - Completing an open session is refused, and changes nothing, just when a listed part is missing or
   replaced or the file would have too many extents. The route also checks the caller, the list's
   length and the quotas.
-- An accepted upload's part is all of its piece, and an accepted slice is exactly the bytes named.
-- No route changes a finished file or a piece, or removes a piece that a file or a part points
-  into. So deleting a file never damages one that borrowed from it.
-- Only a session's owner makes its file, and only they or an administrator delete that.
-- Each step of clearing leaves every file alone, and every session last used after the cutoff,
-  with its parts. Working out the cutoff, and recording a session's use, are only tested.
+- An upload's part is all of its piece. A slice is exactly the bytes named, and stores no piece.
+  Each records its session's use, and leaves every other part and session, and every file, alone.
+- Either is refused, and changes nothing, just when the session has no room for its extents or the
+  slice isn't inside a finished file. Counting the extents that a session already has is only
+  tested, and the route also checks the caller and the quotas.
+- Completing or dropping a session removes all of its parts, and no others.
+- Clearing leaves every file alone, and every session that was used less than `idle_seconds` before
+  it began, with its parts. Unless it fails, it leaves no other.
+- Looking up someone else's session gets the same refusal as one that doesn't exist. That no other
+  reply tells an uploader or a reader of it is only tested.
+- A download reads each of its extents once and in order, or else fails. Choosing them from the
+  `Range`, and the reading itself, are only tested.
 
-**Checked on every change,** which saves nothing if one fails: new extents point at stored bytes, a
-piece that nothing needs is freed, a part belongs to an open session, only its owner changes a
-session (though an administrator may drop it), and the limits on an uploader's sessions, extents
-and pieces.
+**Proved about removing files from pieces/:**
+- A start removes no file that has a row, and nothing at all if it finds a piece that its store
+  doesn't know. A new store knows none. Telling a piece by its name, and that a refused start leaves
+  the store new for the next one, are only tested. NOTES.md says how two stores can be confused.
+- After that, a freed piece's file goes only if the saved store has no row for it. An upload removes
+  only its own file, and only if that's empty or the store says that it wasn't recorded. That the
+  files do go is only tested.
 
-**Only tested:** storing a body, downloading and ranges, roles and sign-in, the administrators'
-reports, races, and surviving crashes and disk faults. Random sequences of requests are compared
-with a model that copies every byte. test/large.py runs the built server with 10,000 parts and
-20,000 pieces, and slow/largest_part.sh with a part of 5 GiB. The limits of a million pieces and
-six hours aren't tested.
+**Only checked on every change,** which saves nothing if one fails: the limits on an uploader's
+sessions, extents and pieces. A test breaks each.
+
+**Only tested:** storing a body, roles and sign-in, the quota of bytes, the administrators' reports,
+races, surviving crashes and disk faults, and removing things on a full disk, which is a simulated
+one. Random requests from three callers are compared with a model that copies every byte, as are
+the administrators' reports and the files in pieces/. test/large.py runs the built server with
+10,000 parts and 20,000 pieces, and without its store, and slow/largest_part.sh runs it with a part
+of 5 GiB. The limit of six hours isn't tested.
