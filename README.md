@@ -121,7 +121,7 @@ cover the bytes on the disk, and say nothing of a request that panics.
   tested, and the route also checks the caller and the quotas.
 - Completing or dropping a session removes all of its parts, and no others.
 - Clearing leaves every file alone, and every session that was used less than `idle_seconds` before
-  it began, with its parts. Unless it fails, it leaves no other.
+  it began, with its parts. That it takes all of the others is only tested.
 - Looking up someone else's session gets the same refusal as one that doesn't exist. That no other
   reply tells an uploader or a reader of it is only tested.
 - A download reads each of its extents once and in order, or else fails. Choosing them from the
