@@ -152,3 +152,28 @@ test "the largest session is dropped on a full disk" {
     expect_room_again(ann)
   })
 }
+
+test "replacing parts with slices can't use up the room that's kept for removals" {
+  set_time_limit(5m)
+  with_server(() => {
+    (ann, bo) = (uploader("ann"), uploader("bo"))
+    file = store_file(ann, [large])
+    source = store_file(bo, List.filled(32, "x"))
+    sessions = List.filled_by(4, _ => open_session(bo))
+    for id in sessions {
+      for number in 1..=500 { _ = send_part(bo, id, number, "x") }
+    }
+
+    fill_disk(bo, sessions[0])
+
+    // Each of these would free a piece. They get shorter as they're refused, to fill any gap.
+    var length = 32
+    for id in sessions {
+      for number in 1..=500 {
+        if send_slice(bo, id, number, source, 0, length).status() == 507 { length /= 2 }
+      }
+    }
+
+    expect ann.delete("/files/{file}").status() == 204
+  })
+}
