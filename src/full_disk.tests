@@ -3,14 +3,15 @@
 import server/rules
 import server/saved_state { Tx }
 import server/scenarios {
-  TestClient, becomes_true, main_host, power_loss, run_command, send_sigterm, start, write_file,
+  TestClient, becomes_true, main_host, power_loss, run_command, send_sigterm, start, stored_rows,
+  write_file,
 }
 import ./main
 import ./piece_files { Saved }
 import ./state { database, Listed, Slice, State }
 import ./scene {
-  owner_settings, content, logged_in, open_session, owner, pieces_on_disk, send_part, send_slice,
-  store_file, store_slice, uploader, with_server,
+  finish, owner_settings, content, logged_in, open_session, owner, pieces_on_disk, send_part,
+  send_slice, store_file, store_slice, uploader, with_server,
 }
 
 with scenarios
@@ -175,5 +176,30 @@ test "replacing parts with slices can't use up the room that's kept for removals
     }
 
     expect ann.delete("/files/{file}").status() == 204
+  })
+}
+
+test "once the disk is full, no session, part or file is saved, whoever asks" {
+  set_time_limit(5m)
+  with_server(() => {
+    client = if each(true, false) { owner() } else { uploader("ann") }
+    (source, id) = (store_file(client, ["a", "b"]), open_session(client))
+    listed = (1, send_part(client, id, 1, "listed"))
+    match each("no part", "an upload", "a slice") {
+      "an upload" => _ = send_part(client, id, 2, "replaced")
+      "a slice" => expect send_slice(client, id, 2, source, 0, 1).status() == 200
+      else => {}
+    }
+
+    main_host().edit_disk(disk => { disk.free_bytes = 0 })
+    before = stored_rows()
+    reply = match each("slice", "complete", "upload", "open") {
+      "slice" => send_slice(client, id, 2, source, 0, each(0, 2))
+      "complete" => finish(client, id, [listed])
+      "upload" => client.put("/sessions/{id}/parts/2", each("", "x"), :text)
+      else => client.post("/sessions", `{"name":"a.bin"}`)
+    }
+
+    expect reply.status() == 507 and stored_rows() == before
   })
 }
