@@ -53,5 +53,5 @@
 - A stray that was left by a release from before that rule may stop the first start after the
   upgrade, until it's moved away.
 - On a full disk, removals are saved in the store's reserve of about 1.3 MB. The largest takes most
-  of that, so it can get 507 once other changes, such as an administrator's, have drawn on it.
-  Removing something with fewer pieces first makes room.
+  of that, so it can get 507 once sign-ins, changes to members or removals that freed nothing have
+  drawn on it. Removing something with fewer pieces first makes room.

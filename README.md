@@ -86,6 +86,7 @@ up to 1,000 items. To retry a slice or a completion and get the first reply agai
 | 422 | `slice_outside_source` | A slice runs past the end of its file |
 | 422 | `too_many_extents` | A session or a file would have over 20,000 |
 | 403 | `over_quota` | The uploader has too many bytes stored |
+| 507 | `full` | The disk has less than 1 MiB free, so no session, part or file is saved |
 
 ## Limits
 Parts are numbered from 1 to 10,000, and a list may have as many entries. An uploaded part may be

@@ -4,6 +4,7 @@ import json { Json }
 import server/http { Created, Reply, Request, Response, SignedIn }
 import server/verbs { Verbs }
 import ./access
+import ./disk_room
 import ./extents
 import ./limits
 import ./paging { Page, Wanted }
@@ -33,8 +34,10 @@ type Listing = List<Listed> where 1 <= it.size <= limits.max_parts
 data Completion is Json { parts: Listing }
 
 fn complete(uploader: Uploader, request: Request, id: Str, completion: Completion) -> Response {
+  room = disk_room.measure()
   database.write(request, uploader.caller, (state, tx) => {
     _ = access.own_session(state, tx.user_id, id)
+    room.refuse_if_full()
     file = state.complete(id, completion.parts, tx.now) catch refusal { fail refusal.error() }
     Created(view(id, file)).respond()
   })

@@ -1,5 +1,6 @@
 // Removing things is the only way out of a full disk, so it has to work on one. These scenes use up
 // the disk's free bytes, since `set_disk_fault(:full)` would also refuse the store's own reserve.
+import unix { FileInfo }
 import server/rules
 import server/saved_state { Tx }
 import server/scenarios {
@@ -25,6 +26,9 @@ fn fill_disk(client: TestClient, session_id: Str) {
   while status == 201 {
     // The store may have freed some by compacting.
     main_host().edit_disk(disk => { disk.free_bytes = 0 })
+
+    // The route mustn't see that, or it would refuse before the journal had filled.
+    FileInfo.disk_space.answer_next(:failed(:unsupported))
     status = client.post("/sessions", new_session).status()
   }
 
@@ -201,5 +205,37 @@ test "once the disk is full, no session, part or file is saved, whoever asks" {
     }
 
     expect reply.status() == 507 and stored_rows() == before
+  })
+}
+
+test "a client that missed the reply to its completion learns of its file on a full disk" {
+  with_server(() => {
+    ann = uploader("ann")
+    (id, keyed) = (open_session(ann), ann.with_header("idempotency-key", "k"))
+    listing = [(1, send_part(ann, id, 1, "abc"))]
+    expect finish(keyed, id, listing).status() == 201
+    fill_disk(ann, open_session(ann))
+    expect finish(keyed, id, listing).status() == 201
+    expect finish(ann, id, listing).text_at("error") == "already_completed"
+  })
+}
+
+test "a removal works when it's the first write to meet the full disk" {
+  with_server(() => {
+    ann = uploader("ann")
+    file = store_file(ann, [large])
+    main_host().edit_disk(disk => { disk.free_bytes = 0 })
+    expect ann.delete("/files/{file}").status() == 204
+    expect_room_again(ann)
+  })
+}
+
+test "a part that would leave the disk full is refused, and isn't kept" {
+  with_server(() => {
+    ann = uploader("ann")
+    id = open_session(ann)
+    main_host().edit_disk(disk => { disk.free_bytes = large.size + 500_000 })
+    expect ann.put("/sessions/{id}/parts/1", large, :text).status() == 507
+    expect_room_again(ann)
   })
 }

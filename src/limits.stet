@@ -14,3 +14,6 @@ pub const max_pieces_per_uploader = 1_000_000
 // A slice uses no quota of bytes, so these limit the memory that one uploader's rows take.
 pub const max_sessions_per_uploader = 1_000
 pub const max_extents_per_uploader = 1_000_000
+
+// With less than this free, the store's disk counts as full. It's enough for the largest row.
+pub const min_free_bytes = 1 << 20

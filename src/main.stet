@@ -66,7 +66,7 @@ pub fn main() {
 
   quota_mib = settings.int("QUOTA_MIB", min: 1, max: 1 << 34) else limits.default_quota_mib
   data_folder = settings.path("DATA") else "data"
-  storage = Storage { folder: "{data_folder}/pieces", quota_bytes: quota_mib << 20 }
+  storage = Storage { data_folder, quota_bytes: quota_mib << 20 }
 
   // Check the settings first, since opening the data may upgrade it, and that can't be undone.
   http_config.validate(host)

@@ -10,11 +10,13 @@ import sha256 { Sha256 }
 import ./extents { Extent }
 
 // main provides this.
-pub data Storage { folder: Path, quota_bytes: Size }
+pub data Storage { data_folder: Path, quota_bytes: Size }
 
 pub fn storage() -> Frozen<Storage> { settings.Given<Storage>.get() }
 
-fn path_of(piece: Str) -> Path { "{storage().folder}/{piece}" }
+fn folder() -> Path { "{storage().data_folder}/pieces" }
+
+fn path_of(piece: Str) -> Path { "{folder()}/{piece}" }
 
 // A file that's safely on the disk.
 pub data Saved { piece: Text, size: Size, sha256: Text }
@@ -52,11 +54,11 @@ pub fn remove(pieces: [Text]) {
   }
 
   for piece in pieces { io.remove(path_of(piece), durable: false) }
-  io.sync(storage().folder)
+  io.sync(folder())
 }
 
 // Lists the folder in order, and makes it first if it's missing.
 pub fn names() -> List<Text> {
-  io.make_folders(storage().folder)
-  io.list_names(storage().folder)
+  io.make_folders(folder())
+  io.list_names(folder())
 }

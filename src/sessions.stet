@@ -3,6 +3,7 @@ import json { Json }
 import server/http { Created, Reply, Request, Response }
 import server/verbs { Verbs }
 import ./access
+import ./disk_room
 import ./paging { Page, Wanted }
 import ./roles { Uploader }
 import ./state { database, FileName, Session, State }
@@ -39,7 +40,9 @@ pub fn view(state: State, id: Str, session: Session) -> SessionView {
 data NewSession is Json { name: FileName }
 
 fn open(uploader: Uploader, request: Request, new: NewSession) -> Response {
+  room = disk_room.measure()
   database.write(request, uploader.caller, (state, tx) => {
+    room.refuse_if_full()
     id = state.open_session(edit tx, new.name)
     Created(view(state, id, access.own_session(state, tx.user_id, id))).respond()
   })
