@@ -2,7 +2,7 @@ import server/scenarios {
   TestClient, becomes_true, close, count_files_containing, kill, power_loss, set_disk_fault, start,
   write,
 }
-import ./scene { open_session, send_part, uploader, with_server }
+import ./scene { open_session, pieces_on_disk, send_part, uploader, with_server }
 
 with scenarios
 
@@ -39,10 +39,16 @@ test "a new attempt replaces the last one, whose bytes leave the disk" {
   })
 }
 
-// The start of a request that promises `size` bytes for the first part.
-fn part_head(client: TestClient, id: Str, size: Int) -> Text {
+// The start of a request for the first part, which promises `size` bytes or else comes in chunks.
+fn part_head(client: TestClient, id: Str, size: Int?) -> Text {
+  length = if size is some(bytes) {
+    "content-length: {bytes}"
+  } else {
+    "transfer-encoding: chunked"
+  }
+
   login = client.headers.map(((name, value)) => "{name}: {value}\r\n").join("")
-  "PUT /sessions/{id}/parts/1 HTTP/1.1\r\nhost: localhost\r\n{login}content-length: {size}\r\n\r\n"
+  "PUT /sessions/{id}/parts/1 HTTP/1.1\r\nhost: localhost\r\n{login}{length}\r\n\r\n"
 }
 
 test "an attempt that's cut off replaces nothing" {
@@ -122,5 +128,19 @@ test "an uploader at their quota can replace a part, but not add one" {
     for letter in ["a", "b"] { _ = send_part(ann, id, 1, letter.repeat(1 << 20)) }
     expect ann.put("/sessions/{id}/parts/2", "too much", :text).text_at("error") == "over_quota"
     expect count_files_containing("too much") == 0
+  })
+}
+
+fn chunk_of(size: Int) -> Text { "{size.hex(1)}\r\n{"x".repeat(size)}\r\n" }
+
+fn bytes_on_disk() -> Int { pieces_on_disk().values().sum(bytes => bytes.size) }
+
+test "a part that states no length is cut off at the quota" {
+  with_server(() => {
+    start(["QUOTA_MIB=1"])
+    ann = uploader("ann")
+    refused = write("ann", part_head(ann, open_session(ann), none) + chunk_of((1 << 20) + 1), 2s)[0]
+    expect refused.end is :status(403) and refused.text_at("error") == "over_quota"
+    expect bytes_on_disk() == 0
   })
 }
