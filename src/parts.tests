@@ -1,6 +1,7 @@
+import tasks
 import server/scenarios {
   TestClient, becomes_true, close, count_files_containing, kill, power_loss, set_disk_fault, start,
-  write,
+  wait, write,
 }
 import ./scene { open_session, pieces_on_disk, send_part, uploader, with_server }
 
@@ -142,5 +143,45 @@ test "a part that states no length is cut off at the quota" {
     refused = write("ann", part_head(ann, open_session(ann), none) + chunk_of((1 << 20) + 1), 2s)[0]
     expect refused.end is :status(403) and refused.text_at("error") == "over_quota"
     expect bytes_on_disk() == 0
+  })
+}
+
+test "however they're sent, an uploader's arriving parts take no more disk than their quota" {
+  set_time_limit(5m)
+  with_server(() => {
+    start(["QUOTA_MIB=1"])
+    (ann, bo) = (uploader("ann"), uploader("bo"))
+    (count, size) = each((2, 1_000_000), (8, 400_000))
+    is_chunked = each(true, false)
+    for n in 0..count {
+      head = part_head(ann, open_session(ann), if is_chunked { none } else { size + 1 })
+      _ = write("ann {n}", head + if is_chunked { chunk_of(size) } else { "x".repeat(size) }, 1s)
+      expect bytes_on_disk() <= 1 << 20
+    }
+
+    // They count against nobody else, nor against her once they've ended.
+    all_of_it = "y".repeat(1 << 20)
+    _ = send_part(bo, open_session(bo), 1, all_of_it)
+    if each(true, false) {
+      wait(2m)
+    } else {
+      for n in 0..count { close("ann {n}") }
+    }
+
+    wait(1s)
+    _ = send_part(ann, open_session(ann), 1, all_of_it)
+  })
+}
+
+test "parts that just fill the quota may all arrive at once" {
+  with_server(() => {
+    start(["QUOTA_MIB=1"])
+    ann = uploader("ann")
+    id = open_session(ann)
+    _ = tasks.map_index(
+      16,
+      at => send_part(ann.with_slow_body(5s), id, at + 1, "x".repeat(1 << 16)),
+    )
+    expect ann.get("/sessions/{id}").int_at("size") == 1 << 20
   })
 }
