@@ -46,7 +46,9 @@
 - A removed member's files stay, and so do their sessions until they're cleared.
 - An administrator chooses a new member's first password, and so could sign in as them until they
   change it.
-- Parts that are still arriving take disk space, but count against no quota until they're saved.
+- An uploader's arriving parts are counted apart from their stored ones, so that someone at their
+  quota can still replace a part. Each count is limited to the quota, so together they can take twice
+  that. A stalled attempt counts until it's cut off, after a minute of silence.
 - A file in pieces/ with no row is the store's own stray if its id was made between the store's
   first upload and its latest, or if its name isn't an id. So two stores that took uploads over the
   same period can't tell each other's pieces from strays.

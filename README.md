@@ -85,7 +85,7 @@ up to 1,000 items. To retry a slice or a completion and get the first reply agai
 | 409 | `source_missing` | A slice names a file that doesn't exist |
 | 422 | `slice_outside_source` | A slice runs past the end of its file |
 | 422 | `too_many_extents` | A session or a file would have over 20,000 |
-| 403 | `over_quota` | The uploader has too many bytes stored |
+| 403 | `over_quota` | The uploader has too many bytes stored, or too many arriving |
 | 507 | `full` | The disk has less than 1 MiB free, so no session, part or file is saved |
 
 ## Limits

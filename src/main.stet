@@ -11,6 +11,7 @@ import server/members
 import server/saved_state
 import ./abandoned
 import ./accounts
+import ./arrivals { Arriving }
 import ./downloads
 import ./finished
 import ./limits
@@ -70,7 +71,9 @@ pub fn main() {
 
   // Check the settings first, since opening the data may upgrade it, and that can't be undone.
   http_config.validate(host)
-  with saved_state.Store = database.open(), settings.Given = settings.give(storage) {
+  with saved_state.Store = database.open(),
+      settings.Given = settings.give(storage),
+      Arriving = arrivals.Tally() {
     sweep.remove_strays(database.state())
     members.add_admin_from_env("OWNER_NAME", "OWNER_PASSWORD", database, role: Role.owner.level)
     cores.each(config.core_count(port), _ => {

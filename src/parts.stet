@@ -7,6 +7,7 @@ import server/rules
 import server/saved_state
 import server/verbs { Verbs }
 import ./access
+import ./arrivals { Arrival }
 import ./disk_room
 import ./extents
 import ./limits
@@ -73,7 +74,13 @@ fn upload(
     state.begin_upload(edit tx, id)
   })
 
-  stored = piece_files.save(piece, () => out.next_chunk(request))
+  arrival = Arrival(uploader.caller.id, piece)
+  stored = piece_files.save(piece, () => {
+    chunk = try out.next_chunk(request)
+    if not arrival.grow(chunk.size, quota) { fail over_quota() }
+    chunk
+  })
+
   response = record(uploader, request, id, number, stored, quota) catch failure {
     // If the change may have been saved, the file has to stay. The next start sorts that out.
     if failure.had_no_effect() { discard(piece) }
@@ -81,6 +88,7 @@ fn upload(
   }
 
   if stored.size == 0 { discard(piece) }
+  _ = take arrival  // The client may send its next part as soon as it has the reply.
   out.send(response)
 }
 
