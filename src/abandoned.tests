@@ -1,9 +1,10 @@
 import tasks
 import server/scenarios {
-  Reply, TestClient, becomes_true, count_files_containing, day, move_clock, wait,
+  Reply, TestClient, becomes_true, count_files_containing, day, move_clock, wait, write,
 }
 import ./scene {
-  content, finish, member, open_session, send_part, send_slice, store_file, uploader, with_server,
+  content, finish, member, open_session, part_head, send_part, send_slice, store_file, uploader,
+  with_server,
 }
 
 with scenarios
@@ -91,5 +92,17 @@ test "a session that's completed as it's cleared ends up whole or gone" {
     } else {
       expect cleared.int_at("cleared") == 1 and completed.status() == 404
     }
+  })
+}
+
+test "a session isn't abandoned while a long part is still arriving" {
+  with_server(() => {
+    (ann, admin) = (uploader("ann"), member("ada", "admin"))
+    id = open_session(ann)
+    _ = write("ann", part_head(ann, id, 21), 1s)
+    for _ in 0..20 { _ = write("ann", "x", 30s) }
+
+    expect admin.post("/admin/sessions/clear", `{"idle_seconds":300}`).int_at("cleared") == 0
+    expect write("ann", "x", 30s)[0].int_at("size") == 21
   })
 }

@@ -3,7 +3,7 @@ import server/scenarios {
   TestClient, becomes_true, close, count_files_containing, kill, power_loss, set_disk_fault, start,
   wait, write,
 }
-import ./scene { open_session, pieces_on_disk, send_part, uploader, with_server }
+import ./scene { open_session, part_head, pieces_on_disk, send_part, uploader, with_server }
 
 with scenarios
 
@@ -38,18 +38,6 @@ test "a new attempt replaces the last one, whose bytes leave the disk" {
     expect parts.int_at("items.size") == 1 and parts.text_at("items.0.attempt") == second
     expect becomes_true(1m, () => count_files_containing("the first try") == 0)
   })
-}
-
-// The start of a request for the first part, which promises `size` bytes or else comes in chunks.
-fn part_head(client: TestClient, id: Str, size: Int?) -> Text {
-  length = if size is some(bytes) {
-    "content-length: {bytes}"
-  } else {
-    "transfer-encoding: chunked"
-  }
-
-  login = client.headers.map(((name, value)) => "{name}: {value}\r\n").join("")
-  "PUT /sessions/{id}/parts/1 HTTP/1.1\r\nhost: localhost\r\n{login}{length}\r\n\r\n"
 }
 
 test "an attempt that's cut off replaces nothing" {

@@ -36,6 +36,18 @@ pub fn send_part(client: TestClient, session_id: Str, number: Int, body: [u8]) -
   client.call_with_bytes("PUT", "/sessions/{session_id}/parts/{number}", body).text_at("attempt")
 }
 
+// The start of a request for the first part, which promises `size` bytes or else comes in chunks.
+pub fn part_head(client: TestClient, id: Str, size: Int?) -> Text {
+  length = if size is some(bytes) {
+    "content-length: {bytes}"
+  } else {
+    "transfer-encoding: chunked"
+  }
+
+  login = client.headers.map(((name, value)) => "{name}: {value}\r\n").join("")
+  "PUT /sessions/{id}/parts/1 HTTP/1.1\r\nhost: localhost\r\n{login}{length}\r\n\r\n"
+}
+
 pub fn send_slice(
   client: TestClient,
   session_id: Str,
