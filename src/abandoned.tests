@@ -3,8 +3,8 @@ import server/scenarios {
   Reply, TestClient, becomes_true, count_files_containing, day, move_clock, wait, write,
 }
 import ./scene {
-  content, finish, member, open_session, part_head, send_part, send_slice, store_file, uploader,
-  with_server,
+  content, finish, member, open_session, owner, part_head, send_part, send_slice, store_file,
+  uploader, with_server,
 }
 
 with scenarios
@@ -104,5 +104,21 @@ test "a session isn't abandoned while a long part is still arriving" {
 
     expect admin.post("/admin/sessions/clear", `{"idle_seconds":300}`).int_at("cleared") == 0
     expect write("ann", "x", 30s)[0].int_at("size") == 21
+  })
+}
+
+// A longer silence would end the request.
+type Pause = Int where 1 <= it <= 55
+
+test "a session never looks over ten seconds more idle than it is" (pauses: [Pause; 12]) {
+  set_time_limit(5m)
+  with_server(() => {
+    olga = owner()
+    _ = write("olga", part_head(olga, open_session(olga), pauses.size + 1), 1s)
+    for pause in pauses {
+      _ = write("olga", "x", 1s * pause)
+      expect olga.get("/admin/sessions?idle_seconds={pause + 11}").int_at("items.size") == 0
+      expect olga.get("/admin/sessions?idle_seconds={pause - 1}").int_at("items.size") == 1
+    }
   })
 }
