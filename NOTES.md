@@ -37,8 +37,9 @@
   against the quota of whoever uploaded it, even after they delete their file.
 - Deleting a file may cut short its own downloads that are under way, which then end before their
   stated length.
-- A session is used when it's opened, when a part begins to arrive and when a part is saved. So
-  clearing with an idle time shorter than one part's transfer can drop a session in mid-part.
+- A session is used when it's opened, when a part begins or is saved, and while a part's bytes
+  arrive. That last is recorded every ten seconds, so a session can look that much more idle than it
+  is. A part whose session has ended is refused at the next of those times.
 - A `Range` from byte 0 of an empty file gets 200, and not 416.
 - Someone else's session gets 404, as if it didn't exist.
 - A file's name is a label of 1 to 255 bytes. Two files may share one, and neither replaces the

@@ -144,4 +144,4 @@ races, surviving crashes and disk faults, and removing things on a full disk, wh
 one. Random requests from three callers are compared with a model that copies every byte, as are
 the administrators' reports and the files in pieces/. test/large.py runs the built server with
 10,000 parts and 20,000 pieces, and without its store, and slow/largest_part.sh runs it with a part
-of 5 GiB. The limit of six hours isn't tested.
+of 5 GiB.

@@ -1,6 +1,6 @@
 import tasks
 import server/scenarios {
-  Reply, TestClient, becomes_true, count_files_containing, day, move_clock, wait, write,
+  Reply, TestClient, becomes_true, count_files_containing, day, main_host, move_clock, wait, write,
 }
 import ./scene {
   content, finish, member, open_session, owner, part_head, send_part, send_slice, store_file,
@@ -120,5 +120,17 @@ test "a session never looks over ten seconds more idle than it is" (pauses: [Pau
       expect olga.get("/admin/sessions?idle_seconds={pause + 11}").int_at("items.size") == 0
       expect olga.get("/admin/sessions?idle_seconds={pause - 1}").int_at("items.size") == 1
     }
+  })
+}
+
+test "a long part outlasts a disk that's full for a while, but not its session" {
+  with_server(() => {
+    olga = owner()
+    id = open_session(olga)
+    _ = write("olga", part_head(olga, id, 99), 20s)
+    main_host().edit_disk(disk => { disk.free_bytes = 0 })
+    expect write("olga", "x", 20s)[0].end is :gave_up
+    expect olga.delete("/sessions/{id}").status() == 204
+    expect write("olga", "x", 20s)[0].status() == 404
   })
 }

@@ -173,3 +173,18 @@ test "parts that just fill the quota may all arrive at once" {
     expect ann.get("/sessions/{id}").int_at("size") == 1 << 20
   })
 }
+
+test "a part may take up to six hours" {
+  set_time_limit(5m)
+  with_server(() => {
+    ann = uploader("ann")
+    id = open_session(ann)
+    (pauses, saved) = each((431, 1), (433, 0))  // Six hours is 432 of them.
+    _ = write("ann", part_head(ann, id, pauses + 1), 1s)
+    for _ in 0..=pauses {
+      if write("ann", "x", 50s)[0].end is not :gave_up { break }
+    }
+
+    expect ann.get("/sessions/{id}").int_at("parts") == saved and pieces_on_disk().size == saved
+  })
+}

@@ -133,8 +133,6 @@ pub fn State.begin_upload(edit self, edit tx: Tx, session_id: Str) -> Text {
   claim @records_use(old self, session_id, (old tx).now)
   claim identical(self, State { ..old self, sessions: @sessions, piece_ids: @piece_ids })
 
-  // A part may take hours to arrive, and a session that was idle before it mustn't look abandoned
-  // all that time.
   @mark_used(session_id, tx.now)
   piece = tx.new_id()
   @piece_ids.widen_to(piece)
@@ -255,7 +253,7 @@ fn State.put_part(edit self, session_id: Str, number: PartNumber, part: Part, no
   @mark_used(session_id, now)
 }
 
-fn State.mark_used(edit self, session_id: Str, now: Moment) {
+pub fn State.mark_used(edit self, session_id: Str, now: Moment) {
   _ = @sessions.update(session_id, session => { session.last_used_at = now })
 }
 
