@@ -1,8 +1,11 @@
 import server/scenarios {
-  becomes_true, kill, main_host, move_clock, remove_file, run_command, send_sigterm, start, day,
-  wait, write_file,
+  becomes_true, kill, main_host, move_clock, read_file, remove_file, run_command, send_sigterm,
+  start, day, wait, write, write_file,
 }
-import ./scene { content, open_session, owner, pieces_on_disk, send_part, store_file, with_server }
+import ./scene {
+  content, finish, open_session, owner, part_head, pieces_on_disk, send_part, store_file,
+  with_server,
+}
 
 with scenarios
 
@@ -115,5 +118,34 @@ test "a freed piece's file that can't be removed is tried again, and holds up no
 
     main_host().edit_disk(disk => disk.denied.clear())
     expect becomes_true(10s, () => pieces_on_disk().is_empty())
+  })
+}
+
+test "a start on a backup from the middle of a part doesn't destroy that part" {
+  with_server(() => {
+    olga = owner()
+    id = open_session(olga)
+    _ = write("olga", part_head(olga, id, 6) + "abc", 1s)
+    backup = copy_store()
+    attempt = write("olga", "def", 1s)[0].text_at("attempt")
+    expect finish(olga, id, [(1, attempt)]).status() == 201
+    latest = stop_and_copy_store()
+
+    replace_store(backup)
+    start([])
+    send_sigterm()
+    replace_store(latest)
+    start([])
+    expect content(olga, id) == "abcdef"
+  })
+}
+
+test "a start leaves alone what an operator has put among the pieces" {
+  with_server(() => {
+    send_sigterm()
+    path = "data/pieces/{each("backup.tar", "lost+found/#12")}"
+    write_file(path, "the operator's")
+    start([])
+    expect read_file(path) == "the operator's" and owner().get("/files").status() == 200
   })
 }
