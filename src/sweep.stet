@@ -4,6 +4,7 @@
 // That the store has no row for a file doesn't make it a stray, since the store may be missing, or
 // older than the folder, as it is halfway through a restore. So the store remembers the span of ids
 // that it has given to files, and a piece from outside that span stops the start.
+import file_trees
 import tasks
 import server/rules
 import server/store
@@ -21,6 +22,11 @@ pub UnknownPieces is Shown {
 
 // It would take a part that's still arriving for a stray, so call it only before the server starts.
 pub fn remove_strays(state: State) {
+  // Whatever the store says, a start destroys no file that was ever whole.
+  claim before piece_files.remove(removed) {
+    every name in removed { file_trees.is_unfinished(name) }
+  }
+
   claim before piece_files.remove(removed) {
     every name in removed {
       state.pieces.row(name) is none and not is_unknown(state, name)

@@ -1,6 +1,6 @@
 import server/scenarios {
   becomes_true, kill, main_host, move_clock, read_file, remove_file, run_command, send_sigterm,
-  start, day, wait, write, write_file,
+  start, day, start_command, wait, write, write_file,
 }
 import ./scene {
   content, finish, open_session, owner, part_head, pieces_on_disk, send_part, store_file,
@@ -147,5 +147,35 @@ test "a start leaves alone what an operator has put among the pieces" {
     write_file(path, "the operator's")
     start([])
     expect read_file(path) == "the operator's" and owner().get("/files").status() == 200
+  })
+}
+
+// Two stores take turns to upload a file, each with a folder of its own. Then their folders are
+// merged, and each store is started on that, whether or not it agrees to serve.
+test "no start destroys another store's piece, however their uploads were interleaved" {
+  set_time_limit(5m)
+  with_server(() => {
+    olga = owner()
+    var stores = List.filled(2, stop_and_copy_store()), all_pieces = Map<Text, Text>()
+    for turn, which in [0, each(0, 1), each(0, 1), each(0, 1)] {
+      replace_store(stores[which])
+      start([])
+      _ = store_file(olga, ["the bytes of turn {turn}"])
+      move_clock(1m)
+      stores[which] = stop_and_copy_store()
+      for name, bytes in pieces_on_disk() {
+        all_pieces[name] = bytes
+        remove_file("data/pieces/{name}")
+      }
+    }
+
+    for name, bytes in all_pieces { write_file("data/pieces/{name}", bytes) }
+    for files in stores {
+      replace_store(files)
+      server = start_command("")
+      if server.wait_for_exit(5s) is none { server.signal(:term) }
+      expect server.wait_for_exit(1m) is some(0 | 1)
+      expect pieces_on_disk().values().sorted() == all_pieces.values().sorted()
+    }
   })
 }
