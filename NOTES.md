@@ -11,6 +11,9 @@
   has just the pieces that are still needed, and says what needs each.
 - **What should a start do with pieces that its store doesn't know?** Refuse to serve, and leave them
   for the operator. That goes for an older backup's store too, and not just a missing one.
+- **Who empties pieces/strays/?** The operator, so after a crash a deleted file's bytes can stay there
+  for good. The alternative is to erase them after some days, and trust that a wrong store has been
+  noticed by then.
 
 ## What must always hold
 1. A finished file is exactly the listed parts, in order, byte for byte, and never changes.
@@ -23,7 +26,7 @@
    my file.
 7. Clearing abandoned sessions never takes one that was used more recently than the administrator
    said, and never touches a finished file.
-8. A start that finds pieces but not their store destroys none of them, and nor does a later one.
+8. A start destroys no piece, even if its store is missing, out of date or the wrong one.
 9. A file can be deleted, and a session dropped, on a full disk, and that makes room again.
 
 ## Other rules that a user would notice
@@ -50,9 +53,9 @@
 - An uploader's arriving parts are counted apart from their stored ones, so that someone at their
   quota can still replace a part. Each count is limited to the quota, so together they can take twice
   that. A stalled attempt counts until it's cut off, after a minute of silence.
-- A file in pieces/ with no row is the store's own stray if its id was made between the store's
-  first upload and its latest, or if its name isn't an id. So two stores that took uploads over the
-  same period can't tell each other's pieces from strays.
+- A file in pieces/ with no row is set aside as a stray if its id was made between the store's first
+  upload and its latest. So the wrong store may serve, if it took uploads over the same period or is
+  a backup from the middle of a part. A file whose name isn't an id is left alone.
 - A stray that was left by a release from before that rule may stop the first start after the
   upgrade, until it's moved away.
 - On a full disk, removals are saved in the store's reserve of about 1.3 MB. The largest takes most

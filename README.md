@@ -43,10 +43,14 @@ api /admin/members --json '{"name":"ann","password":"her first password","role":
 ```
 
 The pieces' bytes are in the data folder's pieces/, outside the store, so a backup has to copy that
-folder too. A start removes the files that a crash left there. But if it finds a piece that the
-store doesn't know, as when the store is missing or comes from an older backup, it removes nothing
-and exits with 1. Its message names the first and the last such file. Put the right store's files
-back, over any that the refused start made, or move those pieces out of the folder.
+folder too. If a start finds a piece that the store doesn't know, as when the store is missing or
+comes from an older backup, it changes nothing there and exits with 1. Its message names the first
+and the last such file. Put the right store's files back, over any that the refused start made, or
+move those pieces out of the folder.
+
+A start removes the half-written files that a crash left. It moves whole ones that have no row to
+pieces/strays/, and says so in its log. They come back by themselves if a later start's store needs
+them, so empty that folder only once you're sure that the store is the right one.
 
 ## Routes
 The roles are `reader`, `uploader`, `admin` and `owner`, and each may do what those before it may.
@@ -129,9 +133,10 @@ cover the bytes on the disk, and say nothing of a request that panics.
   `Range`, and the reading itself, are only tested.
 
 **Proved about removing files from pieces/:**
-- A start removes no file that has a row, and nothing at all if it finds a piece that its store
-  doesn't know. A new store knows none. Telling a piece by its name, and that a refused start leaves
-  the store new for the next one, are only tested. NOTES.md says how two stores can be confused.
+- A start removes only files whose names mark them as half written, whatever its store says. It sets
+  aside none that has a row, and does neither if it finds a piece that its store doesn't know. A new
+  store knows none. Telling a piece by its name, bringing one back from pieces/strays/, and that a
+  refused start leaves the store new for the next one, are only tested.
 - After that, a freed piece's file goes only if the saved store has no row for it. An upload removes
   only its own file, and only if that's empty or the store says that it wasn't recorded. That the
   files do go is only tested.

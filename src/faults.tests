@@ -9,6 +9,17 @@ import ./scene {
 
 with scenarios
 
+// The pieces' folder has just these, though a start may have set aside the one that's `unneeded`.
+fn expect_pieces(needed: [Text], unneeded: Str) {
+  var in_place = List<Text>(), set_aside = List<Text>()
+  for name, bytes in pieces_on_disk() {
+    if name.starts_with("strays/") { set_aside.push(bytes) } else { in_place.push(bytes) }
+  }
+
+  expect in_place.sorted() == needed
+  expect set_aside.is_empty() or set_aside == [unneeded]
+}
+
 test "whatever fails, a part is its old attempt or all of its new one" {
   set_time_limit(5m)
   with_server(() => {
@@ -26,9 +37,9 @@ test "whatever fails, a part is its old attempt or all of its new one" {
     expect finish(olga, id, [(1, latest)]).status() == 201
     power_loss()
     start([])
-    expect content(olga, id)
-      == if latest == earlier { "the earlier attempt" } else { "the later attempt" }
-    expect pieces_on_disk().values() == [content(olga, id)]
+    (kept, unneeded) = if latest == earlier { ("earlier", "later") } else { ("later", "earlier") }
+    expect content(olga, id) == "the {kept} attempt"
+    expect_pieces(["the {kept} attempt"], "the {unneeded} attempt")
   })
 }
 
@@ -69,7 +80,7 @@ test "whatever fails as a file is deleted, its borrower stays whole" {
     if olga.get("/files/{source}").status() == 200 {
       expect deleted.end is not :status(204) and content(olga, source) == "abcdefghi"
     } else {
-      expect pieces_on_disk().values().sorted() == ["abc", "def"]
+      expect_pieces(["abc", "def"], "ghi")
     }
   })
 }

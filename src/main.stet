@@ -25,17 +25,19 @@ import ./sweep
 
 // Each of these has a claim that says which files it may remove.
 claim never uses piece_files.remove except [
-  sweep.remove_strays,
+  sweep.tidy_at_start,
   sweep.remove_unless_pieces,
   parts.upload,
 ]
+
+claim never uses piece_files.set_aside except [sweep.tidy_at_start]
 
 // One request may free or open 20,000 pieces. That can take over a second, so under the default
 // limit the server could finish a file and then be unable to delete it.
 const many_pieces = http.Options { cpu: 10s }
 
 fn add_routes(edit router: http.Router<Text>) {
-  claim never uses sweep.remove_strays
+  claim never uses sweep.tidy_at_start
 
   accounts.add_routes(edit router)
   router.health("/healthz", () => true)
@@ -74,7 +76,7 @@ pub fn main() {
   with saved_state.Store = database.open(),
       settings.Given = settings.give(storage),
       Arriving = arrivals.Tally() {
-    sweep.remove_strays(database.state())
+    sweep.tidy_at_start(database.state())
     members.add_admin_from_env("OWNER_NAME", "OWNER_PASSWORD", database, role: Role.owner.level)
     cores.each(config.core_count(port), _ => {
       http.serve(

@@ -16,6 +16,8 @@ pub fn storage() -> Frozen<Storage> { settings.Given<Storage>.get() }
 
 fn folder() -> Path { "{storage().data_folder}/pieces" }
 
+fn strays_folder() -> Path { "{folder()}/strays" }
+
 fn path_of(piece: Str) -> Path { "{folder()}/{piece}" }
 
 // A file that's safely on the disk.
@@ -61,4 +63,26 @@ pub fn remove(pieces: [Text]) {
 pub fn names() -> List<Text> {
   io.make_folders(folder())
   io.list_names(folder())
+}
+
+pub fn set_aside(pieces: [Text]) {
+  claim before io.rename(path, _, _) {
+    any piece in pieces { path_of(piece) returned path }
+  }
+
+  io.make_folders(strays_folder())
+  for piece in pieces {
+    io.rename(path_of(piece), "{strays_folder()}/{piece}", durable: false)
+  }
+
+  io.sync(strays_folder())
+  io.sync(folder())
+}
+
+pub fn names_set_aside() -> List<Text> {
+  io.list_names(strays_folder()) catch io.Error { reason: :missing, .. } { [] }
+}
+
+pub fn bring_back(pieces: [Text]) {
+  for piece in pieces { io.rename("{strays_folder()}/{piece}", path_of(piece)) }
 }

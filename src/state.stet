@@ -112,7 +112,7 @@ pub type State {
   // Any file that this store leaves in the pieces' folder without a row has its id in this span.
   pub readonly piece_ids: IdSpan = :empty,
   // The freed pieces whose files are still to be removed. Saving these would make the largest
-  // removal too big for the store's reserve on a full disk, and a start finds them anyway.
+  // removal too big for the store's reserve on a full disk, and a start sets them aside.
   pub readonly freed: store.Table<Text, (), store.Unsaved> = store.Table(),
 }
 

@@ -1,11 +1,14 @@
-// Removes the files in the pieces' folder that have no row: at the start, those that a crash left,
-// and from then on, those of the pieces that are freed.
+// Keeps the pieces' folder in step with the store: at the start, by sorting out what a crash left,
+// and from then on, by removing the files of the pieces that are freed.
 //
 // That the store has no row for a file doesn't make it a stray, since the store may be missing, or
 // older than the folder, as it is halfway through a restore. So the store remembers the span of ids
-// that it has given to files, and a piece from outside that span stops the start.
+// that it has given to files, and a piece from outside that span stops the start. One from inside
+// it is only likely to be a stray, so it's set aside, and comes back if a later store has a row for
+// it.
 import file_trees
 import tasks
+import server/http
 import server/rules
 import server/store
 import ./piece_files
@@ -20,31 +23,49 @@ pub UnknownPieces is Shown {
   }
 }
 
-// It would take a part that's still arriving for a stray, so call it only before the server starts.
-pub fn remove_strays(state: State) {
+// It would take a part that's still arriving for a leftover, so call it only before the server
+// starts.
+pub fn tidy_at_start(state: State) {
   // Whatever the store says, a start destroys no file that was ever whole.
   claim before piece_files.remove(removed) {
     every name in removed { file_trees.is_unfinished(name) }
   }
 
-  claim before piece_files.remove(removed) {
-    every name in removed {
+  claim before piece_files.set_aside(moved) {
+    every name in moved {
       state.pieces.row(name) is none and not is_unknown(state, name)
     }
   }
 
+  // It changes nothing if it finds a piece that the store doesn't know.
   claim before piece_files.remove(_) {
     last piece_files.names() returned names and every name in names { not is_unknown(state, name) }
   }
 
-  piece_files.remove(strays(state, piece_files.names()))
+  claim before piece_files.set_aside(_) { piece_files.remove called }
+  claim before piece_files.bring_back(_) { piece_files.remove called }
+
+  names = piece_files.names()
+  found = strays(state, names)
+  piece_files.remove(names.filter(name => file_trees.is_unfinished(name)))
+  piece_files.bring_back(piece_files.names_set_aside().filter(name => state.pieces.has(name)))
+  if found.is_empty() { return }
+
+  // This may fail on a full disk, and the server has to start if anyone is to make room.
+  piece_files.set_aside(found) catch failure {
+    return Log.line("some stray files stay in pieces/ until the next start: {failure}")
+  }
+
+  Log.line(
+    "moved {found.size} stray files to pieces/strays/. If this is the right store, empty that folder"
+  )
 }
 
 fn strays(state: State, names: [Text]) -> List<Text> {
   claim fails == any name in names { is_unknown(state, name) }
   claim if succeeds {
     every name: Text {
-      result.has(name) == (names.has(name) and state.pieces.row(name) is none)
+      result.has(name) == (names.has(name) and is_id(name) and state.pieces.row(name) is none)
     }
   }
 
@@ -56,27 +77,33 @@ fn strays(state: State, names: [Text]) -> List<Text> {
     fail UnknownPieces { count: unknown.size, first, last }
   }
 
-  names.filter(name => not state.pieces.has(name))
+  names.filter(name => is_id(name) and not state.pieces.has(name))
 }
 
 fn is_unknown(state: State, name: Str) -> Bool {
   is_id(name) and not state.pieces.has(name) and not state.piece_ids.has(name)
 }
 
-// A body that's still being written has another kind of name, and is no store's piece.
+// A file with any other kind of name is no store's piece.
 fn is_id(name: Str) -> Bool {
   name.size == 32 and name.bytes.all(byte => byte is '0'..='9' | 'a'..='f')
 }
 
 // Removes the files of freed pieces, for as long as the server runs.
 pub fn remove_freed() {
-  var passed = ""
   while store.on_sync.wait_until(forever, () => database.state().freed.size() > 0) {
+    // The next start would only set these files aside.
+    http.finish_before_shutdown(() => remove_round())
     if tasks.is_canceled() { return }
-    batch = database.state().freed.all().after(passed).limit(500).keys()
-    passed = batch.last() else ""
-    if batch.is_empty() { continue }
+  }
+}
 
+// Tries each file that's waiting.
+fn remove_round() {
+  var passed = ""
+  while not tasks.is_canceled() {
+    batch = database.state().freed.all().after(passed).limit(500).keys()
+    passed = batch.last() else return
     remove_batch(batch) catch failure {
       Log.line("some freed pieces' files couldn't be removed yet: {failure}")
 

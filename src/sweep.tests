@@ -1,6 +1,6 @@
 import server/scenarios {
   becomes_true, kill, main_host, move_clock, read_file, remove_file, run_command, send_sigterm,
-  start, day, start_command, wait, write, write_file,
+  set_disk_fault, start, day, start_command, wait, write, write_file,
 }
 import ./scene {
   content, finish, open_session, owner, part_head, pieces_on_disk, send_part, store_file,
@@ -90,7 +90,7 @@ test "a store that has been used doesn't take an earlier store's pieces for its 
   })
 }
 
-test "a start removes this store's own strays, even if it has no pieces" {
+test "a start sets aside this store's own strays, even if it has no pieces" {
   with_server(() => {
     olga = owner()
     file = store_file(olga, ["abc"])
@@ -102,7 +102,7 @@ test "a start removes this store's own strays, even if it has no pieces" {
 
     for name, bytes in freed { write_file("data/pieces/{name}", bytes) }
     start([])
-    expect pieces_on_disk().is_empty()
+    expect pieces_on_disk().keys() == freed.keys().map(name => "strays/{name}")
   })
 }
 
@@ -177,5 +177,36 @@ test "no start destroys another store's piece, however their uploads were interl
       expect server.wait_for_exit(1m) is some(0 | 1)
       expect pieces_on_disk().values().sorted() == all_pieces.values().sorted()
     }
+  })
+}
+
+test "a shutdown waits for the freed pieces' files to go" {
+  set_time_limit(5m)
+  with_server(() => {
+    olga = owner()
+    file = store_file(olga, List.filled(501, "x"))  // That's more than one batch.
+    set_disk_fault(:slow(500ms))
+    expect olga.delete("/files/{file}").status() == 204
+    expect not pieces_on_disk().is_empty()
+    send_sigterm()
+    expect pieces_on_disk().is_empty()
+    set_disk_fault(:ok)
+  })
+}
+
+test "a start serves even if it can't set a stray aside" {
+  with_server(() => {
+    olga = owner()
+    file = store_file(olga, ["abc"])
+    freed = pieces_on_disk()
+    expect olga.delete("/files/{file}").status() == 204
+    send_sigterm()
+    for name, bytes in freed {
+      write_file("data/pieces/{name}", bytes)
+      main_host().edit_disk(disk => disk.denied.push("data/pieces/{name}"))
+    }
+
+    start([])
+    expect olga.get("/files").status() == 200 and pieces_on_disk() == freed
   })
 }
