@@ -210,3 +210,17 @@ test "a start serves even if it can't set a stray aside" {
     expect olga.get("/files").status() == 200 and pieces_on_disk() == freed
   })
 }
+
+test "completion is refused for a part whose bytes an older backup's store has outlived" {
+  with_server(() => {
+    olga = owner()
+    id = open_session(olga)
+    listing = [(1, send_part(olga, id, 1, "abc"))]
+    backup = copy_store()
+    expect olga.delete("/sessions/{id}").status() == 204
+    send_sigterm()
+    replace_store(backup)
+    start([])
+    expect finish(olga, id, listing).status() == 409
+  })
+}
