@@ -1,10 +1,10 @@
 import server/scenarios {
-  becomes_true, kill, main_host, move_clock, read_file, remove_file, run_command, send_sigterm,
-  set_disk_fault, start, day, start_command, wait, write, write_file,
+  becomes_true, checkpoint, kill, main_host, move_clock, read_file, remove_file, run_command,
+  send_sigterm, set_disk_fault, start, day, start_command, wait, write, write_file,
 }
 import ./scene {
-  content, finish, open_session, owner, part_head, pieces_on_disk, send_part, store_file,
-  with_server,
+  content, finish, open_session, owner, part_head, pieces_on_disk, send_part, send_slice,
+  store_file, with_server,
 }
 
 with scenarios
@@ -222,5 +222,34 @@ test "completion is refused for a part whose bytes an older backup's store has o
     replace_store(backup)
     start([])
     expect finish(olga, id, listing).status() == 409
+  })
+}
+
+test "whichever piece a start lacks, a session is completed just if it can be downloaded" {
+  with_server(() => {
+    olga = owner()
+    (source, id) = (store_file(olga, ["a", "b", "c"]), open_session(olga))
+    sliced = (1, send_slice(olga, id, 1, source, 0, 2).text_at("attempt"))
+    var listing: List<(Int, Text)> = [sliced, (2, send_part(olga, id, 2, "d"))]
+    _ = send_part(olga, id, 3, "e")
+    send_sigterm()
+
+    // A piece's bytes, and the listed part that needs them, or 0.
+    (gone, number) = each(("a", 1), ("b", 1), ("c", 0), ("d", 2), ("e", 0))
+    for name, bytes in pieces_on_disk() {
+      if bytes == gone { remove_file("data/pieces/{name}") }
+    }
+
+    since = checkpoint()
+    start([])
+    if number > 0 {
+      refused = finish(olga, id, listing)
+      expect refused.status() == 409
+      expect refused.text_at("error") == "part_missing" and refused.contains("part {number}")
+      listing[number - 1] = (number, send_part(olga, id, number, ["ab", "d"][number - 1]))
+    }
+
+    expect finish(olga, id, listing).status() == 201 and content(olga, id) == "abd"
+    expect since.was_logged("pieces/ lacks 1 of")
   })
 }
