@@ -11,6 +11,10 @@
   has just the pieces that are still needed, and says what needs each.
 - **What should a start do with pieces that its store doesn't know?** Refuse to serve, and leave them
   for the operator. That goes for an older backup's store too, and not just a missing one.
+- **Should a start serve if some of its pieces are missing?** It does, so that one lost piece doesn't
+  stop the rest. Until the next start it completes no file that needs one, and older files that do
+  are still listed, though their downloads fail. The alternative is to refuse, which would also catch
+  a disk that isn't mounted.
 - **Who empties pieces/strays/?** The operator, so after a crash a deleted file's bytes can stay there
   for good. The alternative is to erase them after some days, and trust that a wrong store has been
   noticed by then.

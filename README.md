@@ -50,7 +50,8 @@ move those pieces out of the folder.
 
 A start removes the half-written files that a crash left. It moves whole ones that have no row to
 pieces/strays/, and says so in its log. They come back by themselves if a later start's store needs
-them, so empty that folder only once you're sure that the store is the right one.
+them, so empty that folder only once you're sure that the store is the right one. If the store has
+pieces that the folder lacks, the start logs a warning, and parts that need them have to be sent again.
 
 ## Routes
 The roles are `reader`, `uploader`, `admin` and `owner`, and each may do what those before it may.
@@ -84,7 +85,7 @@ up to 1,000 items. To retry a slice or a completion and get the first reply agai
 
 | Status | Code | When |
 |-|-|-|
-| 409 | `part_missing`, `part_replaced` | A listed part was never sent, or that isn't its latest attempt |
+| 409 | `part_missing`, `part_replaced` | A listed part was never sent or has been lost, or that isn't its latest attempt |
 | 409 | `already_completed` | The session is now a file |
 | 409 | `source_missing` | A slice names a file that doesn't exist |
 | 422 | `slice_outside_source` | A slice runs past the end of its file |

@@ -7,7 +7,9 @@ import ./access
 import ./disk_room
 import ./extents
 import ./limits
+import ./lost_pieces
 import ./paging { Page, Wanted }
+import ./refusal { Refusal }
 import ./roles { Uploader }
 import ./state { database, File, Listed }
 
@@ -34,10 +36,14 @@ type Listing = List<Listed> where 1 <= it.size <= limits.max_parts
 data Completion is Json { parts: Listing }
 
 fn complete(uploader: Uploader, request: Request, id: Str, completion: Completion) -> Response {
-  room = disk_room.measure()
+  (room, lost) = (disk_room.measure(), lost_pieces.at_start())
   database.write(request, uploader.caller, (state, tx) => {
     _ = access.own_session(state, tx.user_id, id)
     room.refuse_if_full()
+    if lost.spoiled_part(state, id, completion.parts) is some(number) {
+      fail Refusal.part_lost(number).error()
+    }
+
     file = state.complete(id, completion.parts, tx.now) catch refusal { fail refusal.error() }
     Created(view(id, file)).respond()
   })

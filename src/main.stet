@@ -15,6 +15,7 @@ import ./arrivals { Arriving }
 import ./downloads
 import ./finished
 import ./limits
+import ./lost_pieces
 import ./parts
 import ./piece_files { Storage }
 import ./pieces
@@ -78,16 +79,18 @@ pub fn main() {
       Arriving = arrivals.Tally() {
     sweep.tidy_at_start(database.state())
     members.add_admin_from_env("OWNER_NAME", "OWNER_PASSWORD", database, role: Role.owner.level)
-    cores.each(config.core_count(port), _ => {
-      http.serve(
-        host,
-        port,
-        http_config,
-        sign_in,
-        http.coded_errors,
-        add_routes,
-        store: database.upkeep(),
-      )
-    })
+    with settings.Given = settings.give(lost_pieces.find(database.state())) {
+      cores.each(config.core_count(port), _ => {
+        http.serve(
+          host,
+          port,
+          http_config,
+          sign_in,
+          http.coded_errors,
+          add_routes,
+          store: database.upkeep(),
+        )
+      })
+    }
   }
 }

@@ -4,6 +4,7 @@ import ./limits
 
 pub type Refusal =
   | part_missing(Int)
+  | part_lost(Int)
   | part_replaced(Int)
   | source_missing
   | slice_outside_source(Int)
@@ -12,6 +13,9 @@ pub type Refusal =
 pub fn Refusal.error(self) -> error.Error {
   match self {
     :part_missing(number) => error.conflict("part {number} hasn't been sent", code: "part_missing")
+    :part_lost(number) => {
+      error.conflict("part {number} has been lost, so upload it again", code: "part_missing")
+    }
     :part_replaced(number) => {
       error.conflict("that isn't the latest attempt at part {number}", code: "part_replaced")
     }
