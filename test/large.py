@@ -176,12 +176,30 @@ def the_most_parts_and_extents_survive_a_kill():
     assert call(200, "GET", "/admin/pieces")["items"] == []
 
 
+def a_piece_that_fills_three_quotas_is_reported():
+    global token
+    owner, session = token, open_session()
+    part = call(200, "PUT", f"/sessions/{session}/parts/1", b"abc")
+    source = complete(session, [part] * 10_000)
+    for name in ["ann", "bo", "cy"]:
+        token, login = owner, {**LOGIN, "name": name}
+        call(201, "POST", "/admin/members", {**login, "role": "uploader"})
+        token = call(200, "POST", "/login", login)["token"]
+        for _ in range(50):
+            join_slices([(source, 0, 30_000)] * 2)
+
+    token = owner
+    [piece] = call(200, "GET", "/admin/pieces")["items"]
+    assert call(200, "GET", f"/admin/pieces/{piece['id']}")["needed_bytes"] == 3
+
+
 server = start()
 try:
     token = call(200, "POST", "/login", LOGIN)["token"]
     a_large_part_is_borrowed_without_a_copy()
     a_damaged_piece_is_never_sent_as_whole()
     the_most_parts_and_extents_survive_a_kill()
+    a_piece_that_fills_three_quotas_is_reported()
     server.terminate()
     assert server.wait(60) == 0, "the server didn't stop cleanly"
 finally:
