@@ -176,21 +176,35 @@ def the_most_parts_and_extents_survive_a_kill():
     assert call(200, "GET", "/admin/pieces")["items"] == []
 
 
-def a_piece_that_fills_three_quotas_is_reported():
+def column(path, field):
+    return [item[field] for item in call(200, "GET", f"{path}?limit=1000")["items"]]
+
+
+def every_report_works_with_a_million_extents_for_each_uploader():
     global token
     owner, session = token, open_session()
     part = call(200, "PUT", f"/sessions/{session}/parts/1", b"abc")
     source = complete(session, [part] * 10_000)
-    for name in ["ann", "bo", "cy"]:
+    whole = {"file": source, "offset": 0, "length": 30_000}
+    for name, finishes in [("ann", True), ("bo", True), ("cy", False), ("di", False)]:
         token, login = owner, {**LOGIN, "name": name}
         call(201, "POST", "/admin/members", {**login, "role": "uploader"})
         token = call(200, "POST", "/login", login)["token"]
         for _ in range(50):
-            join_slices([(source, 0, 30_000)] * 2)
+            session = open_session()
+            parts = [call(200, "PUT", f"/sessions/{session}/parts/{n}/slice", whole) for n in (1, 2)]
+            if finishes:
+                complete(session, parts)
 
+    assert column("/sessions", "size") == [60_000] * 50
+    assert column(f"/sessions/{session}/parts", "size") == [30_000] * 2
     token = owner
-    [piece] = call(200, "GET", "/admin/pieces")["items"]
-    assert call(200, "GET", f"/admin/pieces/{piece['id']}")["needed_bytes"] == 3
+    assert column("/admin/sessions", "size") == [60_000] * 100
+    assert column("/files", "size") == [30_000] + [60_000] * 100
+    [piece] = column("/admin/pieces", "id")
+    assert column(f"/admin/pieces/{piece}/files", "needed_bytes") == [3] * 101
+    assert column(f"/admin/pieces/{piece}/parts", "needed_bytes") == [3] * 200
+    assert call(200, "GET", f"/admin/pieces/{piece}")["needed_bytes"] == 3
 
 
 server = start()
@@ -199,7 +213,7 @@ try:
     a_large_part_is_borrowed_without_a_copy()
     a_damaged_piece_is_never_sent_as_whole()
     the_most_parts_and_extents_survive_a_kill()
-    a_piece_that_fills_three_quotas_is_reported()
+    every_report_works_with_a_million_extents_for_each_uploader()
     server.terminate()
     assert server.wait(60) == 0, "the server didn't stop cleanly"
 finally:
