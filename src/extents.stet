@@ -73,14 +73,34 @@ pub fn slice(extents: [Extent], from: Size, upto: Size) -> List<Extent> {
   kept
 }
 
-// Counts the bytes of one piece that these extents cover, however many of them cover each.
-pub fn bytes_covered(extents: [Extent], piece: Str) -> Int {
+// The bytes of one piece that some extents cover. Slices of slices can repeat an extent millions of
+// times, so for each start it keeps just the furthest end.
+pub type Coverage { piece: Text, ends: Map<Int, Int> = Map() }
+
+pub fn Coverage.new(piece: Str) -> Coverage { Coverage { piece } }
+
+pub fn Coverage.add(edit self, extents: [Extent]) {
+  for extent in extents {
+    if extent.piece != @piece { continue }
+    edit end = @ends.get_or_insert(extent.from, 0)
+    end = max(end, extent.upto)
+  }
+}
+
+pub fn Coverage.size(self) -> Int {
   var covered = 0, reached = 0
-  for extent in extents.filter(it => it.piece == piece).sorted_by(it => it.from) {
-    if extent.upto <= reached { continue }
-    covered += extent.upto - max(extent.from, reached)
-    reached = extent.upto
+  for (from, upto) in @ends.map((from, upto) => (from, upto)).sorted() {
+    if upto <= reached { continue }
+    covered += upto - max(from, reached)
+    reached = upto
   }
 
   covered
+}
+
+// Counts the bytes of one piece that these extents cover, however many of them cover each.
+pub fn bytes_covered(extents: [Extent], piece: Str) -> Int {
+  var coverage = Coverage(piece)
+  coverage.add(extents)
+  coverage.size()
 }

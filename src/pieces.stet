@@ -3,7 +3,7 @@ import error
 import json { Json }
 import server/http { Request, Staff }
 import server/verbs { Verbs }
-import ./extents { Extent }
+import ./extents { Coverage }
 import ./paging { Page, Wanted }
 import ./state { database, Piece, State }
 
@@ -54,16 +54,12 @@ fn show(_: Staff<Text>, request: Request, id: Str) -> PieceView {
 }
 
 fn needed_bytes(state: State, id: Str) -> Int {
-  var used = List<Extent>()
-  for row in state.files.all_with_key(it => it.piece, id) {
-    used.append(row.value().extents.filter(it => it.piece == id))
-  }
+  var used = Coverage(id)
+  for row in state.files.all_with_key(it => it.piece, id) { used.add(row.value().extents) }
 
-  for row in state.parts.all_with_key(it => it.piece, id) {
-    used.append(row.value().extents.filter(it => it.piece == id))
-  }
+  for row in state.parts.all_with_key(it => it.piece, id) { used.add(row.value().extents) }
 
-  extents.bytes_covered(used, id)
+  used.size()
 }
 
 data NeedingFile is Json { id: Text, name: Text, needed_bytes: Int }
