@@ -20,11 +20,8 @@ pub State is saved_state.Stored {
       after.freed.put(id, ())
     }
 
-    // A removal is the way out of a full disk or a full memory, so those rows mustn't prevent one.
-    is_removal = not freed.is_empty()
-      and after.parts.all_changes(before.parts, (_, _, new_row) => new_row is none)
-      and after.files.all_changes(before.files, (_, _, new_row) => new_row is none)
-    if is_removal { tx.allow_when_full() }
+    // Freeing pieces is the way out of a full disk, so those rows mustn't prevent it.
+    if not freed.is_empty() { tx.allow_when_full() }
   }
 
   fn rules(before: State, after: State, edit tx: Tx) {
