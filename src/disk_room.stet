@@ -10,6 +10,8 @@ pub type Room { is_full: Bool }
 
 // A disk that doesn't say how much is free counts as having room.
 pub fn measure() -> Room {
+  claim never uses files except [FileInfo.disk_space]
+
   Room {
     is_full: FileInfo.disk_space(piece_files.storage().data_folder) is :ok(space)
       and space.total > 0

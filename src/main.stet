@@ -2,6 +2,7 @@
 // that it already holds. NOTES.md lists what must always hold.
 
 import cores
+import io
 import settings
 import system
 import server/auth
@@ -32,6 +33,10 @@ claim never uses piece_files.remove except [
 ]
 
 claim never uses piece_files.set_aside except [sweep.tidy_at_start]
+
+// Nor can other code go around those.
+claim never uses io.remove except [piece_files.remove]
+claim never uses io.rename except [piece_files.set_aside, piece_files.bring_back]
 
 // One request may free or open 20,000 pieces. That can take over a second, so under the default
 // limit the server could finish a file and then be unable to delete it.
