@@ -18,6 +18,12 @@
 - **Who empties pieces/strays/?** The operator, so after a crash a deleted file's bytes can stay there
   for good. The alternative is to erase them after some days, and trust that a wrong store has been
   noticed by then.
+- **Whose quota does a borrowed piece count against?** Its uploader's, so someone else's open session
+  can keep them at their quota, and only an administrator can see why. The alternative is to charge a
+  borrower once the uploader no longer needs it.
+- **What do `Content-Range` and `Content-Encoding` mean on a part?** Nothing: the body is the whole
+  part, as it was sent. So a client that resumes in mid-part replaces the part with its tail. The
+  alternative is 400, which would also refuse clients that use the first to say where a part belongs.
 
 ## What must always hold
 1. A finished file is exactly the listed parts, in order, byte for byte, and never changes.
@@ -48,12 +54,14 @@
   arrive. That last is recorded every ten seconds, so a session can look that much more idle than it
   is. A part whose session has ended is refused at the next of those times.
 - A `Range` from byte 0 of an empty file gets 200, and not 416.
+- A list's `from` that isn't one of its cursors isn't refused.
+- Nothing limits how many downloads one member has open, except the server's own limits.
 - Someone else's session gets 404, as if it didn't exist.
 - A file's name is a label of 1 to 255 bytes. Two files may share one, and neither replaces the
   other.
 - A removed member's files stay, and so do their sessions until they're cleared.
 - An administrator chooses a new member's first password, and so could sign in as them until they
-  change it.
+  change it. They may add another administrator, whom only the owner can demote or remove.
 - An uploader's arriving parts are counted apart from their stored ones, so that someone at their
   quota can still replace a part. Each count is limited to the quota, so together they can take twice
   that. A stalled attempt counts until it's cut off, after a minute of silence.

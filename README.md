@@ -51,7 +51,8 @@ move those pieces out of the folder.
 A start removes the half-written files that a crash left. It moves whole ones that have no row to
 pieces/strays/, and says so in its log. They come back by themselves if a later start's store needs
 them, so empty that folder only once you're sure that the store is the right one. If the store has
-pieces that the folder lacks, the start logs a warning, and parts that need them have to be sent again.
+pieces that the folder lacks, the start logs a warning, and parts that need them have to be sent
+again.
 
 ## Routes
 The roles are `reader`, `uploader`, `admin` and `owner`, and each may do what those before it may.
@@ -97,7 +98,8 @@ up to 1,000 items. To retry a slice or a completion and get the first reply agai
 Parts are numbered from 1 to 10,000, and a list may have as many entries. An uploaded part may be
 5 GiB, and take six hours. It's one extent, and a slice has one for each extent that it overlaps.
 Each uploader may have 1,000 open sessions, a million extents, a million pieces, and `QUOTA_MIB`
-of bytes (1 TiB by default).
+of bytes (1 TiB by default). Give the server 512 MB of memory or more: with 256 MB that's full, it can
+lack the room to drop a session of 20,000 extents.
 
 ## What's proved, and what's tested
 The proofs are about which byte of which piece stands at each position in a part or a file, and
@@ -119,15 +121,16 @@ cover the bytes on the disk, and say nothing of a request that panics.
 - A finished file is exactly the listed parts, in the list's order.
 - Completing an open session is refused, and changes nothing, just when a listed part is missing or
   replaced or the file would have too many extents. The route also checks the caller, the list's
-  length and the quotas.
+  length, the quotas, the disk's room and the pieces that the start found missing.
 - An upload's part is all of its piece. A slice is exactly the bytes named, and stores no piece.
   Each records its session's use, and leaves every other part and session, and every file, alone.
 - Either is refused, and changes nothing, just when the session has no room for its extents or the
   slice isn't inside a finished file. Counting the extents that a session already has is only
-  tested, and the route also checks the caller and the quotas.
+  tested, and the route also checks the caller, the quotas and the disk's room.
 - Completing or dropping a session removes all of its parts, and no others.
-- Clearing leaves every file alone, and every session that was used less than `idle_seconds` before
-  it began, with its parts. That it takes all of the others is only tested.
+- Clearing leaves every file alone, and every session whose last recorded use was less than
+  `idle_seconds` before it began, with its parts. That it takes all of the others, and that an
+  arriving part keeps recording its session's use, are only tested.
 - Looking up someone else's session gets the same refusal as one that doesn't exist. That no other
   reply tells an uploader or a reader of it is only tested.
 - A download reads each of its extents once and in order, or else fails. Choosing them from the
@@ -145,9 +148,9 @@ cover the bytes on the disk, and say nothing of a request that panics.
 **Only checked on every change,** which saves nothing if one fails: the limits on an uploader's
 sessions, extents and pieces. A test breaks each.
 
-**Only tested:** storing a body, roles and sign-in, the quota of bytes, the administrators' reports,
-races, surviving crashes and disk faults, and removing things on a full disk, which is a simulated
-one. Random requests from three callers are compared with a model that copies every byte, as are
-the administrators' reports and the files in pieces/. test/large.py runs the built server with
-10,000 parts and 20,000 pieces, and without its store, and slow/largest_part.sh runs it with a part
-of 5 GiB.
+**Only tested:** storing a body, roles and sign-in, the quota of stored and arriving bytes, finding
+lost pieces, the administrators' reports, races, surviving crashes and disk faults, and what's
+refused or removed on a full disk, which is a simulated one. Random requests from three callers are
+compared with a model that copies every byte, as are the administrators' reports and the files in
+pieces/. test/large.py runs the built server with 10,000 parts and 20,000 pieces, with four million
+extents, and without its store, and slow/largest_part.sh runs it with a part of 5 GiB.
