@@ -1,9 +1,12 @@
+import codec
 import tasks
 import server/scenarios {
   TestClient, becomes_true, close, count_files_containing, kill, power_loss, set_disk_fault, start,
   wait, write,
 }
-import ./scene { open_session, part_head, pieces_on_disk, send_part, uploader, with_server }
+import ./scene {
+  content, finish, open_session, part_head, pieces_on_disk, send_part, uploader, with_server,
+}
 
 with scenarios
 
@@ -51,6 +54,45 @@ test "an attempt that's cut off replaces nothing" {
 
     expect becomes_true(1m, () => count_files_containing("only half") == 0)
     expect ann.get("/sessions/{id}/parts").text_at("items.0.attempt") == whole
+  })
+}
+
+test "a part can't be resumed from its middle" {
+  with_server(() => {
+    ann = uploader("ann")
+    id = open_session(ann)
+    first = send_part(ann, id, 1, "abcdef")
+    for (client, range, body) in [
+      (ann, "3-5", "def"),
+      (ann, "0-5", "abcdef"),
+      (ann, "*", ""),
+      (ann.with_header("content-encoding", "gzip"), "3-5", "def"),
+    ] {
+      resuming = client.with_header("content-range", "bytes {range}/6")
+      refused = resuming.put("/sessions/{id}/parts/1", body, :text)
+      expect refused.status() == 400 and refused.text_at("error") == "partial_part"
+      expect refused.contains("send the whole part without Content-Range")
+    }
+
+    expect pieces_on_disk().size == 1
+    expect finish(ann, id, [(1, first)]).status() == 201 and content(ann, id) == "abcdef"
+  })
+}
+
+test "a part can't be sent in an encoding, though it may be a compressed file" {
+  with_server(() => {
+    ann = uploader("ann")
+    id = open_session(ann)
+    gzipped = codec.from_hex("1f8b08000000000000034b4c4a0600c241243503000000") else panic("hex")
+    for (encoding, status) in [("gzip", 415), ("identity, gzip", 415), ("Identity", 200)] {
+      encoder = ann.with_header("content-encoding", encoding)
+      reply = encoder.call_with_bytes("PUT", "/sessions/{id}/parts/1", gzipped)
+      expect reply.status() == status
+      if status == 415 { expect reply.text_at("error") == "encoded_part" }
+    }
+
+    expect finish(ann, id, [(1, send_part(ann, id, 1, gzipped))]).status() == 201
+    expect ann.get("/files/{id}/content").bytes() == gzipped
   })
 }
 
