@@ -16,8 +16,11 @@ type Length = Int where 0 <= it <= 6
 // Olga is an administrator.
 type Caller = ann | bo | olga
 
+type Encoding = identity | gzip | br
+
 type Step =
   | send(upload: Few, part: Few, length: Length)
+  | send_labeled(upload: Few, part: Few, by: Caller, from: Length?, encodings: List<Encoding>)
   | send_twice_at_once(upload: Few, part: Few)
   | borrow(upload: Few, part: Few, file: Few, offset: Length, length: Length)
   | borrow_while_deleting(part: Few, file: Few, delay_ms: Length)
@@ -103,6 +106,35 @@ fn Model.send(edit self, upload: Few, number: Int, lengths: [Int]) {
   for index, (attempt, body) in sent.sorted() {
     bytes = if index == sent.size - 1 { @find_uploaded(body) } else { [] }
     @record(upload, number, Attempt { id: attempt, bytes })
+  }
+}
+
+// Sends a body whose headers may say that it's only the end of the part, or that it's encoded.
+fn Model.send_labeled(
+  edit self,
+  upload: Few,
+  number: Int,
+  caller: Caller,
+  from: Length?,
+  encodings: [Encoding],
+) {
+  var client = @client(caller)
+  if from is some(first) {
+    client = client.with_header("content-range", "bytes {first}-{first + 1}/{first + 2}")
+  }
+
+  client = client.with_header("content-encoding", encodings.map(it => it.name).join(", "))
+  body = @fresh_body(2)
+  reply = client.put("/sessions/{@uploads[upload].id}/parts/{number}", body, :text)
+  if from is not none {
+    expect reply.status() == 400 and reply.text_at("error") == "partial_part"
+  } else if encodings.any(it => it is not :identity) {
+    expect reply.status() == 415 and reply.text_at("error") == "encoded_part"
+  } else if caller != @uploads[upload].owner {
+    expect reply.status() == 404
+  } else {
+    bytes = @find_uploaded(body)
+    @record(upload, number, Attempt { id: reply.text_at("attempt"), bytes })
   }
 }
 
@@ -248,6 +280,8 @@ fn Model.clear(edit self, idle_hours: Few, caller: Caller) {
 fn Model.take_step(edit self, step: Step) {
   match step {
     :send(upload, part, length) => @send(upload, part + 1, [length])
+    :send_labeled(upload, part, caller, from, encodings) =>
+      @send_labeled(upload, part + 1, caller, from, encodings)
     :send_twice_at_once(upload, part) => @send(upload, part + 1, [2, 3])
     :borrow(upload, part, file, offset, length) =>
       @borrow(upload, part + 1, @files.get(file) else return, offset, length)

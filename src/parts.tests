@@ -1,11 +1,12 @@
 import codec
 import tasks
 import server/scenarios {
-  TestClient, becomes_true, close, count_files_containing, kill, power_loss, set_disk_fault, start,
-  wait, write,
+  TestClient, anonymous, becomes_true, close, count_files_containing, kill, power_loss,
+  set_disk_fault, start, stored_rows, wait, write, write_bytes,
 }
 import ./scene {
-  content, finish, open_session, part_head, pieces_on_disk, send_part, uploader, with_server,
+  content, finish, member, store_file, open_session, part_head, pieces_on_disk, send_part, uploader,
+  with_server,
 }
 
 with scenarios
@@ -93,6 +94,97 @@ test "a part can't be sent in an encoding, though it may be a compressed file" {
 
     expect finish(ann, id, [(1, send_part(ann, id, 1, gzipped))]).status() == 201
     expect ann.get("/files/{id}/content").bytes() == gzipped
+  })
+}
+
+// Sends the start of an upload with these lines among its headers, and returns what comes back
+// before any of its body is sent. In a line, "?" stands for a byte that isn't UTF-8.
+fn reply_to_head(client: TestClient, id: Str, lines: [Str]) -> Text {
+  added = lines.map(line => "{line}\r\n").join("")
+  head = part_head(client, id, 3).trim_suffix("\r\n") + added + "\r\n"
+  reply = write_bytes("head", head.bytes.map(byte => if byte == '?' { 0xff } else { byte }), 1s)
+  close("head")
+  reply.body
+}
+
+fn is_refusal(reply: Str, status: Int, code: Str) -> Bool {
+  reply.starts_with("HTTP/1.1 {status}") and reply.contains("\"error\":\"{code}\"")
+}
+
+test "a body is asked for just if it's the part's own bytes, however the headers are written" {
+  ranges: List<List<Str>> = [
+    [],
+    ["Content-Range: bytes 0-2/3"],
+    ["content-range:"],
+    ["content-range: ?"],
+    ["content-range: bytes 3-5/6", "content-range: bytes 3-5/6"],
+  ]
+
+  // Each has the values of its Content-Encoding lines.
+  plain: List<List<Str>> = [
+    [],
+    [""],
+    ["IDENTITY"],
+    ["identity ,\t, Identity"],
+    ["identity", "identity"],
+  ]
+  encoded: List<List<Str>> = [
+    ["GZip"],
+    ["identity2"],
+    ["?"],
+    ["br,identity"],
+    ["identity", "gzip"],
+    ["gzip", "identity"],
+    ["identity", "?"],
+  ]
+
+  with_server(() => {
+    ann = uploader("ann")
+    id = open_session(ann)
+    _ = send_part(ann, id, 1, "abcdef")
+    for range in ranges {
+      for values in plain + encoded {
+        before = (stored_rows(), pieces_on_disk())
+        encoding = values.map(value => "Content-Encoding: {value}")
+        reply =
+          reply_to_head(ann, id, range + encoding.map(line => line[..]) + ["expect: 100-continue"])
+        if range.is_empty() and plain.has(values) {
+          expect reply.starts_with("HTTP/1.1 100")
+          wait(1s)
+          continue
+        }
+
+        (status, code) = if range.is_empty() {
+          (415, "encoded_part")
+        } else {
+          (400, "partial_part")
+        }
+
+        expect is_refusal(reply, status, code)
+        expect (stored_rows(), pieces_on_disk()) == before
+      }
+    }
+  })
+}
+
+test "those refusals come after sign-in and role, and are the same for any session" {
+  with_server(() => {
+    start(["QUOTA_MIB=1"])
+    (ann, bo) = (uploader("ann"), uploader("bo"))
+    (name, value, status) =
+      each(("content-range", "bytes 3-5/6", 400), ("content-encoding", "gzip", 415))
+    path = "/sessions/{open_session(ann)}/parts/1"
+    expect anonymous().with_header(name, value).put(path, "def", :text).status() == 401
+    expect member("rita", "reader").with_header(name, value).put(path, "def", :text).status() == 403
+
+    own = ann.with_header(name, value).put(path, "def", :text)
+    for id in [open_session(ann), "unknown", store_file(bo, ["abc"])] {
+      reply = bo.with_header(name, value).put("/sessions/{id}/parts/1", "def", :text)
+      expect reply.status() == status and reply.body == own.body
+    }
+
+    over_quota = part_head(bo.with_header(name, value), open_session(bo), 2 << 20)
+    expect write("bo", over_quota, 1s)[0].body == own.body
   })
 }
 
