@@ -21,9 +21,6 @@
 - **Whose quota does a borrowed piece count against?** Its uploader's, so someone else's open session
   can keep them at their quota, and only an administrator can see why. The alternative is to charge a
   borrower once the uploader no longer needs it.
-- **What do `Content-Range` and `Content-Encoding` mean on a part?** Nothing: the body is the whole
-  part, as it was sent. So a client that resumes in mid-part replaces the part with its tail. The
-  alternative is 400, which would also refuse clients that use the first to say where a part belongs.
 
 ## What must always hold
 1. A finished file is exactly the listed parts, in order, byte for byte, and never changes.
@@ -38,10 +35,15 @@
    said, and never touches a finished file.
 8. A start destroys no piece, even if its store is missing, out of date or the wrong one.
 9. A file can be deleted, and a session dropped, on a full disk, and that makes room again.
+10. A refused upload leaves the part's earlier attempt as it was.
 
 ## Other rules that a user would notice
 - A part's latest attempt is the last one to finish arriving, even if it began first or has the
   same bytes.
+- `Content-Range` and `Content-Encoding` are checked after sign-in and role, and before the session,
+  the quota or the body is looked at. So the refusal is the same for any session, and isn't a use of
+  it. A stated length of over 5 GiB still gets 413 first.
+- An empty `Content-Range` is refused too, but an empty `Content-Encoding` names nothing.
 - Completion drops the parts that weren't listed. An empty list is refused, so an empty file is
   made from an empty part.
 - A slice holds its bytes from the moment that it's named, so its source may be deleted before the

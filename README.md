@@ -86,6 +86,8 @@ up to 1,000 items. To retry a slice or a completion and get the first reply agai
 
 | Status | Code | When |
 |-|-|-|
+| 400 | `partial_part` | An upload has a `Content-Range`. A part can't be resumed, so send all of it |
+| 415 | `encoded_part` | An upload's `Content-Encoding` names anything but `identity`. A compressed file is sent without that header |
 | 409 | `part_missing`, `part_replaced` | A listed part was never sent or has been lost, or that isn't its latest attempt |
 | 409 | `already_completed` | The session is now a file |
 | 409 | `source_missing` | A slice names a file that doesn't exist |
@@ -148,9 +150,10 @@ cover the bytes on the disk, and say nothing of a request that panics.
 **Only checked on every change,** which saves nothing if one fails: the limits on an uploader's
 sessions, extents and pieces. A test breaks each.
 
-**Only tested:** storing a body, roles and sign-in, the quota of stored and arriving bytes, finding
-lost pieces, the administrators' reports, races, surviving crashes and disk faults, and what's
-refused or removed on a full disk, which is a simulated one. Random requests from three callers are
-compared with a model that copies every byte, as are the administrators' reports and the files in
-pieces/. test/large.py runs the built server with 10,000 parts and 20,000 pieces, with four million
-extents, and without its store, and slow/largest_part.sh runs it with a part of 5 GiB.
+**Only tested:** storing a body, refusing a partial or an encoded one, roles and sign-in, the quota
+of stored and arriving bytes, finding lost pieces, the administrators' reports, races, surviving
+crashes and disk faults, and what's refused or removed on a full disk, which is a simulated one.
+Random requests from three callers are compared with a model that copies every byte, as are the
+administrators' reports and the files in pieces/. test/large.py runs the built server with 10,000
+parts and 20,000 pieces, with four million extents, and without its store, and slow/largest_part.sh
+runs it with a part of 5 GiB.

@@ -8,6 +8,7 @@ import server/saved_state
 import server/verbs { Verbs }
 import ./access
 import ./arrivals { Arrival }
+import ./body_headers
 import ./disk_room
 import ./extents
 import ./limits
@@ -67,6 +68,7 @@ fn upload(
     piece_files.save returned recorded and not record called
   }
 
+  body_headers.refuse_unless_plain(request)
   quota = piece_files.storage().quota_bytes
   if request.header("content-length")?.to_int() is some(size) and size > quota { fail over_quota() }
 
