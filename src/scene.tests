@@ -1,6 +1,8 @@
 // Steps that the scenes share. A scene runs the real server on a simulated network, disk and clock.
 import json
-import server/scenarios { Reply, TestClient, anonymous, as_user, main_host }
+import server/scenarios {
+  Reply, TestClient, anonymous, as_user, main_host, remove_file, write_file,
+}
 import ./main
 
 pub const owner_settings = ["OWNER_NAME=olga", "OWNER_PASSWORD=olga password"]
@@ -105,4 +107,17 @@ pub fn pieces_on_disk() -> Map<Text, Text> {
 
     found
   })
+}
+
+// The id of the one piece whose file holds these bytes.
+pub fn piece_with(body: Str) -> Text {
+  found = pieces_on_disk().filter_map((id, bytes) => if bytes == body { copy id } else { none })
+  expect found.size == 1
+  found[0]
+}
+
+// Leaves just the first `kept` bytes of a piece's body on the disk, or with none, no file at all.
+pub fn keep_of_piece(id: Str, body: Str, kept: Int?) {
+  path = "data/pieces/{id}"
+  if kept is some(size) { write_file(path, body[..size]) } else { remove_file(path) }
 }
