@@ -1,7 +1,9 @@
-import server/scenarios { Reply, TestClient, send_sigterm, start }
+import server/scenarios {
+  Reply, TestClient, main_host, send_sigterm, set_disk_fault, start, stored_rows, write_file,
+}
 import ./scene {
   content, finish, keep_of_piece, open_session, owner, piece_with, send_part, send_slice,
-  store_file, with_server,
+  store_file, uploader, with_server,
 }
 
 with scenarios
@@ -84,5 +86,72 @@ test "a repeated completion gets its first reply, though a piece has been lost s
 
     unkeyed = finish(olga, id, listing)
     expect unkeyed.status() == 409 and unkeyed.text_at("error") == "already_completed"
+  })
+}
+
+// The file's letters are all different, so a slice has lost a byte just if it has a lost letter.
+test "however much of a piece is left, each slice is completed just if its own bytes are" {
+  with_server(() => {
+    olga = owner()
+    (whole, source) = ("abcdef", store_file(olga, ["ab", "cde", "f"]))
+    body = each("ab", "cde", "f")
+    piece = piece_with(body)
+    for kept in [none] + List.filled_by(body.size + 1, size => some(size)) {
+      keep_of_piece(piece, body, kept)
+      for from in 0..whole.size {
+        for upto in from..=whole.size {
+          id = open_session(olga)
+          attempt = send_slice(olga, id, 7, source, from, upto - from).text_at("attempt")
+          reply = finish(olga, id, [(7, attempt), (7, attempt)])
+          if whole[from..upto].bytes.any(letter => body[(kept else 0)..].has(letter)) {
+            expect_lost(reply, 7)
+          } else {
+            expect reply.status() == 201 and content(olga, id) == whole[from..upto].repeat(2)
+          }
+        }
+      }
+    }
+  })
+}
+
+test "a folder in a piece's place holds none of its bytes" {
+  with_server(() => {
+    Greeting { olga, id, listing, world } = send_greeting()
+    keep_of_piece(world, "world", none)
+    write_file("data/pieces/{world}/world", "world")
+    expect_lost(finish(olga, id, listing), 2)
+  })
+}
+
+test "if the disk won't say what it has of a listed piece, nothing is completed or called lost" {
+  with_server(() => {
+    bo = uploader("bo")
+    Greeting { olga, id, listing, world } = send_greeting()
+    if each(true, false) {
+      main_host().edit_disk(disk => disk.denied.push("data/pieces/{world}"))
+    } else {
+      set_disk_fault(:stalled("data/pieces/{world}"))
+    }
+
+    before = stored_rows()
+    keyed = olga.with_header("idempotency-key", "k")
+    expect finish(keyed, id, listing).status() >= 500 and stored_rows() == before
+
+    // It doesn't matter to anyone else's request, or to a list that doesn't need that piece.
+    expect finish(bo, id, listing).status() == 404
+    expect finish(olga, id, [(2, "stale")]).text_at("error") == "part_replaced"
+    first = finish(keyed, id, listing[..1])
+    expect first.status() == 201 and content(olga, id) == "hello, "
+    set_disk_fault(:ok, optional: true)
+  })
+}
+
+test "a repeated completion gets its first reply, though the disk won't say what it has" {
+  with_server(() => {
+    Greeting { olga, id, listing, world } = send_greeting()
+    keyed = olga.with_header("idempotency-key", "k")
+    first = finish(keyed, id, listing)
+    main_host().edit_disk(disk => disk.denied.push("data/pieces/{world}"))
+    expect first.status() == 201 and finish(keyed, id, listing).body == first.body
   })
 }

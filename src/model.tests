@@ -3,8 +3,8 @@
 import tasks
 import server/scenarios { Reply, TestClient, move_clock, power_loss, start, wait }
 import ./scene {
-  content, finish, open_session, owner, pieces_on_disk, send_part, send_slice, uploader,
-  with_server,
+  content, finish, keep_of_piece, open_session, owner, pieces_on_disk, send_part, send_slice,
+  uploader, with_server,
 }
 
 with scenarios
@@ -18,6 +18,10 @@ type Caller = ann | bo | olga
 
 type Encoding = identity | gzip | br
 
+// What's done to the file of the piece that holds one of a session's bytes. It keeps that many of
+// its own bytes at most, or with none, it's removed.
+data Damage { byte: Length, kept: Few? }
+
 type Step =
   | send(upload: Few, part: Few, length: Length)
   | send_labeled(upload: Few, part: Few, by: Caller, from: Length?, encodings: List<Encoding>)
@@ -27,6 +31,7 @@ type Step =
   | complete(upload: Few, parts: List<Few>)
   | complete_stale(upload: Few, part: Few)
   | complete_all(upload: Few)
+  | complete_damaged(upload: Few, left_out: Few?, damage: [Damage; 2], restarts: Bool)
   | drop(upload: Few, by: Caller)
   | intrude(upload: Few, by: Caller)
   | delete(file: Few, by: Caller)
@@ -52,6 +57,7 @@ type Model {
   uploads: List<Upload> = [],
   files: List<Stored> = [],
   bodies: Map<Text, Text> = Map(),  // every body that was ever uploaded, by its piece's id
+  damaged: Map<Text, Int> = Map(),  // how many bytes are left of each piece that's lost some
   bytes_sent: Int = 0,
 }
 
@@ -177,29 +183,67 @@ fn Model.borrow_while_deleting(edit self, number: Int, file: Few, delay: Duratio
   }
 }
 
+fn Model.is_on_disk(self, byte: Byte) -> Bool {
+  byte.at < (@damaged.get(byte.piece) else @bodies[byte.piece].size)
+}
+
 fn Model.complete(edit self, upload: Few, numbers: [Int]) {
   if numbers.is_empty() { return }
   session = @uploads[upload]
-  var listing = List<(Int, Text)>(), bytes = List<Byte>(), is_missing = false
+  var listing = List<(Int, Text)>(), bytes = List<Byte>(), missing = List<Int>()
   for number in numbers {
     if session.attempts.get(number) is some([.., latest]) {
       listing.push((number, latest.id))
       bytes.extend(latest.bytes)
+      if not latest.bytes.all(byte => @is_on_disk(byte)) { missing.push(number) }
     } else {
       listing.push((number, "never sent"))
-      is_missing = true
+      missing.push(number)
     }
   }
 
   reply = finish(@client(session.owner), session.id, listing)
-  if is_missing {
-    expect reply.text_at("error") == "part_missing"
+  if not missing.is_empty() {
+    expect reply.status() == 409 and reply.text_at("error") == "part_missing"
+    expect missing.any(number => reply.text_at("message").starts_with("part {number} "))
     return
   }
 
   expect reply.int_at("size") == bytes.size
+  expect content(@client(session.owner), session.id) == text_of(bytes)
   @files.insert(0, Stored { id: session.id, owner: session.owner, bytes })
   @reopen(upload)
+}
+
+// Damages some of a session's pieces, asks to complete it, and puts back those that are still
+// needed.
+fn Model.complete_damaged(
+  edit self,
+  upload: Few,
+  left_out: Int?,
+  damage: [Damage],
+  restarts: Bool,
+) {
+  held = @uploads[upload].attempts.values().flat_map(attempts => attempts[attempts.size - 1].bytes)
+  if held.is_empty() { return }
+  for each_damage in damage {
+    piece = held[each_damage.byte % held.size].piece
+    kept = each_damage.kept.map(size => min(size, @bodies[piece].size))
+    keep_of_piece(piece, @bodies[piece], kept)
+    @damaged[piece] = kept else 0
+  }
+
+  if restarts {
+    power_loss()
+    start([])
+  }
+
+  @complete(upload, @uploads[upload].attempts.keys().filter(number => number != left_out))
+  for piece in @needed_pieces() {
+    if @damaged.has(piece.id) { keep_of_piece(piece.id, piece.body, piece.body.size) }
+  }
+
+  @damaged.clear()
 }
 
 // Lists each of a part's replaced attempts in turn.
@@ -291,6 +335,8 @@ fn Model.take_step(edit self, step: Step) {
     :complete(upload, parts) => @complete(upload, parts.map(part => part + 1))
     :complete_stale(upload, part) => @complete_stale(@uploads[upload], part + 1)
     :complete_all(upload) => @complete(upload, @uploads[upload].attempts.keys())
+    :complete_damaged(upload, left_out, damage, restarts) =>
+      @complete_damaged(upload, left_out.map(part => part + 1), damage, restarts)
     :drop(upload, caller) => @drop(upload, caller)
     :intrude(upload, caller) => @intrude(@uploads[upload], caller)
     :delete(file, caller) => @delete(file, caller)
