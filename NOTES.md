@@ -12,9 +12,8 @@
 - **What should a start do with pieces that its store doesn't know?** Refuse to serve, and leave them
   for the operator. That goes for an older backup's store too, and not just a missing one.
 - **Should a start serve if some of its pieces are missing?** It does, so that one lost piece doesn't
-  stop the rest. Until the next start it completes no file that needs one, and older files that do
-  are still listed, though their downloads fail. The alternative is to refuse, which would also catch
-  a disk that isn't mounted.
+  stop the rest. Files that need one are still listed, though their downloads fail. The alternative is
+  to refuse, which would also catch a disk that isn't mounted.
 - **Who empties pieces/strays/?** The operator, so after a crash a deleted file's bytes can stay there
   for good. The alternative is to erase them after some days, and trust that a wrong store has been
   noticed by then.
@@ -36,6 +35,7 @@
 8. A start destroys no piece, even if its store is missing, out of date or the wrong one.
 9. A file can be deleted, and a session dropped, on a full disk, and that makes room again.
 10. A refused upload leaves the part's earlier attempt as it was.
+11. Completion never makes a file whose bytes were already missing from the disk.
 
 ## Other rules that a user would notice
 - A part's latest attempt is the last one to finish arriving, even if it began first or has the
@@ -46,6 +46,10 @@
 - An empty `Content-Range` is refused too, but an empty `Content-Encoding` names nothing.
 - Completion drops the parts that weren't listed. An empty list is refused, so an empty file is
   made from an empty part.
+- If a list has several faults, a part whose bytes are missing from the disk is named first. An
+  attempt that has been replaced gets `part_replaced`, whatever is left of its bytes or the latest's.
+- A completion gets 500 if a piece's file that it needs can't be opened for any reason but its absence,
+  or if the disk hasn't answered for all of them within the request's 30 seconds.
 - A slice holds its bytes from the moment that it's named, so its source may be deleted before the
   session is completed.
 - A piece is freed whole or not at all. Borrowing one byte keeps all of it, and it goes on counting

@@ -51,8 +51,12 @@ move those pieces out of the folder.
 A start removes the half-written files that a crash left. It moves whole ones that have no row to
 pieces/strays/, and says so in its log. They come back by themselves if a later start's store needs
 them, so empty that folder only once you're sure that the store is the right one. If the store has
-pieces that the folder lacks, the start logs a warning, and parts that need them have to be sent
-again.
+pieces that the folder lacks, the start logs a warning, and serves.
+
+Completion asks the disk how long each listed piece's file is, and is refused if a listed part needs
+a byte that isn't there. Then send that part again, or put the piece back, which needs no restart.
+If the disk fails to say, the answer is a 5xx and nothing changes. Completion reads no piece's
+bytes, so it doesn't notice bytes that were altered in place, or that are lost after its check.
 
 ## Routes
 The roles are `reader`, `uploader`, `admin` and `owner`, and each may do what those before it may.
@@ -88,7 +92,7 @@ up to 1,000 items. To retry a slice or a completion and get the first reply agai
 |-|-|-|
 | 400 | `partial_part` | An upload has a `Content-Range`. A part can't be resumed, so send all of it |
 | 415 | `encoded_part` | An upload's `Content-Encoding` names anything but `identity`. A compressed file is sent without that header |
-| 409 | `part_missing`, `part_replaced` | A listed part was never sent or has been lost, or that isn't its latest attempt |
+| 409 | `part_missing`, `part_replaced` | A listed part was never sent or has bytes missing from the disk, or that isn't its latest attempt |
 | 409 | `already_completed` | The session is now a file |
 | 409 | `source_missing` | A slice names a file that doesn't exist |
 | 422 | `slice_outside_source` | A slice runs past the end of its file |
@@ -122,8 +126,11 @@ cover the bytes on the disk, and say nothing of a request that panics.
 **Proved of one step,** where it's only tested that a route passes on what the request said:
 - A finished file is exactly the listed parts, in the list's order.
 - Completing an open session is refused, and changes nothing, just when a listed part is missing or
-  replaced or the file would have too many extents. The route also checks the caller, the list's
-  length, the quotas, the disk's room and the pieces that the start found missing.
+  replaced, or needs a byte past its piece's measured size, or the file would have too many extents.
+  The route also checks the caller, the list's length, the quotas and the disk's room.
+- Every byte of a new file is within a size that was measured for its piece during that request, and
+  completion touches the pieces' files only to open and measure them. That the right files are
+  measured, and that an absent one counts as empty, are only tested.
 - An upload's part is all of its piece. A slice is exactly the bytes named, and stores no piece.
   Each records its session's use, and leaves every other part and session, and every file, alone.
 - Either is refused, and changes nothing, just when the session has no room for its extents or the
@@ -151,9 +158,9 @@ cover the bytes on the disk, and say nothing of a request that panics.
 sessions, extents and pieces. A test breaks each.
 
 **Only tested:** storing a body, refusing a partial or an encoded one, roles and sign-in, the quota
-of stored and arriving bytes, finding lost pieces, the administrators' reports, races, surviving
-crashes and disk faults, and what's refused or removed on a full disk, which is a simulated one.
-Random requests from three callers are compared with a model that copies every byte, as are the
-administrators' reports and the files in pieces/. test/large.py runs the built server with 10,000
-parts and 20,000 pieces, with four million extents, and without its store, and slow/largest_part.sh
-runs it with a part of 5 GiB.
+of stored and arriving bytes, the start's warning of lost pieces, the administrators' reports,
+races, surviving crashes and disk faults, and what's refused or removed on a full disk, which is a
+simulated one. Random requests from three callers are compared with a model that copies every byte,
+as are the administrators' reports and the files in pieces/. test/large.py runs the built server
+with 10,000 parts and 20,000 pieces, with four million extents, and without its store, and
+slow/largest_part.sh runs it with a part of 5 GiB.

@@ -2,16 +2,16 @@
 import error
 import json { Json }
 import server/http { Created, Reply, Request, Response, SignedIn }
+import server/saved_state
 import server/verbs { Verbs }
 import ./access
 import ./disk_room
 import ./extents
 import ./limits
-import ./lost_pieces
 import ./paging { Page, Wanted }
-import ./refusal { Refusal }
+import ./piece_files
 import ./roles { Uploader }
-import ./state { database, File, Listed }
+import ./state { database, File, Listed, State }
 
 // There's room for a list of every part, at 200 bytes each.
 const long_list = http.Options { max_body: limits.max_parts * 200 }
@@ -36,15 +36,29 @@ type Listing = List<Listed> where 1 <= it.size <= limits.max_parts
 data Completion is Json { parts: Listing }
 
 fn complete(uploader: Uploader, request: Request, id: Str, completion: Completion) -> Response {
-  (room, lost) = (disk_room.measure(), lost_pieces.at_start())
+  // It reads no piece's bytes, and goes by the sizes that the disk gave during this request.
+  claim never uses files except [saved_state.Store, disk_room.measure, piece_files.measure]
+  claim before State.complete(_, _, _, sizes, _) {
+    any piece_files.measure(_) returned measured { identical(measured, sizes) }
+  }
+
+  // A change can't ask the disk, so that comes first. An attempt's pieces never change, so the
+  // change either finds these same ones or refuses the list.
+  needed = database.read(request, state => {
+    // It's for the change to refuse the caller, since a repeat has to get its first reply.
+    is_own = state.sessions.get(id)?.owner == uploader.caller.id
+    if is_own { state.listed_pieces(id, completion.parts) } else { [] }
+  })
+
+  on_disk = piece_files.measure(needed)
+  room = disk_room.measure()
   database.write(request, uploader.caller, (state, tx) => {
     _ = access.own_session(state, tx.user_id, id)
     room.refuse_if_full()
-    if lost.spoiled_part(state, id, completion.parts) is some(number) {
-      fail Refusal.part_lost(number).error()
+    file = state.complete(id, completion.parts, on_disk, tx.now) catch refusal {
+      fail refusal.error()
     }
 
-    file = state.complete(id, completion.parts, tx.now) catch refusal { fail refusal.error() }
     Created(view(id, file)).respond()
   })
 }

@@ -125,16 +125,17 @@ fn seed(_program: Str) -> u8 {
 fn add_most_pieces(edit state: State, edit tx: Tx, session_id: Str) {
   for part in 1..=10_000 {
     source = state.open_session(edit tx, "source")
-    var listing = List<Listed>()
+    var listing = List<Listed>(), on_disk = Map<Text, Size>()
     for number in 1..=2 {
       saved = Saved { piece: tx.new_id(), size: 1, sha256: "" }
+      on_disk[saved.piece] = saved.size
       listing.push(Listed {
         number,
         attempt: state.add_upload(edit tx, source, number, saved).attempt,
       })
     }
 
-    _ = state.complete(source, listing, tx.now)
+    _ = state.complete(source, listing, on_disk, tx.now)
     _ = state.add_slice(edit tx, session_id, part, Slice { file: source, offset: 0, length: 2 })
     state.delete_file(source)
   }

@@ -38,6 +38,9 @@ claim never uses piece_files.set_aside except [sweep.tidy_at_start]
 claim never uses io.remove except [piece_files.remove]
 claim never uses io.rename except [piece_files.set_aside, piece_files.bring_back]
 
+// No file is made except by the route that has asked the disk for its pieces.
+claim never uses state.State.complete except [finished.complete]
+
 // One request may free or open 20,000 pieces. That can take over a second, so under the default
 // limit the server could finish a file and then be unable to delete it.
 const many_pieces = http.Options { cpu: 10s }
@@ -84,18 +87,17 @@ pub fn main() {
       Arriving = arrivals.Tally() {
     sweep.tidy_at_start(database.state())
     members.add_admin_from_env("OWNER_NAME", "OWNER_PASSWORD", database, role: Role.owner.level)
-    with settings.Given = settings.give(lost_pieces.find(database.state())) {
-      cores.each(config.core_count(port), _ => {
-        http.serve(
-          host,
-          port,
-          http_config,
-          sign_in,
-          http.coded_errors,
-          add_routes,
-          store: database.upkeep(),
-        )
-      })
-    }
+    lost_pieces.warn(database.state())
+    cores.each(config.core_count(port), _ => {
+      http.serve(
+        host,
+        port,
+        http_config,
+        sign_in,
+        http.coded_errors,
+        add_routes,
+        store: database.upkeep(),
+      )
+    })
   }
 }

@@ -468,3 +468,16 @@ test "it agrees as sessions are cleared one by one, and the last borrower frees 
     :read_range(0, :bo, 0, 3),
   ])
 }
+
+test "it agrees as uploads are refused, and a borrowed piece is lost and put back" {
+  removed = Damage { byte: 0, kept: none }
+  compare_with_model([
+    :borrow(0, 0, 2, 0, 6),
+    :send(0, 1, 4),
+    :pass_hours(1),
+    :send_labeled(0, 0, :ann, 0, []),
+    :send_labeled(0, 1, :bo, none, [:identity, :gzip]),
+    :complete_damaged(0, none, [removed, Damage { byte: 6, kept: 2 }], false),
+    :complete_damaged(0, 0, [removed, removed], true),
+  ])
+}

@@ -2,6 +2,7 @@
 // that adds its piece, and removed only after the change that frees it. So a crash can leave a file
 // without a piece, but never a piece without its file.
 import codec
+import cores
 import error
 import file_details
 import io
@@ -48,6 +49,27 @@ pub fn read(extent: Extent, add: fn([u8]) fails error.Error) {
   }
 
   file.read_with(extent.from, extent.size(), chunk => add(chunk))
+}
+
+// How many bytes of each of some pieces the disk had when it was asked.
+pub type Sizes = Map<Text, Size>
+
+// A piece whose file is absent has no bytes. This fails with a 5xx if the disk doesn't say.
+pub fn measure(pieces: [Text]) -> Sizes {
+  claim never uses files except [io.open, io.File.stat]
+
+  // Thousands of lookups on a slow disk would otherwise hold up every request on this core.
+  cores.without_blocking(
+    () => Map.of(pieces, piece => (copy piece, size_on_disk(piece)))
+  ) catch failure {
+    fail error.other("the pieces' files couldn't be measured: {failure}")
+  }
+}
+
+// It opens the file as a download does, so one that the server may not read doesn't pass.
+fn size_on_disk(piece: Str) -> Size {
+  found = io.open(path_of(piece)).stat() catch io.Error { reason: :missing, .. } { return 0 }
+  if found.kind is :file { found.size } else { 0 }
 }
 
 pub fn remove(pieces: [Text]) {

@@ -10,7 +10,7 @@ import server/store
 import ./extents { Extent }
 import ./id_span { IdSpan }
 import ./limits
-import ./piece_files { Saved }
+import ./piece_files { Saved, Sizes }
 import ./refusal { Refusal }
 import ./roles { Role }
 
@@ -257,11 +257,61 @@ pub fn State.mark_used(edit self, session_id: Str, now: Moment) {
   _ = @sessions.update(session_id, session => { session.last_used_at = now })
 }
 
-// Turns an open session into a file of the listed attempts. Its other parts are dropped.
-pub fn State.complete(edit self, id: Str, listing: [Listed], now: Moment) -> File {
+// The numbers of the parts whose latest attempts are listed, each once.
+fn State.listed_numbers(self, session_id: Str, listing: [Listed]) -> List<Int> {
+  claim every number: Int {
+    result.has(number) == any listed in listing {
+      listed.number == number and @parts.row((session_id, number))?.attempt == listed.attempt
+    }
+  }
+
+  latest = listing.filter(listed => {
+    @parts.read((session_id, listed.number), part => part.attempt == listed.attempt) == true
+  })
+
+  Set.of(latest.map(listed => Int(listed.number))).keys()
+}
+
+// The pieces that `complete` needs the sizes of, each once.
+pub fn State.listed_pieces(self, session_id: Str, listing: [Listed]) -> List<Text> {
+  var pieces = Set<Text>()
+  for number in @listed_numbers(session_id, listing) {
+    part = @parts.get((session_id, number)) else panic("a listed number has a part")
+    for extent in part.extents { pieces.add(extent.piece) }
+  }
+
+  pieces.keys()
+}
+
+// Returns the number of a listed part that needs a byte that the disk doesn't have.
+fn State.find_lost_part(self, session_id: Str, listing: [Listed], on_disk: Sizes) -> Int? {
+  claim if @is_up_to_date(session_id, listing) {
+    (result is none) == @is_all_on_disk(session_id, listing, on_disk)
+  }
+
+  claim if result is some(number) {
+    listing.any(listed => listed.number == number)
+      and not are_on_disk(@part_extents(session_id, number), on_disk)
+  }
+
+  for number in @listed_numbers(session_id, listing) {
+    part = @parts.get((session_id, number)) else panic("a listed number has a part")
+    if part.extents.any(extent => extent.upto > (on_disk.get(extent.piece) else 0)) {
+      return number
+    }
+  }
+
+  none
+}
+
+// Turns an open session into a file of the listed attempts. Its other parts are dropped. A piece
+// that isn't in `on_disk` counts as lost.
+pub fn State.complete(edit self, id: Str, listing: [Listed], on_disk: Sizes, now: Moment) -> File {
   claim succeeds
     == ((old self).is_up_to_date(id, listing)
+      and (old self).is_all_on_disk(id, listing, on_disk)
       and (old self).listed_extents(id, listing) <= limits.max_extents)
+  claim if succeeds { are_on_disk(result.extents, on_disk) }
   claim if succeeds { @files.row(id) is some(saved) and identical(saved, result) }
   claim if succeeds {
     extents.places(result.extents) == (old self).listed_places(id, listing)
@@ -277,6 +327,8 @@ pub fn State.complete(edit self, id: Str, listing: [Listed], now: Moment) -> Fil
   claim if (old self).needs_every_piece() { @needs_every_piece() }
 
   session = @sessions.get(id) else panic("the caller has found the session")
+  if @find_lost_part(id, listing, on_disk) is some(number) { fail Refusal.part_lost(number) }
+
   file = File {
     owner: session.owner,
     name: session.name,
@@ -299,6 +351,11 @@ fn State.join(self, session_id: Str, listing: [Listed]) -> List<Extent> {
   }
 
   claim if succeeds and @is_whole() { @has_bytes_of(result) }
+  claim if succeeds {
+    every extent in result {
+      any listed in listing { @part_extents(session_id, listed.number).has(extent) }
+    }
+  }
 
   var joined = List<Extent>()
   for index, listed in listing {

@@ -24,6 +24,18 @@ spec fn State.listed_extents(self, session_id: Str, listing: [Listed]) -> Int {
   listing.sum(listed => @part_extents(session_id, listed.number).size)
 }
 
+spec fn are_on_disk(held: [Extent], on_disk: Sizes) -> Bool {
+  every extent in held {
+    on_disk.get(extent.piece) is some(size) and extent.upto <= size
+  }
+}
+
+spec fn State.is_all_on_disk(self, session_id: Str, listing: [Listed], on_disk: Sizes) -> Bool {
+  every listed in listing {
+    are_on_disk(@part_extents(session_id, listed.number), on_disk)
+  }
+}
+
 spec fn points_into(held: [Extent], piece: Str) -> Bool {
   any extent in held { extent.piece == piece }
 }

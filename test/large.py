@@ -47,9 +47,13 @@ def open_session():
     return call(201, "POST", "/sessions", {"name": "a.bin"})["id"]
 
 
-def complete(session, parts):
+def ask_to_complete(status, session, parts):
     listing = [{"number": part["number"], "attempt": part["attempt"]} for part in parts]
-    return call(201, "POST", f"/sessions/{session}/complete", {"parts": listing})["id"]
+    return call(status, "POST", f"/sessions/{session}/complete", {"parts": listing})
+
+
+def complete(session, parts):
+    return ask_to_complete(201, session, parts)["id"]
 
 
 def join_slices(slices):
@@ -153,6 +157,20 @@ def starts_without_the_store_are_refused():
         os.replace(f"aside/{name}", f"data/{name}")
 
 
+def completion_looks_at_every_piece(file, size):
+    session = open_session()
+    part = call(200, "PUT", f"/sessions/{session}/parts/1/slice", {"file": file, "offset": 0, "length": size})
+    last = f"data/pieces/{max(os.listdir('data/pieces'))}"
+    os.rename(last, "piece")
+    assert ask_to_complete(409, session, [part] * 10_000)["error"] == "part_missing"
+
+    # A link to itself is a file that the disk can't look up.
+    os.symlink(os.path.basename(last), last)
+    ask_to_complete(500, session, [part])
+    os.replace("piece", last)
+    call(204, "DELETE", f"/files/{complete(session, [part])}")
+
+
 def the_most_parts_and_extents_survive_a_kill():
     global server
     sources = [store_numbers(range(10_000)), store_numbers(range(10_000, 20_000))]
@@ -167,6 +185,7 @@ def the_most_parts_and_extents_survive_a_kill():
     server = start()
     assert b"".join(download(joined)) == expected
     assert len(call(200, "GET", "/admin/pieces?limit=1000")["items"]) == 1000
+    completion_looks_at_every_piece(joined, len(expected))
 
     # An abandoned session is the last to need all 20,000 pieces.
     everything = {"file": joined, "offset": 0, "length": len(expected)}
