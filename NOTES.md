@@ -36,6 +36,8 @@
 9. A file can be deleted, and a session dropped, on a full disk, and that makes room again.
 10. A refused upload leaves the part's earlier attempt as it was.
 11. Completion never makes a file whose bytes were already missing from the disk.
+12. Whatever has been removed or cut short, each byte that a download sends is the file's byte at
+    that position. It stops early if it has to.
 
 ## Other rules that a user would notice
 - A part's latest attempt is the last one to finish arriving, even if it began first or has the

@@ -1,5 +1,8 @@
-import server/scenarios { anonymous, power_loss, start }
-import ./scene { finish, member, open_session, send_part, store_file, uploader, with_server }
+import server/scenarios { Reply, anonymous, power_loss, start }
+import ./scene {
+  finish, keep_of_piece, member, open_session, piece_with, send_part, store_file, store_slice,
+  uploader, with_server,
+}
 
 with scenarios
 
@@ -67,6 +70,69 @@ test "a file downloads whatever its name is" {
     for name in ["../../journal", "a\r\nx-added: 1", "\"", " ", "..", "é".repeat(127)] {
       reply = ann.get("/files/{store_file(ann, ["abc"], name)}/content")
       expect reply.body == "abc" and not reply.header_text.contains("\nx-added")
+    }
+  })
+}
+
+// It got a 5xx, or else it broke off having sent nothing but the start of `there`.
+fn expect_stopped_within(reply: Reply, there: Str) {
+  if reply.end is :status(status) {
+    expect status >= 500
+  } else {
+    expect reply.end is :truncated and there.starts_with(reply.body)
+  }
+}
+
+test "the next piece's bytes never stand in for the end of one that was cut short" {
+  with_server(() => {
+    ann = uploader("ann")
+    first = "a".repeat(3_000_000)
+    file = store_file(ann, [first, "b".repeat(2_000_000)])
+    borrower = store_slice(ann, file, 2_000_000, 3_000_000)
+    keep_of_piece(piece_with(first), first, 2_500_000)
+
+    ranged = ann.with_header("range", "bytes=2000000-").get("/files/{file}/content")
+    expect_stopped_within(ranged, "a".repeat(500_000))
+    expect_stopped_within(ann.get("/files/{borrower}/content"), "a".repeat(500_000))
+  })
+}
+
+// A response is held back until it has 64 KB, so with smaller pieces no wrong byte would get out.
+const piece_size = 70_000
+
+// No five bytes of this are the same as any other five at a multiple of five.
+fn counting(size: Int) -> Text { List.filled_by(size / 5, n => n.zero_pad(5)).join("") }
+
+test "whatever is left of a piece, a range or a slice is whole, or stops before its first lost byte" {
+  set_time_limit(5m)
+  with_server(() => {
+    ann = uploader("ann")
+    whole = counting(3 * piece_size)
+    bodies = List.filled_by(3, at => whole[at * piece_size..(at + 1) * piece_size])
+    file = store_file(ann, bodies)
+    damaged = each(0..3)
+    (piece, piece_start) = (piece_with(bodies[damaged]), damaged * piece_size)
+    from = each(0, 1, 60_000, 130_000)
+    for upto in [130_001, 139_999, 209_999, 210_000] {
+      keep_of_piece(piece, bodies[damaged], piece_size)
+      borrower = store_slice(ann, file, from, upto - from)
+      for kept in [none, some(0), 60_000, 60_001, piece_size - 1] {
+        keep_of_piece(piece, bodies[damaged], kept)
+        first_lost = max(from, piece_start + (kept else 0))
+        for reply in [
+          ann.with_header("range", "bytes={from}-{upto - 1}").get("/files/{file}/content"),
+          ann.get("/files/{borrower}/content"),
+        ] {
+          if first_lost >= min(upto, piece_start + piece_size) {
+            expect reply.end is :status(200 | 206) and reply.body == whole[from..upto]
+          } else if piece_start <= from {
+            // The loss is known before anything is sent, so the reader is told of it.
+            expect reply.end is :status(500..=599)
+          } else {
+            expect_stopped_within(reply, whole[from..first_lost])
+          }
+        }
+      }
     }
   })
 }

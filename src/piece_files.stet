@@ -41,6 +41,14 @@ pub fn save(piece: Str, source: fn() -> List<u8>? fails error.Error) -> Saved {
 
 // Passes the extent's bytes to `add`, a chunk at a time.
 pub fn read(extent: Extent, add: fn([u8]) fails error.Error) {
+  // It asks for just those bytes, and only of a file that was found to have them all.
+  claim before io.File.read_with(_, at, length, _) {
+    at == extent.from
+      and at + length == extent.upto
+      and last io.File.size returned size
+      and at + length <= size
+  }
+
   file = file_details.open_yielding(path_of(extent.piece))
 
   // Otherwise the next extent's bytes would be sent in place of the missing ones.
