@@ -143,8 +143,9 @@ cover the bytes on the disk, and say nothing of a request that panics.
 - Looking up someone else's session gets the same refusal as one that doesn't exist. That no other
   reply tells an uploader or a reader of it is only tested.
 - A download reads each of its extents once and in order, or else fails. It asks for just an
-  extent's bytes, and only of a file that it has found long enough to have them. Choosing them from
-  the `Range`, and the reading itself, are only tested.
+  extent's bytes, and only of a file that it has found long enough to have them. That it got them
+  all is checked on every read. Choosing the extents from the `Range`, and the reading itself, are
+  only tested.
 
 **Proved about removing files from pieces/:**
 - A start removes only files whose names mark them as half written, whatever its store says. It sets

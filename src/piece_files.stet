@@ -39,7 +39,8 @@ pub fn save(piece: Str, source: fn() -> List<u8>? fails error.Error) -> Saved {
   Saved { piece, size: hash.size(), sha256: codec.hex(hash.digest()) }
 }
 
-// Passes the extent's bytes to `add`, a chunk at a time.
+// Passes the extent's bytes to `add`, a chunk at a time. It fails unless it has passed them all, or
+// the next extent's bytes would be sent in place of the missing ones.
 pub fn read(extent: Extent, add: fn([u8]) fails error.Error) {
   // It asks for just those bytes, and only of a file that was found to have them all.
   claim before io.File.read_with(_, at, length, _) {
@@ -51,13 +52,20 @@ pub fn read(extent: Extent, add: fn([u8]) fails error.Error) {
 
   file = file_details.open_yielding(path_of(extent.piece))
 
-  // Otherwise the next extent's bytes would be sent in place of the missing ones.
-  if file.size() < extent.upto {
-    fail error.other("the piece {extent.piece} has been cut short")
-  }
+  // If nothing has been sent yet, failing now gives the reader a 5xx and not a broken response.
+  if file.size() < extent.upto { fail cut_short(extent.piece) }
 
-  file.read_with(extent.from, extent.size(), chunk => add(chunk))
+  var passed = 0
+  file.read_with(extent.from, extent.size(), chunk => {
+    add(chunk)
+    passed += chunk.size
+  })
+
+  // `read_with` stops quietly at the file's end, which may have moved since that check.
+  if passed < extent.size() { fail cut_short(extent.piece) }
 }
+
+fn cut_short(piece: Str) -> error.Error { error.other("the piece {piece} has been cut short") }
 
 // How many bytes of each of some pieces the disk had when it was asked.
 pub type Sizes = Map<Text, Size>
