@@ -1,25 +1,7 @@
 # Notes
 
 ## Open questions about the spec
-- **Does "in order" mean the list's order, or the parts' numbers?** The list's. It may skip
-  numbers, and a part that is listed twice is joined twice.
-- **Who may read what?** The spec speaks of one team, so every member may read every finished file,
-  and every uploader may borrow from it. There is no public sign-up.
-- **When is a session abandoned?** When an administrator says so, by giving an idle time. Nothing
-  expires by itself.
-- **What becomes of a piece that nothing needs?** It is freed at once. So the administrators' list
-  has just the pieces that are still needed, and says what needs each.
-- **What should a start do with pieces that its store doesn't know?** Refuse to serve, and leave them
-  for the operator. That goes for an older backup's store too, and not just a missing one.
-- **Should a start serve if some of its pieces are missing?** It does, so that one lost piece doesn't
-  stop the rest. Files that need one are still listed, though their downloads fail. The alternative is
-  to refuse, which would also catch a disk that isn't mounted.
-- **Who empties pieces/strays/?** The operator, so after a crash a deleted file's bytes can stay there
-  for good. The alternative is to erase them after some days, and trust that a wrong store has been
-  noticed by then.
-- **Whose quota does a borrowed piece count against?** Its uploader's, so someone else's open session
-  can keep them at their quota, and only an administrator can see why. The alternative is to charge a
-  borrower once the uploader no longer needs it.
+None.
 
 ## What must always hold
 1. A finished file is exactly the listed parts, in order, byte for byte, and never changes.
@@ -40,6 +22,12 @@
     that position. It stops early if it has to.
 
 ## Other rules that a user would notice
+- "In order" means the list's order, and not the parts' numbers. A list may skip numbers, and a part
+  that is listed twice is joined twice.
+- Every member may read every finished file, and every uploader may borrow from it. There is no
+  public sign-up.
+- A session is abandoned when an administrator says so, by giving an idle time. Nothing expires by
+  itself.
 - A part's latest attempt is the last one to finish arriving, even if it began first or has the
   same bytes.
 - `Content-Range` and `Content-Encoding` are checked after sign-in and role, and before the session,
@@ -50,12 +38,15 @@
   made from an empty part.
 - If a list has several faults, a part whose bytes are missing from the disk is named first. An
   attempt that has been replaced gets `part_replaced`, whatever is left of its bytes or the latest's.
-- A completion gets 500 if a piece's file that it needs can't be opened for any reason but its absence,
-  or if the disk hasn't answered for all of them within the request's 30 seconds.
+- A completion gets 500 if a piece's file that it needs can't be opened for any reason but its
+  absence, or if the disk hasn't answered for all of them within the request's 30 seconds.
 - A slice holds its bytes from the moment that it's named, so its source may be deleted before the
   session is completed.
+- A piece that nothing needs is freed at once. So the administrators' list has just the pieces that
+  are still needed, and says what needs each.
 - A piece is freed whole or not at all. Borrowing one byte keeps all of it, and it goes on counting
-  against the quota of whoever uploaded it, even after they delete their file.
+  against the quota of whoever uploaded it, even after they delete their file. So someone else's
+  open session can keep them at their quota, and only an administrator can see why.
 - Deleting a file may cut short its own downloads that are under way, which then end before their
   stated length.
 - A session is used when it's opened, when a part begins or is saved, and while a part's bytes
@@ -73,6 +64,12 @@
 - An uploader's arriving parts are counted apart from their stored ones, so that someone at their
   quota can still replace a part. Each count is limited to the quota, so together they can take twice
   that. A stalled attempt counts until it's cut off, after a minute of silence.
+- A start that finds pieces that its store doesn't know refuses to serve, and leaves them for the
+  operator. That goes for an older backup's store too, and not just a missing one.
+- A start with missing pieces warns and serves, so that one lost piece doesn't stop the rest. Files
+  that need one are still listed, though their downloads fail until it's put back.
+- Only the operator empties pieces/strays/, so after a crash a deleted file's bytes can stay there
+  for good.
 - A file in pieces/ with no row is set aside as a stray if its id was made between the store's first
   upload and its latest. So the wrong store may serve, if it took uploads over the same period or is
   a backup from the middle of a part. A file whose name isn't an id is left alone.
