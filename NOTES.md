@@ -6,7 +6,7 @@ None.
 ## What must always hold
 1. A finished file is exactly the listed parts, in order, byte for byte, and never changes.
 2. Completion is refused if a listed part is missing or has since been replaced, and a refusal
-   changes nothing.
+   changes nothing, except that reading the bytes for a `sha256` counts as use of the session.
 3. Deleting a file never damages another file, or an open session, that borrowed a slice of it.
 4. Borrowing a slice copies no bytes, and a piece is kept only while something needs it.
 5. A part or a file that was acknowledged survives a crash, and half of a part never counts.
@@ -20,6 +20,10 @@ None.
 11. Completion never makes a file whose bytes were already missing from the disk.
 12. Whatever has been removed or cut short, each byte that a download sends is the file's byte at
     that position. It stops early if it has to.
+13. A file has a `sha256` only if the server read exactly that file's bytes and found that hash. It
+    never changes.
+14. A body that doesn't match its digest never becomes a part, or replaces one.
+15. A check reports a piece just if it's damaged, and copies no bytes.
 
 ## Other rules that a user would notice
 - "In order" means the list's order, and not the parts' numbers. A list may skip numbers, and a part
@@ -30,16 +34,27 @@ None.
   itself.
 - A part's latest attempt is the last one to finish arriving, even if it began first or has the
   same bytes.
-- `Content-Range` and `Content-Encoding` are checked after sign-in and role, and before the session,
-  the quota or the body is looked at. So the refusal is the same for any session, and isn't a use of
-  it. A stated length of over 5 GiB still gets 413 first.
-- An empty `Content-Range` is refused too, but an empty `Content-Encoding` names nothing.
+- `Content-Range`, `Content-Encoding` and the form of `Content-Digest` are checked in that order,
+  after sign-in and role, and before the session, the quota or the body is looked at. So the refusal
+  is the same for any session, and isn't a use of it. A stated length of over 5 GiB still gets 413
+  first.
+- An empty `Content-Range` or `Content-Digest` is refused too, but an empty `Content-Encoding` names
+  nothing.
+- Several `Content-Digest` lines are one list. `sha-256` may be in either case, and its base64 is
+  the standard kind, padded or not. Nothing may follow its last colon. A trailer isn't looked at.
 - Completion drops the parts that weren't listed. An empty list is refused, so an empty file is
   made from an empty part.
 - If a list has several faults, a part whose bytes are missing from the disk is named first. An
   attempt that has been replaced gets `part_replaced`, whatever is left of its bytes or the latest's.
 - A completion gets 500 if a piece's file that it needs can't be opened for any reason but its
-  absence, or if the disk hasn't answered for all of them within the request's 30 seconds.
+  absence, or if the disk hasn't answered for all of them in time. That's 30 seconds without
+  `sha256`, and the request's six hours with it.
+- A `sha256` of null gets 400, so that a client's slip can't turn the check off.
+- A completion with `sha256` gets every other refusal before anything is read, including those for a
+  used `Idempotency-Key`, a full disk and the uploader's limit on extents. Once it has read the
+  bytes it gets them again, ahead of `digest_mismatch`.
+- A completion without `sha256` runs to its end even if its client disconnects.
+- A check calls a piece `missing` if there's a folder, or anything else but a file, in its place.
 - A slice holds its bytes from the moment that it's named, so its source may be deleted before the
   session is completed.
 - A piece that nothing needs is freed at once. So the administrators' list has just the pieces that
@@ -52,6 +67,9 @@ None.
 - A session is used when it's opened, when a part begins or is saved, and while a part's bytes
   arrive. That last is recorded every ten seconds, so a session can look that much more idle than it
   is. A part whose session has ended is refused at the next of those times.
+- A completion's reading is recorded as use when it begins and every ten seconds, even while the
+  disk isn't answering. If its session has ended or a listed part has been replaced, it stops at the
+  next of those times.
 - A `Range` from byte 0 of an empty file gets 200, and not 416.
 - A list's `from` that isn't one of its cursors isn't refused.
 - Nothing limits how many downloads one member has open, except the server's own limits.
