@@ -1,8 +1,10 @@
-// The headers that say that a body isn't the whole part, or isn't its own bytes. A body is stored
-// just as it arrives, so the file would then differ from what its uploader meant.
+// The headers that describe an upload's body.
+import codec
 import error
 import server/http { Request }
 
+// A body is stored just as it arrives. So if it weren't the whole part, or weren't its own bytes,
+// the file would differ from what its uploader meant.
 pub fn refuse_unless_plain(request: Request) {
   if has_range(request) {
     fail error.new(
@@ -33,4 +35,26 @@ fn has_range(request: Request) -> Bool {
 fn names_an_encoding(list: [u8]) -> Bool {
   list.split(',')
     .any(name => not name.trim().is_empty() and not name.trim().equals_no_case_ascii("identity"))
+}
+
+// Returns the SHA-256 that the body has to have, in hex, or none if the uploader gave no digest.
+pub fn expected_sha256(request: Request) -> Text? {
+  list = try request.header_bytes("content-digest")
+  digest = sole_sha256(list) else fail error.new(
+    400,
+    "Content-Digest needs exactly one sha-256=:BASE64:, of 32 bytes",
+    code: "bad_digest",
+  )
+
+  codec.hex(digest)
+}
+
+fn sole_sha256(list: [u8]) -> List<u8>? {
+  [entry] = list.split(',').filter(it => it.cut('=').0.trim().equals_no_case_ascii("sha-256"))
+    else return none
+  value = try entry.trim().cut('=').1
+  base64 = try (try value.strip_prefix(":")).strip_suffix(":")
+  options = codec.Base64Options { url: false, padded: base64.ends_with("=") }
+  digest = try codec.from_base64_exact(base64, options)
+  if digest.size == 32 { digest } else { none }
 }

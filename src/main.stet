@@ -20,6 +20,7 @@ import ./lost_pieces
 import ./parts
 import ./piece_files { Storage }
 import ./pieces
+import ./refusal
 import ./roles { Role }
 import ./sessions
 import ./state { database }
@@ -94,7 +95,7 @@ pub fn main() {
         port,
         http_config,
         sign_in,
-        http.coded_errors,
+        refusal.respond,
         add_routes,
         store: database.upkeep(),
       )

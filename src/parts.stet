@@ -58,7 +58,7 @@ fn upload(
 ) {
   // It removes only the file that it saved, and only if that's empty or surely wasn't recorded.
   claim before piece_files.remove(removed) {
-    last piece_files.save(_, _) returned saved
+    last piece_files.save(_, _, _) returned saved
       and removed == [saved.piece]
       and (saved.size == 0
         or any record(_, _, _, _, _, _) failed failure { failure.had_no_effect() })
@@ -69,6 +69,7 @@ fn upload(
   }
 
   body_headers.refuse_unless_plain(request)
+  expected = body_headers.expected_sha256(request)
   quota = piece_files.storage().quota_bytes
   if request.header("content-length")?.to_int() is some(size) and size > quota { fail over_quota() }
 
@@ -81,7 +82,7 @@ fn upload(
 
   arrival = Arrival(uploader.caller.id, piece)
   var marked_at = Clock.monotonic()
-  stored = piece_files.save(piece, () => {
+  stored = piece_files.save(piece, expected, () => {
     chunk = try out.next_chunk(request)
     if not arrival.grow(chunk.size, quota) { fail over_quota() }
     if Clock.monotonic() - marked_at >= mark_interval {

@@ -1,12 +1,13 @@
 import codec
+import sha256
 import tasks
 import server/scenarios {
   TestClient, anonymous, becomes_true, close, count_files_containing, kill, power_loss,
   set_disk_fault, start, stored_rows, wait, write, write_bytes,
 }
 import ./scene {
-  content, finish, member, store_file, open_session, part_head, pieces_on_disk, send_part, uploader,
-  with_server,
+  content, finish, member, store_file, open_session, owner, part_head, pieces_on_disk, send_part,
+  uploader, with_server,
 }
 
 with scenarios
@@ -167,12 +168,99 @@ test "a body is asked for just if it's the part's own bytes, however the headers
   })
 }
 
+const world_digest = "sha-256=:SG6kYiTRu0+2gPNPfJrZao8k7Ii+c+qOWmxlJg6cuKc=:"
+
+test "a body that doesn't match its digest replaces nothing, and leaves no piece" {
+  with_server(() => {
+    ann = uploader("ann")
+    id = open_session(ann)
+    careful = ann.with_header("content-digest", "md5=:AAAA:, {world_digest}")
+    first = send_part(careful, id, 1, "world")
+    for body in ["wOrld", "", "world".repeat(100_000)] {
+      for number in [1, 2] {
+        refused = careful.put("/sessions/{id}/parts/{number}", body, :text)
+        expect refused.status() == 422 and refused.text_at("error") == "digest_mismatch"
+        expect refused.text_at("message")
+          == "found {body.size} bytes whose SHA-256 is {codec.hex(sha256.sha256(body))}"
+      }
+    }
+
+    expect pieces_on_disk().values() == ["world"] and ann.get("/sessions/{id}").int_at("parts") == 1
+    expect finish(ann, id, [(1, first)]).status() == 201 and content(ann, id) == "world"
+  })
+}
+
+test "a body is taken just if it has the digest that came with it" (
+  body: List<u8>,
+  other: List<u8>,
+) {
+  with_server(() => {
+    olga = owner()
+    path = "/sessions/{open_session(olga)}/parts/1"
+    careful = olga.with_header("content-digest", "sha-256=:{codec.base64(sha256.sha256(body))}:")
+    expect careful.call_with_bytes("PUT", path, body).int_at("size") == body.size
+    expect careful.call_with_bytes("PUT", path, other).status()
+      == if other == body { 200 } else { 422 }
+  })
+}
+
+test "a body is asked for just if its digest has one well-formed SHA-256" {
+  hex = "486ea46224d1bb4fb680f34f7c9ad96a8f24ec88be73ea8e5a6c65260e9cb8a7"
+
+  // Each has the values of its Content-Digest lines.
+  good: List<List<Text>> = [
+    [world_digest],
+    [",\t{world_digest} ,sha-512=?, x-sha-256=:AAAA:"],
+    ["md5=:AAAA:", world_digest],
+    [world_digest, "md5=:AAAA:"],
+    [world_digest.replace("sha", "SHA")],
+    [world_digest.replace("Kc=", "Kc")],
+  ]
+  bad: List<List<Text>> = [
+    [""],
+    ["?"],
+    ["md5=:AAAA:"],
+    ["sha-256=:AAAA:"],
+    ["sha-256=:"],
+    ["sha-256={hex}"],
+    ["sha-256=:{hex}:"],
+    ["{world_digest}, {world_digest}"],
+    ["{world_digest}, sha-256"],
+    [world_digest, world_digest],
+    [world_digest.replace(":", "")],
+    [world_digest.replace("+", "-")],
+    ["{world_digest};x"],
+  ]
+
+  with_server(() => {
+    ann = uploader("ann")
+    id = open_session(ann)
+    for values in good + bad {
+      before = stored_rows()
+      lines = values.map(value => "Content-Digest: {value}")
+      reply = reply_to_head(ann, id, lines.map(line => line[..]) + ["expect: 100-continue"])
+      if good.has(values) {
+        expect reply.starts_with("HTTP/1.1 100")
+        wait(1s)
+      } else {
+        expect is_refusal(reply, 400, "bad_digest") and stored_rows() == before
+      }
+    }
+
+    encoded = reply_to_head(ann, id, ["content-digest: md5=:AAAA:", "content-encoding: gzip"])
+    expect is_refusal(encoded, 415, "encoded_part")
+  })
+}
+
 test "those refusals come after sign-in and role, and are the same for any session" {
   with_server(() => {
     start(["QUOTA_MIB=1"])
     (ann, bo) = (uploader("ann"), uploader("bo"))
-    (name, value, status) =
-      each(("content-range", "bytes 3-5/6", 400), ("content-encoding", "gzip", 415))
+    (name, value, status) = each(
+      ("content-range", "bytes 3-5/6", 400),
+      ("content-encoding", "gzip", 415),
+      ("content-digest", "md5=:AAAA:", 400),
+    )
     path = "/sessions/{open_session(ann)}/parts/1"
     expect anonymous().with_header(name, value).put(path, "def", :text).status() == 401
     expect member("rita", "reader").with_header(name, value).put(path, "def", :text).status() == 403

@@ -9,6 +9,7 @@ import io
 import settings
 import sha256 { Sha256 }
 import ./extents { Extent }
+import ./refusal { Refusal }
 
 // main provides this.
 pub data Storage { data_folder: Path, quota_bytes: Size }
@@ -24,19 +25,25 @@ fn path_of(piece: Str) -> Path { "{folder()}/{piece}" }
 // A file that's safely on the disk.
 pub data Saved { piece: Text, size: Size, sha256: Text }
 
-// Saves the chunks that `source` returns. If it fails, no file appears.
-pub fn save(piece: Str, source: fn() -> List<u8>? fails error.Error) -> Saved {
+// Saves the chunks that `source` returns, unless they lack the `expected` SHA-256. If it fails, no
+// file appears.
+pub fn save(piece: Str, expected: Text?, source: fn() -> List<u8>? fails error.Error) -> Saved {
   claim if succeeds { result.piece == piece }
 
-  var hash = Sha256.new()
+  var hash = Sha256.new(), found = ""
   io.save_with(path_of(piece), add => {
     while source() is some(chunk) {
       hash.add(chunk)
       add(chunk)
     }
+
+    found = codec.hex(hash.digest())
+    if expected is some(wanted) and wanted != found {
+      fail Refusal.digest_mismatch(found, hash.size()).error()
+    }
   })
 
-  Saved { piece, size: hash.size(), sha256: codec.hex(hash.digest()) }
+  Saved { piece, size: hash.size(), sha256: found }
 }
 
 // Passes the extent's bytes to `add`, a chunk at a time. It fails unless it has passed them all, or

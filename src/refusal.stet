@@ -1,5 +1,7 @@
 // The reasons for which the stored data refuses a request, and what the client is told of each.
 import error
+import json
+import server/http { Request, Response }
 import ./limits
 
 pub type Refusal =
@@ -9,6 +11,7 @@ pub type Refusal =
   | source_missing
   | slice_outside_source(Int)
   | too_many_extents
+  | digest_mismatch(sha256: Text, size: Int)
 
 pub fn Refusal.error(self) -> error.Error {
   match self {
@@ -30,5 +33,25 @@ pub fn Refusal.error(self) -> error.Error {
         code: "too_many_extents",
       )
     }
+    :digest_mismatch(sha256, size) => {
+      error.with_sentence(
+        error.new(422, code: "digest_mismatch"),
+        `found {size} bytes whose SHA-256 is {sha256}`,
+        [("size", "{size}"), ("sha256", sha256)],
+      )
+    }
   }
+}
+
+// Makes the response to every failure. An error's own message is logged and so can't hold a hash,
+// which comes in its sentence instead.
+pub fn respond(request: Request, failure: error.Error) -> Response {
+  if failure.code == "digest_mismatch" and failure.sentence() is some((sentence, values)) {
+    var message = copy sentence
+    for (name, value) in values { message = message.replace("\{{name}}", value) }
+    body = json.object().put("error", failure.code).put("message", message)
+    return http.json(failure.status, body.finish())
+  }
+
+  http.coded_errors(request, failure)
 }
