@@ -3,6 +3,9 @@
 pub const max_part_bytes = 5 << 30
 pub const max_parts = 10_000
 
+// How long a request may take if it hashes a file's bytes or its pieces.
+pub const max_reading_time = 6h
+
 // The most extents in one session, or in one file. Without this, slices of slices could multiply
 // them until one change held up every other.
 pub const max_extents = 20_000

@@ -13,6 +13,7 @@ import server/saved_state
 import ./abandoned
 import ./accounts
 import ./arrivals { Arriving }
+import ./checks
 import ./downloads
 import ./finished
 import ./limits
@@ -60,6 +61,7 @@ fn add_routes(edit router: http.Router<Text>) {
     downloads.add_routes(edit group)
     abandoned.add_routes(edit group)
     pieces.add_routes(edit group)
+    checks.add_routes(edit group)
   })
 }
 

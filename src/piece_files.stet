@@ -95,6 +95,47 @@ fn size_on_disk(piece: Str) -> Size {
   if found.kind is :file { found.size } else { 0 }
 }
 
+pub type Damage = missing | altered
+
+// Reads the whole piece, and says how it differs from the body that had this size and hash. This
+// fails with a 5xx if the disk doesn't say.
+pub fn check(piece: Str, size: Size, sha256: Str) -> Damage? {
+  claim never uses files except [files.read]
+
+  cores.without_blocking(() => find_damage(piece, size, sha256)) catch failure {
+    fail error.other("the piece {piece} couldn't be checked: {failure}")
+  }
+}
+
+fn find_damage(piece: Str, size: Size, sha256: Str) -> Damage? {
+  file = open_if_there(piece) else return :missing
+  var hash = Sha256.new()
+  is_intact = add_bytes(file, 0, size, edit hash)
+    and file.size() == size
+    and codec.hex(hash.digest()) == sha256
+  if is_intact { none } else { :altered }
+}
+
+fn open_if_there(piece: Str) -> io.File? {
+  file = io.open(path_of(piece)) catch io.Error { reason: :missing, .. } { return none }
+  if file.stat().kind is :file { file } else { none }
+}
+
+const chunk_size = 128 << 10
+
+// Returns false if the file ends before `upto`. Its reads block, so call it only inside
+// `cores.without_blocking`, where each lets other requests run, and fails after a cancel.
+fn add_bytes(file: io.File, from: Size, upto: Size, edit hash: Sha256) -> Bool {
+  var at = from
+  while at < upto {
+    chunk = file.read_exact(at, min(chunk_size, upto - at)) else return false
+    hash.add(chunk)
+    at += chunk.size
+  }
+
+  true
+}
+
 pub fn remove(pieces: [Text]) {
   claim before io.remove(path, _) {
     any piece in pieces { path_of(piece) returned path }
