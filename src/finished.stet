@@ -1,4 +1,5 @@
 // The routes that finish a session, and those for the finished files.
+import codec
 import error
 import json { Json }
 import server/http { Created, Reply, Request, Response, SignedIn }
@@ -8,8 +9,10 @@ import ./access
 import ./disk_room
 import ./extents
 import ./limits
+import ./listed_bytes
 import ./paging { Page, Wanted }
 import ./piece_files
+import ./refusal { Refusal }
 import ./roles { Uploader }
 import ./state { database, File, Listed, State }
 
@@ -23,43 +26,127 @@ pub fn add_routes(edit router: http.Router<Text>) {
   router.write("DELETE /files/:id", delete)
 }
 
-data FileView is Json { id: Text, name: Text, owner: Text, size: Int, finished_at: Moment }
+data FileView is Json {
+  id: Text,
+  name: Text,
+  owner: Text,
+  size: Int,
+  finished_at: Moment,
+  sha256: Text?,
+}
 
 fn view(id: Str, file: File) -> FileView {
   size = extents.total_size(file.extents)
-  FileView { id, name: file.name, owner: file.owner, size, finished_at: file.finished_at }
+  FileView {
+    id,
+    name: file.name,
+    owner: file.owner,
+    size,
+    finished_at: file.finished_at,
+    sha256: file.sha256,
+  }
 }
 
 // An empty list is far likelier to be a client's bug than a wish to throw away every part.
 type Listing = List<Listed> where 1 <= it.size <= limits.max_parts
 
-data Completion is Json { parts: Listing }
+type HexSha256 = Text
+  where it.size == 64 and codec.from_hex(it) is not none, "must be 64 hex digits"
+
+// A client that sends a null by mistake mustn't get a 201 for bytes that nobody has checked.
+data Completion { parts: Listing, sha256: HexSha256? }
+Completion is Json { null_is_none = false }
 
 fn complete(uploader: Uploader, request: Request, id: Str, completion: Completion) -> Response {
-  // It reads no piece's bytes, and goes by the sizes that the disk gave during this request.
-  claim never uses files except [saved_state.Store, disk_room.measure, piece_files.measure]
-  claim before State.complete(_, _, _, sizes, _) {
+  // It goes by the sizes that the disk gave during this request.
+  claim never uses files except [
+    saved_state.Store,
+    disk_room.measure,
+    piece_files.measure,
+    piece_files.hash_of,
+  ]
+  claim before State.complete(_, _, _, sizes, _, _) {
     any piece_files.measure(_) returned measured { identical(measured, sizes) }
   }
 
-  // A change can't ask the disk, so that comes first. An attempt's pieces never change, so the
-  // change either finds these same ones or refuses the list.
-  needed = database.read(request, state => {
-    // It's for the change to refuse the caller, since a repeat has to get its first reply.
-    is_own = state.sessions.get(id)?.owner == uploader.caller.id
-    if is_own { state.listed_pieces(id, completion.parts) } else { [] }
-  })
+  if completion.sha256 is some(expected) {
+    complete_hashed(uploader, request, id, completion.parts, expected.lower_ascii())
+  } else {
+    complete_unread(uploader, request, id, completion.parts)
+  }
+}
 
-  on_disk = piece_files.measure(needed)
+fn complete_unread(uploader: Uploader, request: Request, id: Str, listing: [Listed]) -> Response {
+  // It reads no piece's bytes.
+  claim never uses files except [saved_state.Store, disk_room.measure, piece_files.measure]
+
+  on_disk = listed_bytes.measure(uploader, request, id, listing)
   room = disk_room.measure()
   database.write(request, uploader.caller, (state, tx) => {
     _ = access.own_session(state, tx.user_id, id)
     room.refuse_if_full()
-    file = state.complete(id, completion.parts, on_disk, tx.now) catch refusal {
+    file = state.complete(id, listing, on_disk, none, tx.now) catch refusal { fail refusal.error() }
+    Created(view(id, file)).respond()
+  })
+}
+
+fn complete_hashed(
+  uploader: Uploader,
+  request: Request,
+  id: Str,
+  listing: [Listed],
+  expected: Str,
+) -> Response {
+  if first_reply(uploader, request, id) is some(response) { return response }
+  (hashed, on_disk) = listed_bytes.hash(uploader, request, id, listing) catch failure {
+    return refuse(uploader, request, id, listing, failure)
+  }
+
+  room = disk_room.measure()
+  database.write(request, uploader.caller, (state, tx) => {
+    joined = listed_bytes.extents_if_ready(state, tx, room, id, listing, on_disk)
+    if hashed.sha256 != expected {
+      fail Refusal.digest_mismatch(hashed.sha256, extents.total_size(joined)).error()
+    }
+
+    file = state.complete(id, listing, on_disk, hashed, tx.now) catch refusal {
       fail refusal.error()
     }
 
     Created(view(id, file)).respond()
+  })
+}
+
+// Returns the stored reply if this request is a repeat. Only a write looks at the idempotency key,
+// so this makes one and takes it back, which leaves the key unused.
+fn first_reply(uploader: Uploader, request: Request, id: Str) -> Response? {
+  room = disk_room.measure()
+  response = database.write(request, uploader.caller, (state, tx) => {
+    _ = access.own_session(state, tx.user_id, id)
+    room.refuse_if_full()
+    tx.rollback()
+    http.empty(409)
+  })
+
+  if response.is_repeat { response } else { none }
+}
+
+// Answers a request whose reading has failed. If that's because the session or a part has gone, it
+// gets the usual refusal. If its twin under the same key has made the file, it gets that reply.
+fn refuse(
+  uploader: Uploader,
+  request: Request,
+  id: Str,
+  listing: [Listed],
+  failure: error.Error,
+) -> Response {
+  database.write(request, uploader.caller, (state, tx) => {
+    _ = access.own_session(state, tx.user_id, id)
+    if failure.status >= 500 {
+      _ = state.join(id, listing) catch refusal { fail refusal.error() }
+    }
+
+    fail failure
   })
 }
 

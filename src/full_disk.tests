@@ -135,7 +135,7 @@ fn add_most_pieces(edit state: State, edit tx: Tx, session_id: Str) {
       })
     }
 
-    _ = state.complete(source, listing, on_disk, tx.now)
+    _ = state.complete(source, listing, on_disk, none, tx.now)
     _ = state.add_slice(edit tx, session_id, part, Slice { file: source, offset: 0, length: 2 })
     state.delete_file(source)
   }

@@ -1,27 +1,10 @@
-import server/scenarios {
-  Reply, TestClient, main_host, send_sigterm, set_disk_fault, start, stored_rows, write_file,
-}
+import server/scenarios { main_host, send_sigterm, set_disk_fault, start, stored_rows, write_file }
 import ./scene {
-  content, finish, keep_of_piece, open_session, owner, piece_with, send_part, send_slice,
-  store_file, uploader, with_server,
+  Greeting, content, expect_lost, send_greeting, finish, keep_of_piece, open_session, owner,
+  piece_with, send_part, send_slice, store_file, uploader, with_server,
 }
 
 with scenarios
-
-// Olga's session, whose parts 1 and 2 are "hello, " and "world". `world` is the second's piece.
-data Greeting { olga: TestClient, id: Text, listing: List<(Int, Text)>, world: Text }
-
-fn send_greeting() -> Greeting {
-  olga = owner()
-  id = open_session(olga)
-  listing = [(1, send_part(olga, id, 1, "hello, ")), (2, send_part(olga, id, 2, "world"))]
-  Greeting { olga, id, listing, world: piece_with("world") }
-}
-
-fn expect_lost(reply: Reply, number: Int) {
-  expect reply.status() == 409 and reply.text_at("error") == "part_missing"
-  expect reply.text_at("message").starts_with("part {number} ")
-}
 
 test "a part whose piece is removed while the server runs can only be left out" {
   with_server(() => {

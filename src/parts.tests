@@ -6,8 +6,8 @@ import server/scenarios {
   set_disk_fault, start, stored_rows, wait, write, write_bytes,
 }
 import ./scene {
-  content, finish, member, store_file, open_session, owner, part_head, pieces_on_disk, send_part,
-  uploader, with_server,
+  content, finish, hash_of, member, store_file, open_session, owner, part_head, pieces_on_disk,
+  send_part, uploader, with_server,
 }
 
 with scenarios
@@ -181,7 +181,7 @@ test "a body that doesn't match its digest replaces nothing, and leaves no piece
         refused = careful.put("/sessions/{id}/parts/{number}", body, :text)
         expect refused.status() == 422 and refused.text_at("error") == "digest_mismatch"
         expect refused.text_at("message")
-          == "found {body.size} bytes whose SHA-256 is {codec.hex(sha256.sha256(body))}"
+          == "found {body.size} bytes whose SHA-256 is {hash_of(body)}"
       }
     }
 

@@ -95,6 +95,35 @@ fn size_on_disk(piece: Str) -> Size {
   if found.kind is :file { found.size } else { 0 }
 }
 
+// The SHA-256, in hex, that the bytes of these extents had on the disk. Only `hash_of` makes one.
+pub type Hashed { pub readonly extents: List<Extent>, pub readonly sha256: Text }
+
+// The disk no longer has all of this extent's bytes.
+pub data Lost { extent: Extent }
+
+// Reads the extents' bytes in order. This fails with a 5xx if the disk doesn't give them, unless
+// that's because some are `Lost`.
+pub fn hash_of(extents: [Extent]) -> Hashed {
+  claim never uses files except [files.read]
+
+  sha256 = cores.without_blocking(() => hash_extents(extents)) catch failure {
+    if failure is Lost(lost) { fail lost }
+    fail error.other("the pieces' files couldn't be read: {failure}")
+  }
+
+  Hashed { extents, sha256 }
+}
+
+fn hash_extents(extents: [Extent]) -> Text {
+  var hash = Sha256.new()
+  for extent in extents {
+    file = open_if_there(extent.piece) else fail Lost { extent }
+    if not add_bytes(file, extent.from, extent.upto, edit hash) { fail Lost { extent } }
+  }
+
+  codec.hex(hash.digest())
+}
+
 pub type Damage = missing | altered
 
 // Reads the whole piece, and says how it differs from the body that had this size and hash. This

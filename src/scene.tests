@@ -1,5 +1,7 @@
 // Steps that the scenes share. A scene runs the real server on a simulated network, disk and clock.
+import codec
 import json
+import sha256
 import server/scenarios {
   Reply, TestClient, anonymous, as_user, main_host, remove_file, write_file,
 }
@@ -62,13 +64,21 @@ pub fn send_slice(
   client.put("/sessions/{session_id}/parts/{number}/slice", slice.finish())
 }
 
-// Asks to complete a session with these numbers and attempts.
-pub fn finish(client: TestClient, session_id: Str, listing: [(Int, Text)]) -> Reply {
+pub fn hash_of(bytes: [u8]) -> Text { codec.hex(sha256.sha256(bytes)) }
+
+// Asks to complete a session with these numbers and attempts, and maybe a `sha256`.
+pub fn finish(
+  client: TestClient,
+  session_id: Str,
+  listing: [(Int, Text)],
+  hash: Str? = none,
+) -> Reply {
   entries = listing.map(((number, attempt)) => {
     json.object().put("number", number).put("attempt", attempt).finish()
   })
 
-  client.post("/sessions/{session_id}/complete", "\{\"parts\":[{entries.join(",")}]}")
+  rest = if hash is some(hex) { ",\"sha256\":{json.quote(hex)}" } else { "" }
+  client.post("/sessions/{session_id}/complete", "\{\"parts\":[{entries.join(",")}]{rest}}")
 }
 
 // Uploads a file in these parts, and returns its id.
@@ -120,4 +130,19 @@ pub fn piece_with(body: Str) -> Text {
 pub fn keep_of_piece(id: Str, body: Str, kept: Int?) {
   path = "data/pieces/{id}"
   if kept is some(size) { write_file(path, body[..size]) } else { remove_file(path) }
+}
+
+// Olga's session, whose parts 1 and 2 are "hello, " and "world". `world` is the second's piece.
+pub data Greeting { olga: TestClient, id: Text, listing: List<(Int, Text)>, world: Text }
+
+pub fn send_greeting() -> Greeting {
+  olga = owner()
+  id = open_session(olga)
+  listing = [(1, send_part(olga, id, 1, "hello, ")), (2, send_part(olga, id, 2, "world"))]
+  Greeting { olga, id, listing, world: piece_with("world") }
+}
+
+pub fn expect_lost(reply: Reply, number: Int) {
+  expect reply.status() == 409 and reply.text_at("error") == "part_missing"
+  expect reply.text_at("message").starts_with("part {number} ")
 }

@@ -4,13 +4,14 @@
 // pieces. A piece is removed in the same change as the last extent that points into it.
 part state_rules, state_terms
 
+import error
 import json { Json }
 import server/saved_state { Tx }
 import server/store
 import ./extents { Extent }
 import ./id_span { IdSpan }
 import ./limits
-import ./piece_files { Saved, Sizes }
+import ./piece_files { Hashed, Saved, Sizes }
 import ./refusal { Refusal }
 import ./roles { Role }
 
@@ -34,8 +35,14 @@ pub Slice is Json
 pub data Listed { number: PartNumber, attempt: Text }
 pub Listed is Json
 
-// A finished file, which keeps the id of its session.
-pub data File { owner: Text, name: FileName, finished_at: Moment, extents: List<Extent> }
+// A finished file, which keeps the id of its session. It has a `sha256` if its completion had one.
+pub data File {
+  owner: Text,
+  name: FileName,
+  finished_at: Moment,
+  extents: List<Extent>,
+  sha256: Text? = none,
+}
 
 // An uploaded body, whose bytes are in piece_files.stet's folder.
 pub data Piece { size: Size, sha256: Text, uploader: Text, stored_at: Moment }
@@ -304,9 +311,25 @@ fn State.find_lost_part(self, session_id: Str, listing: [Listed], on_disk: Sizes
   none
 }
 
+// Returns the number of a listed part that has this extent, and hasn't been replaced.
+pub fn State.find_part_with(self, session_id: Str, listing: [Listed], extent: Extent) -> Int? {
+  for number in @listed_numbers(session_id, listing) {
+    if @parts.read((session_id, number), part => part.extents.has(extent)) == true { return number }
+  }
+
+  none
+}
+
 // Turns an open session into a file of the listed attempts. Its other parts are dropped. A piece
 // that isn't in `on_disk` counts as lost.
-pub fn State.complete(edit self, id: Str, listing: [Listed], on_disk: Sizes, now: Moment) -> File {
+pub fn State.complete(
+  edit self,
+  id: Str,
+  listing: [Listed],
+  on_disk: Sizes,
+  hashed: Hashed?,
+  now: Moment,
+) -> File {
   claim succeeds
     == ((old self).is_up_to_date(id, listing)
       and (old self).is_all_on_disk(id, listing, on_disk)
@@ -327,13 +350,17 @@ pub fn State.complete(edit self, id: Str, listing: [Listed], on_disk: Sizes, now
   claim if (old self).needs_every_piece() { @needs_every_piece() }
 
   session = @sessions.get(id) else panic("the caller has found the session")
-  if @find_lost_part(id, listing, on_disk) is some(number) { fail Refusal.part_lost(number) }
+  joined = @join_on_disk(id, listing, on_disk)
+  if hashed is some(found) and found.extents != joined {
+    panic("an attempt's extents never change")
+  }
 
   file = File {
     owner: session.owner,
     name: session.name,
     finished_at: now,
-    extents: @join(id, listing),
+    extents: joined,
+    sha256: hashed?.sha256,
   }
 
   // The file comes first, so that its pieces are still needed once the parts are gone.
@@ -342,7 +369,21 @@ pub fn State.complete(edit self, id: Str, listing: [Listed], on_disk: Sizes, now
   file
 }
 
-fn State.join(self, session_id: Str, listing: [Listed]) -> List<Extent> {
+// Returns the extents that `complete` would give the file, or fails as it would.
+pub fn State.join_on_disk(
+  self,
+  session_id: Str,
+  listing: [Listed],
+  on_disk: Sizes,
+) -> List<Extent> {
+  if @find_lost_part(session_id, listing, on_disk) is some(number) {
+    fail Refusal.part_lost(number)
+  }
+
+  @join(session_id, listing)
+}
+
+pub fn State.join(self, session_id: Str, listing: [Listed]) -> List<Extent> {
   claim succeeds
     == (@is_up_to_date(session_id, listing)
       and @listed_extents(session_id, listing) <= limits.max_extents)

@@ -167,6 +167,19 @@ test "an uploader's sessions and files have at most a million extents" {
   expect broken_by_empty_parts(3) == "Your sessions and files have too many extents."
 }
 
+test "a completion is refused before its reading just if it would go over that million" {
+  var state = State {}
+  extent = Extent { piece: "p", from: 0, upto: 1 }
+  state.sessions.put("s", session)
+  state.parts.put(("s", 1), part_of("p", 1))
+  state.files.put("f", File { ..file_of("p", 1), extents: List.filled(999_998, extent) })
+  state.refuse_if_over_extents("ann", "s", [extent, extent])
+  expect state.refuse_if_over_extents("ann", "s", [extent, extent, extent]) fails error.Error {
+    status: 409,
+    ..,
+  }
+}
+
 // The claims take the index's word for a session's count of extents.
 test "a session takes 20,000 extents, where an empty part is one and a replaced part is none" {
   var state = State {}, tx = saved_state.fake_tx("ann", Moment.epoch())

@@ -2,6 +2,8 @@
 // nothing. Those with a `proved require` are also proved of every route.
 part of state
 
+const over_extents: Literal = "Your sessions and files have too many extents."
+
 pub State is saved_state.Stored {
   keeps_members = true
   keeps_jobs = true  // An earlier release's data may have some.
@@ -139,7 +141,7 @@ pub State is saved_state.Stored {
     tx.guard_rule(
       "an uploader's extents are limited",
       after.extents_held_by(tx.user_id) <= limits.max_extents_per_uploader,
-      message: "Your sessions and files have too many extents.",
+      message: over_extents,
     )
 
     tx.guard_rule(
@@ -172,4 +174,12 @@ fn State.extents_held_by(self, owner: Str) -> Int {
   open_ids = @sessions.all_with_key(it => it.owner, owner).keys()
   @files.sum_by(it => it.owner_extents, owner)
     + open_ids.sum(id => @parts.sum_by(it => it.session_extents, id))
+}
+
+// Fails as the rule on an uploader's extents would, if this session became a file of `joined`.
+pub fn State.refuse_if_over_extents(self, owner: Str, session_id: Str, joined: [Extent]) {
+  others = @extents_held_by(owner) - @parts.sum_by(it => it.session_extents, session_id)
+  if others + counted(joined) > limits.max_extents_per_uploader {
+    fail error.conflict("{over_extents}")
+  }
 }

@@ -1,0 +1,62 @@
+// Asks the disk about the bytes of the parts that a completion lists. A change can't do that, so
+// this comes first. An attempt's extents never change, so the change that makes the file either
+// finds these same ones or refuses the list.
+import error
+import server/http { Request }
+import server/rules
+import server/saved_state { Tx }
+import ./access
+import ./disk_room { Room }
+import ./extents { Extent }
+import ./piece_files { Hashed, Sizes }
+import ./refusal { Refusal }
+import ./roles { Uploader }
+import ./state { database, Listed, State }
+
+pub fn measure(uploader: Uploader, request: Request, id: Str, listing: [Listed]) -> Sizes {
+  needed = database.read(request, state => {
+    // It's for the change to refuse the caller, since a repeat has to get its first reply.
+    is_own = state.sessions.get(id)?.owner == uploader.caller.id
+    if is_own { state.listed_pieces(id, listing) } else { [] }
+  })
+
+  piece_files.measure(needed)
+}
+
+// Returns the extents that the file would have, or fails as a completion without `sha256` would.
+pub fn extents_if_ready(
+  state: State,
+  tx: Tx,
+  room: Room,
+  id: Str,
+  listing: [Listed],
+  on_disk: Sizes,
+) -> List<Extent> {
+  _ = access.own_session(state, tx.user_id, id)
+  room.refuse_if_full()
+  joined = state.join_on_disk(id, listing, on_disk) catch refusal { fail refusal.error() }
+  state.refuse_if_over_extents(tx.user_id, id, joined)
+  joined
+}
+
+// Hashes the listed bytes, unless the completion would be refused anyway. It also returns the
+// pieces' sizes afterward, since one that was read early may have been lost since.
+pub fn hash(uploader: Uploader, request: Request, id: Str, listing: [Listed]) -> (Hashed, Sizes) {
+  wanted = begin_reading(uploader, id, listing, measure(uploader, request, id, listing))
+  hashed = piece_files.hash_of(wanted) catch piece_files.Lost(lost) {
+    number = database.read(request, state => state.find_part_with(id, listing, lost.extent))
+      else fail error.other("the piece {lost.extent.piece} was freed before it was read")
+    fail Refusal.part_lost(number).error()
+  }
+
+  (hashed, measure(uploader, request, id, listing))
+}
+
+fn begin_reading(uploader: Uploader, id: Str, listing: [Listed], on_disk: Sizes) -> List<Extent> {
+  room = disk_room.measure()
+  database.change(rules.caller(uploader.caller), (state, tx) => {
+    wanted = extents_if_ready(state, tx, room, id, listing, on_disk)
+    state.mark_used(id, tx.now)
+    wanted
+  })
+}

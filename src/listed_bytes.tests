@@ -1,0 +1,174 @@
+import server/scenarios {
+  Reply, TestClient, main_host, power_loss, remove_file, start, stored_rows, wait, write_file,
+}
+import ./scene {
+  Greeting, content, expect_lost, finish, hash_of, keep_of_piece, open_session, owner, piece_with,
+  send_greeting, send_part, send_slice, store_file, uploader, with_server,
+}
+
+with scenarios
+
+const hello_world = "09ca7e4eaa6e8ae9c7d261167129184883644d07dfba7cbfbc4c8a2e08360d5b"
+
+fn expect_mismatch(reply: Reply, found: Str, size: Int) {
+  expect reply.status() == 422 and reply.text_at("error") == "digest_mismatch"
+  expect reply.text_at("message") == "found {size} bytes whose SHA-256 is {found}"
+}
+
+test "a file is made just if the listed bytes have the given hash, and then it shows that" {
+  with_server(() => {
+    Greeting { olga, id, listing, .. } = send_greeting()
+    swapped = "f1072dd11a2ffcc1907ab7e8b226128a7e5e3dff7c9168cff2b1ae07a065711a"
+    expect_mismatch(finish(olga, id, listing.reversed(), hello_world), swapped, 12)
+    expect olga.get("/files").int_at("items.size") == 0
+
+    file = finish(olga, id, listing, hello_world.upper_ascii())
+    expect file.status() == 201 and file.text_at("sha256") == hello_world
+    for _ in 0..2 {
+      expect olga.get("/files/{id}").body == file.body
+      expect olga.get("/files").json_at("items") == "[{file.body}]"
+      power_loss()
+      start([])
+    }
+
+    expect not olga.get("/files/{store_file(olga, ["unchecked"])}").contains("sha256")
+  })
+}
+
+test "a hash that isn't 64 hex digits gets 400" {
+  with_server(() => {
+    Greeting { olga, id, listing, .. } = send_greeting()
+    for hash in [
+      "",
+      hello_world[..63],
+      hello_world[..62],
+      "{hello_world}00",
+      "{hello_world[..63]}g",
+    ] {
+      expect finish(olga, id, listing, hash).status() == 400
+    }
+
+    parts = "[\{\"number\":1,\"attempt\":\"{listing[0].1}\"}]"
+    expect olga.post("/sessions/{id}/complete", "\{\"parts\":{parts},\"sha256\":null}").status()
+      == 400
+  })
+}
+
+test "a slice from the wrong offset is caught, and the right one outlives its source" {
+  with_server(() => {
+    olga = owner()
+    (source, id) = (store_file(olga, ["hello, ", "world"]), open_session(olga))
+    goodbye = "41d8dfe07cfa2111d75a6b318c4e35e2f6bab9daf0d5b0748acb162bb909fa04"
+    first = (1, send_part(olga, id, 1, "goodbye, "))
+    wrong = (2, send_slice(olga, id, 2, source, 6, 5).text_at("attempt"))
+    expect_mismatch(finish(olga, id, [first, wrong], goodbye), hash_of("goodbye,  worl"), 14)
+
+    right = (2, send_slice(olga, id, 2, source, 7, 5).text_at("attempt"))
+    expect olga.delete("/files/{source}").status() == 204
+    stale = finish(olga, id, [first, wrong], goodbye)
+    expect stale.status() == 409 and stale.text_at("error") == "part_replaced"
+    expect finish(olga, id, [first, right], goodbye).status() == 201
+    expect content(olga, id) == "goodbye, world"
+  })
+}
+
+test "an empty file has the hash of no bytes, and no pieces to check" {
+  with_server(() => {
+    olga = owner()
+    id = open_session(olga)
+    empty = "e3b0c44298fc1c149afbf4c8996fb92427ae41e4649b934ca495991b7852b855"
+    expect finish(olga, id, [(1, send_part(olga, id, 1, ""))], empty).text_at("sha256") == empty
+    expect olga.get("/admin/files/{id}/check").body == `{"pieces":0,"damaged":[]}`
+  })
+}
+
+test "a slice of large pieces is hashed from its first byte to its last" {
+  with_server(() => {
+    olga = owner()
+    whole = List.filled_by(120_000, n => n.zero_pad(6)).join("")
+    source = store_file(olga, [whole[..400_000], whole[400_000..]])
+    for (from, upto) in [
+      (0, 1 << 17),
+      (1, (1 << 17) + 2),
+      (5, whole.size - 1),
+      (399_999, 400_001),
+    ] {
+      id = open_session(olga)
+      listed = (1, send_slice(olga, id, 1, source, from, upto - from).text_at("attempt"))
+      expect finish(olga, id, [listed, listed], hash_of(whole[from..upto].repeat(2))).status()
+        == 201
+    }
+  })
+}
+
+test "it goes by the bytes on the disk, except for a repeat" {
+  with_server(() => {
+    Greeting { olga, id, listing, world } = send_greeting()
+    keyed = olga.with_header("idempotency-key", "k")
+    write_file("data/pieces/{world}", "wOrld")
+    altered = "ef48564ec071629ed79736646bc613dfe4f5f2bcb08a633c169fc26ce5202a5e"
+    expect_mismatch(finish(keyed, id, listing, hello_world), altered, 12)
+    remove_file("data/pieces/{world}")
+    expect_lost(finish(keyed, id, listing, hello_world), 2)
+
+    keep_of_piece(world, "world", 5)
+    first = finish(keyed, id, listing, hello_world)
+    remove_file("data/pieces/{world}")
+    repeat = finish(keyed, id, listing, hello_world)
+    expect first.status() == 201 and repeat.status() == 201 and repeat.body == first.body
+    expect finish(olga, id, listing, hello_world).text_at("error") == "already_completed"
+  })
+}
+
+// Reading would count as use, and so would change the session's row.
+test "the other refusals come first, just as they are without a hash, and change nothing" {
+  with_server(() => {
+    bo = uploader("bo")
+    Greeting { olga, id, listing, world } = send_greeting()
+    keyed = olga.with_header("idempotency-key", "k")
+    _ = open_session(keyed)
+    three = store_file(olga, ["a", "b", "c"])
+    wide = (3, send_slice(olga, id, 3, three, 0, 3).text_at("attempt"))
+    keep_of_piece(world, "world", 2)
+    wait(1m)
+
+    before = stored_rows("sessions")
+    cases: List<(TestClient, List<(Int, Text)>, Int)> = [
+      (bo, [listing[0]], 404),
+      (keyed, [listing[0]], 409),
+      (olga, [listing[0], (9, "never sent")], 409),
+      (olga, [(1, "stale")], 409),
+      (olga, [(1, "stale"), listing[1]], 409),
+      (olga, List.filled(6_667, wide), 422),
+    ]
+    for (client, listed, status) in cases {
+      reply = finish(client, id, listed, hello_world)
+      expect reply.status() == status and reply.body == finish(client, id, listed).body
+    }
+
+    main_host().edit_disk(disk => { disk.free_bytes = 0 })
+    expect finish(olga, id, listing[..1], hello_world).status() == 507
+    expect stored_rows("sessions") == before
+  })
+}
+
+test "a mismatch changes nothing but the session's last use" {
+  with_server(() => {
+    Greeting { olga, id, listing, .. } = send_greeting()
+    before = (stored_rows("parts"), stored_rows("pieces"))
+    wait(1m)
+    expect olga.get("/admin/sessions?idle_seconds=30").int_at("items.size") == 1
+    expect finish(olga, id, listing[..1], hello_world).status() == 422
+    expect olga.get("/admin/sessions?idle_seconds=30").int_at("items.size") == 0
+    expect (stored_rows("parts"), stored_rows("pieces")) == before
+  })
+}
+
+test "a piece that can't be read gets a 5xx, and isn't called lost" {
+  with_server(() => {
+    Greeting { olga, id, listing, world } = send_greeting()
+    main_host().edit_disk(disk => disk.denied.push("data/pieces/{world}"))
+    expect finish(olga, id, listing, hello_world).status() == 500
+    expect olga.get("/sessions/{id}").int_at("parts") == 2
+  })
+}
