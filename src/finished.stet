@@ -2,6 +2,7 @@
 import codec
 import error
 import json { Json }
+import tasks
 import server/http { Created, Reply, Request, Response, SignedIn }
 import server/saved_state
 import server/verbs { Verbs }
@@ -17,10 +18,14 @@ import ./roles { Uploader }
 import ./state { database, File, Listed, State }
 
 // There's room for a list of every part, at 200 bytes each.
-const long_list = http.Options { max_body: limits.max_parts * 200 }
+const long_completion = http.Options {
+  max_body: limits.max_parts * 200,
+  time_limit: limits.max_reading_time,
+  cancel_on_disconnect: true,
+}
 
 pub fn add_routes(edit router: http.Router<Text>) {
-  router.with(long_list, group => group.write("POST /sessions/:id/complete", complete))
+  router.with(long_completion, group => group.write("POST /sessions/:id/complete", complete))
   router.read("GET /files", list)
   router.read("GET /files/:id", show)
   router.write("DELETE /files/:id", delete)
@@ -72,7 +77,8 @@ fn complete(uploader: Uploader, request: Request, id: Str, completion: Completio
   if completion.sha256 is some(expected) {
     complete_hashed(uploader, request, id, completion.parts, expected.lower_ascii())
   } else {
-    complete_unread(uploader, request, id, completion.parts)
+    // With nothing to read, it has an ordinary write's time, and outlasts its client as that does.
+    tasks.uncanceled(30s, () => complete_unread(uploader, request, id, completion.parts))
   }
 }
 

@@ -2,6 +2,7 @@
 // this comes first. An attempt's extents never change, so the change that makes the file either
 // finds these same ones or refuses the list.
 import error
+import tasks
 import server/http { Request }
 import server/rules
 import server/saved_state { Tx }
@@ -11,6 +12,7 @@ import ./extents { Extent }
 import ./piece_files { Hashed, Sizes }
 import ./refusal { Refusal }
 import ./roles { Uploader }
+import ./sessions
 import ./state { database, Listed, State }
 
 pub fn measure(uploader: Uploader, request: Request, id: Str, listing: [Listed]) -> Sizes {
@@ -42,6 +44,27 @@ pub fn extents_if_ready(
 // Hashes the listed bytes, unless the completion would be refused anyway. It also returns the
 // pieces' sizes afterward, since one that was read early may have been lost since.
 pub fn hash(uploader: Uploader, request: Request, id: Str, listing: [Listed]) -> (Hashed, Sizes) {
+  tasks.cancel_when(
+    () => hash_and_measure(uploader, request, id, listing),
+    () => keep_in_use(uploader, id, listing),
+  )
+}
+
+// Records the session's use, by the clock so that a slow disk can't make it look abandoned. It
+// returns once the list can no longer be completed.
+fn keep_in_use(uploader: Uploader, id: Str, listing: [Listed]) {
+  while tasks.sleep(sessions.mark_interval) is :woke {
+    _ = database.state().join(id, listing) catch _ { return }
+    sessions.mark_used(uploader, id) catch _ { return }
+  }
+}
+
+fn hash_and_measure(
+  uploader: Uploader,
+  request: Request,
+  id: Str,
+  listing: [Listed],
+) -> (Hashed, Sizes) {
   wanted = begin_reading(uploader, id, listing, measure(uploader, request, id, listing))
   hashed = piece_files.hash_of(wanted) catch piece_files.Lost(lost) {
     number = database.read(request, state => state.find_part_with(id, listing, lost.extent))

@@ -1,9 +1,11 @@
+import tasks
 import server/scenarios {
-  Reply, TestClient, main_host, power_loss, remove_file, start, stored_rows, wait, write_file,
+  becomes_true, set_disk_fault, Reply, TestClient, main_host, power_loss, remove_file, start,
+  stored_rows, wait, write_file,
 }
 import ./scene {
-  Greeting, content, expect_lost, finish, hash_of, keep_of_piece, open_session, owner, piece_with,
-  send_greeting, send_part, send_slice, store_file, uploader, with_server,
+  pieces_on_disk, Greeting, content, expect_lost, finish, hash_of, keep_of_piece, open_session,
+  owner, piece_with, send_greeting, send_part, send_slice, store_file, uploader, with_server,
 }
 
 with scenarios
@@ -170,5 +172,178 @@ test "a piece that can't be read gets a 5xx, and isn't called lost" {
     main_host().edit_disk(disk => disk.denied.push("data/pieces/{world}"))
     expect finish(olga, id, listing, hello_world).status() == 500
     expect olga.get("/sessions/{id}").int_at("parts") == 2
+  })
+}
+
+// Asks to complete the greeting with its hash, and calls `meanwhile` once "hello, " has been read
+// and the disk has stalled on "world". The disk answers again when that returns.
+fn finish_stalled(client: TestClient, greeting: Greeting, meanwhile: concurrent fn()) -> Reply {
+  // A slow sync of the session's use leaves time to stall the piece after it's been measured.
+  set_disk_fault(:slow(2s))
+  (reply, _) = tasks.all(
+    () => finish(client, greeting.id, greeting.listing, hello_world),
+    () => {
+      wait(1s)
+      set_disk_fault(:stalled("data/pieces/{greeting.world}"))
+      wait(3s)
+      meanwhile()
+      set_disk_fault(:ok)
+    },
+  )
+
+  reply
+}
+
+test "a session isn't abandoned while it's being read, and a part can still be replaced" {
+  with_server(() => {
+    greeting = send_greeting()
+    Greeting { olga, id, .. } = greeting
+    (number, body) = each((1, "hello, "), (2, "world"))
+    reply = finish_stalled(olga.with_timeout(1h), greeting, () => {
+      wait(1m)
+      expect olga.post("/admin/sessions/clear", `{"idle_seconds":30}`).int_at("cleared") == 0
+      expect olga.with_timeout(1s).put("/sessions/{id}/parts/{number}", body, :text).status() == 200
+    })
+
+    expect reply.status() == 409 and reply.text_at("error") == "part_replaced"
+    expect olga.get("/files").int_at("items.size") == 0
+  })
+}
+
+test "a session that's dropped while it's being read gets 404, and its pieces are freed" {
+  with_server(() => {
+    greeting = send_greeting()
+    Greeting { olga, id, .. } = greeting
+    reply = finish_stalled(olga.with_timeout(1h), greeting, () => {
+      wait(1m)
+      expect olga.delete("/sessions/{id}").status() == 204
+    })
+
+    expect reply.status() == 404 and becomes_true(1m, () => pieces_on_disk().is_empty())
+  })
+}
+
+test "a reading stops within ten seconds once it's of no use, though the disk hasn't answered" {
+  with_server(() => {
+    greeting = send_greeting()
+    Greeting { olga, id, listing, .. } = greeting
+    (status, code) = each((409, "part_replaced"), (409, "already_completed"), (401, ""))
+    reply = finish_stalled(olga.with_timeout(20s), greeting, () => {
+      match code {
+        "part_replaced" => _ = send_part(olga, id, 1, "hello, ")
+        "already_completed" => { expect finish(olga, id, listing[..1]).status() == 201 }
+        else => { expect olga.post("/logout", "").status() < 300 }
+      }
+
+      wait(1m)
+    })
+
+    expect reply.status() == status and reply.contains(code)
+  })
+}
+
+test "a part that isn't listed can be sent while the others are being read" {
+  with_server(() => {
+    greeting = send_greeting()
+    Greeting { olga, id, .. } = greeting
+    reply = finish_stalled(olga, greeting, () => {
+      _ = send_part(olga, id, 3, "not listed")
+      wait(30s)
+    })
+
+    expect reply.text_at("sha256") == hello_world and content(olga, id) == "hello, world"
+  })
+}
+
+test "bytes that go during the reading get part_missing, even if they've been read" {
+  with_server(() => {
+    greeting = send_greeting()
+    (number, body) = each((1, "hello, "), (2, "world"))
+    (piece, kept) = (piece_with(body), each(none, some(2)))
+    reply = finish_stalled(greeting.olga, greeting, () => keep_of_piece(piece, body, kept))
+    expect_lost(reply, number)
+  })
+}
+
+test "a disk that fails during the reading gets a 5xx" {
+  with_server(() => {
+    greeting = send_greeting()
+    reply = finish_stalled(greeting.olga, greeting, () => {
+      main_host().edit_disk(disk => disk.denied.push("data/pieces/{greeting.world}"))
+    })
+
+    expect reply.status() == 500 and greeting.olga.get("/files").int_at("items.size") == 0
+  })
+}
+
+test "a reading may take up to six hours" {
+  set_time_limit(5m)
+  with_server(() => {
+    greeting = send_greeting()
+    (stall, files) = each((6h - 1m, 1), (6h + 1m, 0))
+    reply = finish_stalled(greeting.olga.with_timeout(7h), greeting, () => wait(stall))
+    expect if files == 1 { reply.status() == 201 } else { reply.status() >= 500 }
+    expect greeting.olga.get("/files").int_at("items.size") == files
+  })
+}
+
+test "a reading stops when its client disconnects" {
+  with_server(() => {
+    greeting = send_greeting()
+    olga = greeting.olga
+    reply = finish_stalled(olga.with_timeout(15s), greeting, () => {
+      wait(1m)
+      expect olga.get("/admin/sessions?idle_seconds=45").int_at("items.size") == 1
+    })
+
+    wait(1m)
+    expect reply.end is :gave_up and olga.get("/files").int_at("items.size") == 0
+  })
+}
+
+test "a completion without a hash goes on when its client disconnects" {
+  with_server(() => {
+    Greeting { olga, id, listing, world } = send_greeting()
+    set_disk_fault(:stalled("data/pieces/{world}"))
+    expect finish(olga.with_timeout(5s), id, listing).end is :gave_up
+    wait(10s)
+    set_disk_fault(:ok)
+    expect becomes_true(5s, () => olga.get("/files/{id}").status() == 200)
+  })
+}
+
+test "twins under one key both get the same 201" {
+  with_server(() => {
+    Greeting { olga, id, listing, .. } = send_greeting()
+    keyed = olga.with_header("idempotency-key", "k")
+    delay = each(0ms, 5ms, 20ms)
+    replies = simulate(only: [], () => tasks.map_index(3, at => {
+      wait(delay * at)
+      finish(keyed, id, listing, hello_world)
+    }))
+
+    expect replies.all(reply => reply.status() == 201 and reply.body == replies[0].body)
+  })
+}
+
+test "of a hashed completion and a new attempt at the same time, just one succeeds" {
+  with_server(() => {
+    Greeting { olga, id, listing, .. } = send_greeting()
+    delay = each(0ms, 10ms, 30ms)
+    (completed, replaced) = simulate(only: [], () => {
+      tasks.all(
+        () => {
+          wait(delay)
+          finish(olga, id, listing, hello_world)
+        },
+        () => olga.put("/sessions/{id}/parts/2", "wOrld", :text),
+      )
+    })
+
+    if completed.status() == 201 {
+      expect replaced.status() == 409 and content(olga, id) == "hello, world"
+    } else {
+      expect completed.text_at("error") == "part_replaced" and replaced.status() == 200
+    }
   })
 }

@@ -15,6 +15,7 @@ import ./limits
 import ./paging { Page, Wanted }
 import ./piece_files { Saved }
 import ./roles { Uploader }
+import ./sessions
 import ./state { database, Part, PartNumber, Slice }
 
 // The time limit lets the largest part through at about 2 Mbit/s.
@@ -23,9 +24,6 @@ const large_body = http.Options {
   stream_body: true,
   time_limit: 6h,
 }
-
-// How often a part that's still arriving records that its session is in use.
-const mark_interval = 10s
 
 pub fn add_routes(edit router: http.Router<Text>) {
   router.read("GET /sessions/:id/parts", list)
@@ -85,9 +83,9 @@ fn upload(
   stored = piece_files.save(piece, expected, () => {
     chunk = try out.next_chunk(request)
     if not arrival.grow(chunk.size, quota) { fail over_quota() }
-    if Clock.monotonic() - marked_at >= mark_interval {
+    if Clock.monotonic() - marked_at >= sessions.mark_interval {
       marked_at = Clock.monotonic()
-      mark_used(uploader, id)
+      sessions.mark_used(uploader, id)
     }
 
     chunk
@@ -102,19 +100,6 @@ fn upload(
   if stored.size == 0 { discard(piece) }
   _ = take arrival  // The client may send its next part as soon as it has the reply.
   out.send(response)
-}
-
-// Fails if the session has ended or is no longer the caller's. A fault of the store's may be over
-// by the time that the part has arrived, so that doesn't end it.
-fn mark_used(uploader: Uploader, id: Str) {
-  room = disk_room.measure()
-  database.change(rules.caller(uploader.caller), (state, tx) => {
-    _ = access.own_session(state, tx.user_id, id)
-    room.refuse_if_full()
-    state.mark_used(id, tx.now)
-  }) catch failure {
-    if failure.status < 500 { fail failure }
-  }
 }
 
 fn record(

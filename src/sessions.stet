@@ -1,6 +1,7 @@
 // The routes that open, show and drop upload sessions.
 import json { Json }
 import server/http { Created, Reply, Request, Response }
+import server/rules
 import server/verbs { Verbs }
 import ./access
 import ./disk_room
@@ -69,4 +70,21 @@ fn drop(uploader: Uploader, request: Request, id: Str) -> Response {
     state.drop_session(id)
     http.empty(204)
   })
+}
+
+// How often a part that's arriving, or a completion that's reading, records that its session is in
+// use.
+pub const mark_interval = 10s
+
+// Fails if the session has ended or is no longer the caller's. A fault of the store's may be over
+// by the time that the request's work is done, so that doesn't end it.
+pub fn mark_used(uploader: Uploader, id: Str) {
+  room = disk_room.measure()
+  database.change(rules.caller(uploader.caller), (state, tx) => {
+    _ = access.own_session(state, tx.user_id, id)
+    room.refuse_if_full()
+    state.mark_used(id, tx.now)
+  }) catch failure {
+    if failure.status < 500 { fail failure }
+  }
 }
