@@ -1,4 +1,5 @@
 // The route that sends a finished file, or one range of it, straight from its pieces.
+import codec
 import error
 import server/http { Request, SignedIn }
 import server/verbs { Verbs }
@@ -16,8 +17,9 @@ fn download(_: SignedIn<Text>, edit out: http.Stream, request: Request, id: Str)
 
   // A file never changes and its id is never used again, so the id serves as its tag.
   version = http.Version { tag: id, size }
-  head =
+  var head =
     http.download(file.name, []).header("etag", version.etag()).header("accept-ranges", "bytes")
+  if file.sha256 is some(hex) { head = head.header("repr-digest", repr_digest(hex)) }
   answer = request.check_preconditions(version)
   match answer {
     :full => out.send_with(head, to => {
@@ -31,6 +33,12 @@ fn download(_: SignedIn<Text>, edit out: http.Stream, request: Request, id: Str)
     :not_modified | :precondition_failed | :unsatisfiable =>
       out.send(answer.empty_response(version))
   }
+}
+
+// This is the whole file's hash, whichever of its bytes are sent.
+fn repr_digest(hex: Str) -> Text {
+  digest = codec.from_hex(hex) else panic("a file's hash is saved in hex")
+  "sha-256=:{codec.base64(digest)}:"
 }
 
 // A piece is gone only if the file has been deleted since the download began. Failing then cuts

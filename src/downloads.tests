@@ -1,7 +1,7 @@
 import server/scenarios { Reply, anonymous, power_loss, start }
 import ./scene {
-  finish, keep_of_piece, member, open_session, piece_with, send_part, store_file, store_slice,
-  uploader, with_server,
+  Greeting, hash_of, send_greeting, finish, keep_of_piece, member, open_session, piece_with,
+  send_part, store_file, store_slice, uploader, with_server,
 }
 
 with scenarios
@@ -61,6 +61,23 @@ test "a download resumes from any byte" {
     resuming = ann.with_header("range", "bytes=6-")
     expect resuming.with_header("if-range", head.header("etag")).get(path).body == "gh"
     expect resuming.with_header("if-range", `"another"`).get(path).body == "abcdefgh"
+  })
+}
+
+test "a download has the whole file's digest just if its completion had a hash" {
+  with_server(() => {
+    Greeting { olga, id, listing, .. } = send_greeting()
+    expect finish(olga, id, listing, hash_of("hello, world")).status() == 201
+    path = "/files/{id}/content"
+    ranged = olga.with_header("range", "bytes=7-").get(path)
+    expect ranged.status() == 206 and ranged.body == "world"
+    for reply in [olga.get(path), ranged, olga.call("HEAD", path, "")] {
+      expect reply.header("repr-digest") == "sha-256=:Ccp+TqpuiunH0mEWcSkYSINkTQffuny/vEyKLgg2DVs=:"
+    }
+
+    // Even a borrower of every byte has none, since nobody has read those for it.
+    borrower = olga.get("/files/{store_slice(olga, id, 0, 12)}/content")
+    expect borrower.body == "hello, world" and not borrower.contains("repr-digest")
   })
 }
 
