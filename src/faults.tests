@@ -3,8 +3,8 @@
 import tasks
 import server/scenarios { power_loss, start, wait }
 import ./scene {
-  content, finish, open_session, owner, pieces_on_disk, send_part, store_file, store_slice,
-  with_server,
+  Greeting, hash_of, send_greeting, content, finish, open_session, owner, pieces_on_disk, send_part,
+  store_file, store_slice, with_server,
 }
 
 with scenarios
@@ -57,6 +57,22 @@ test "whatever fails, a completion that's tried again makes one whole file" {
     expect finish(keyed, id, listing).status() == 201
     expect content(olga, id) == "abcdef" and olga.get("/files").int_at("items.size") == 1
     expect olga.get("/admin/pieces").int_at("items.size") == 2
+  })
+}
+
+test "whatever fails, a file has a hash only if that's right, and a retry makes it" {
+  set_time_limit(5m)
+  with_server(() => {
+    Greeting { olga, id, listing, .. } = send_greeting()
+    (keyed, hash) = (olga.with_header("idempotency-key", "k"), hash_of("hello, world"))
+    (wrong, right) = simulate(() => {
+      (finish(olga, id, listing.reversed(), hash), finish(keyed, id, listing, hash))
+    })
+
+    expect wrong.end is not :status(200..=299)
+    if right.end is :status(201) { expect olga.get("/files/{id}").text_at("sha256") == hash }
+    expect finish(keyed, id, listing, hash).text_at("sha256") == hash
+    expect content(olga, id) == "hello, world"
   })
 }
 

@@ -1,10 +1,12 @@
 // Compares the server with a plain model of the spec, which copies every byte and shares nothing.
 // Each byte remembers the body that it was uploaded in, and that alone says what has to be stored.
+import codec
+import sha256
 import tasks
-import server/scenarios { Reply, TestClient, move_clock, power_loss, start, wait }
+import server/scenarios { Reply, TestClient, move_clock, power_loss, start, wait, write_file }
 import ./scene {
-  content, finish, keep_of_piece, open_session, owner, pieces_on_disk, send_part, send_slice,
-  uploader, with_server,
+  content, finish, hash_of, keep_of_piece, open_session, owner, pieces_on_disk, send_part,
+  send_slice, uploader, with_server,
 }
 
 with scenarios
@@ -22,16 +24,22 @@ type Encoding = identity | gzip | br
 // its own bytes at most, or with none, it's removed.
 data Damage { byte: Length, kept: Few? }
 
+// What a request says that its bytes' hash is.
+type Hash = absent | right | wrong
+
 type Step =
   | send(upload: Few, part: Few, length: Length)
   | send_labeled(upload: Few, part: Few, by: Caller, from: Length?, encodings: List<Encoding>)
+  | send_with_digest(upload: Few, part: Few, length: Length, is_right: Bool)
   | send_twice_at_once(upload: Few, part: Few)
   | borrow(upload: Few, part: Few, file: Few, offset: Length, length: Length)
   | borrow_while_deleting(part: Few, file: Few, delay_ms: Length)
-  | complete(upload: Few, parts: List<Few>)
+  | complete(upload: Few, parts: List<Few>, hash: Hash)
   | complete_stale(upload: Few, part: Few)
   | complete_all(upload: Few)
-  | complete_damaged(upload: Few, left_out: Few?, damage: [Damage; 2], restarts: Bool)
+  | complete_damaged(upload: Few, left_out: Few?, damage: [Damage; 2], restarts: Bool, hash: Hash)
+  | complete_altered(upload: Few, byte: Length)
+  | check_damaged(file: Few, damage: Damage, altered: Length?)
   | drop(upload: Few, by: Caller)
   | intrude(upload: Few, by: Caller)
   | delete(file: Few, by: Caller)
@@ -50,7 +58,7 @@ data Upload {
   attempts: Map<Int, List<Attempt>> = Map(),
 }
 
-data Stored { id: Text, owner: Caller, bytes: List<Byte> }
+data Stored { id: Text, owner: Caller, bytes: List<Byte>, is_hashed: Bool }
 
 type Model {
   clients: List<TestClient>,
@@ -144,6 +152,22 @@ fn Model.send_labeled(
   }
 }
 
+fn digest_of(body: Str) -> Text { "sha-256=:{codec.base64(sha256.sha256(body))}:" }
+
+fn Model.send_with_digest(edit self, upload: Few, number: Int, length: Int, is_right: Bool) {
+  body = @fresh_body(length)
+  digest = digest_of(if is_right { copy body } else { "{body} " })
+  client = @client(@uploads[upload].owner).with_header("content-digest", digest)
+  reply = client.put("/sessions/{@uploads[upload].id}/parts/{number}", body, :text)
+  if is_right {
+    bytes = @find_uploaded(body)
+    @record(upload, number, Attempt { id: reply.text_at("attempt"), bytes })
+  } else {
+    expect reply.status() == 422 and reply.text_at("error") == "digest_mismatch"
+    @uploads[upload].idle_hours = 0
+  }
+}
+
 fn Model.borrow(edit self, upload: Few, number: Int, source: Stored, offset: Int, length: Int) {
   session = @uploads[upload]
   reply = send_slice(@client(session.owner), session.id, number, source.id, offset, length)
@@ -187,7 +211,7 @@ fn Model.is_on_disk(self, byte: Byte) -> Bool {
   byte.at < (@damaged.get(byte.piece) else @bodies[byte.piece].size)
 }
 
-fn Model.complete(edit self, upload: Few, numbers: [Int]) {
+fn Model.complete(edit self, upload: Few, numbers: [Int], hash: Hash = :absent) {
   if numbers.is_empty() { return }
   session = @uploads[upload]
   var listing = List<(Int, Text)>(), bytes = List<Byte>(), missing = List<Int>()
@@ -202,16 +226,36 @@ fn Model.complete(edit self, upload: Few, numbers: [Int]) {
     }
   }
 
-  reply = finish(@client(session.owner), session.id, listing)
+  found = hash_of(text_of(bytes))
+  wrong = hash_of("{text_of(bytes)} ")
+  given: Str? = match hash {
+    :absent => none
+    :right => found[..]
+    :wrong => wrong[..]
+  }
+
+  reply = finish(@client(session.owner), session.id, listing, given)
   if not missing.is_empty() {
     expect reply.status() == 409 and reply.text_at("error") == "part_missing"
     expect missing.any(number => reply.text_at("message").starts_with("part {number} "))
     return
   }
 
+  if hash is :wrong {
+    expect reply.status() == 422 and reply.contains(found) and reply.contains(" {bytes.size} bytes")
+    @uploads[upload].idle_hours = 0
+    return
+  }
+
   expect reply.int_at("size") == bytes.size
   expect content(@client(session.owner), session.id) == text_of(bytes)
-  @files.insert(0, Stored { id: session.id, owner: session.owner, bytes })
+  @files.insert(0, Stored {
+    id: session.id,
+    owner: session.owner,
+    bytes,
+    is_hashed: hash is :right,
+  })
+
   @reopen(upload)
 }
 
@@ -223,6 +267,7 @@ fn Model.complete_damaged(
   left_out: Int?,
   damage: [Damage],
   restarts: Bool,
+  hash: Hash,
 ) {
   held = @uploads[upload].attempts.values().flat_map(attempts => attempts[attempts.size - 1].bytes)
   if held.is_empty() { return }
@@ -238,12 +283,59 @@ fn Model.complete_damaged(
     start([])
   }
 
-  @complete(upload, @uploads[upload].attempts.keys().filter(number => number != left_out))
+  @complete(upload, @uploads[upload].attempts.keys().filter(number => number != left_out), hash)
   for piece in @needed_pieces() {
     if @damaged.has(piece.id) { keep_of_piece(piece.id, piece.body, piece.body.size) }
   }
 
   @damaged.clear()
+}
+
+// No body has a space, so this changes the byte.
+fn Model.alter(self, byte: Byte) {
+  body = @bodies[byte.piece]
+  write_file("data/pieces/{byte.piece}", "{body[..byte.at]} {body[byte.at + 1..]}")
+}
+
+fn Model.restore(self, piece: Str) { write_file("data/pieces/{piece}", @bodies[piece]) }
+
+// Asks to complete a session with the hash of what was sent, while one of its bytes is altered.
+fn Model.complete_altered(edit self, upload: Few, position: Int) {
+  session = @uploads[upload]
+  listing = session.attempts.map((number, all) => (number, copy all[all.size - 1].id))
+  held = session.attempts.values().flat_map(all => all[all.size - 1].bytes)
+  if held.is_empty() { return }
+  altered = held[position % held.size]
+  @alter(altered)
+  reply = finish(@client(session.owner), session.id, listing, hash_of(text_of(held)))
+  on_disk = held.map(byte => if byte == altered { u8(' ') } else { byte.value })
+  expect reply.status() == 422 and reply.contains(hash_of(on_disk))
+  @restore(altered.piece)
+  @uploads[upload].idle_hours = 0
+}
+
+// A piece is damaged just if its file isn't the body that was uploaded.
+fn Model.check_file(self, file: Stored) {
+  var pieces = List<Text>()
+  for byte in file.bytes { pieces.push_unique(byte.piece) }
+  on_disk = pieces_on_disk()
+  damaged = pieces.filter(piece => on_disk.get(piece) != @bodies[piece]).map(piece => {
+    condition = if on_disk.has(piece) { "altered" } else { "missing" }
+    "\{\"piece\":\"{piece}\",\"condition\":\"{condition}\"}"
+  })
+
+  expect @client(:olga).get("/admin/files/{file.id}/check").body
+    == "\{\"pieces\":{pieces.size},\"damaged\":[{damaged.join(",")}]}"
+}
+
+// Damages one file's pieces, checks every file, and puts the pieces back.
+fn Model.check_damaged(self, file: Stored, damage: Damage, altered: Int?) {
+  if file.bytes.is_empty() { return }
+  piece = file.bytes[damage.byte % file.bytes.size].piece
+  keep_of_piece(piece, @bodies[piece], damage.kept.map(size => min(size, @bodies[piece].size)))
+  if altered is some(position) { @alter(file.bytes[position % file.bytes.size]) }
+  for other in @files { @check_file(other) }
+  for id in Set.of(file.bytes.map(byte => copy byte.piece)) { @restore(id) }
 }
 
 // Lists each of a part's replaced attempts in turn.
@@ -326,17 +418,22 @@ fn Model.take_step(edit self, step: Step) {
     :send(upload, part, length) => @send(upload, part + 1, [length])
     :send_labeled(upload, part, caller, from, encodings) =>
       @send_labeled(upload, part + 1, caller, from, encodings)
+    :send_with_digest(upload, part, length, is_right) =>
+      @send_with_digest(upload, part + 1, length, is_right)
     :send_twice_at_once(upload, part) => @send(upload, part + 1, [2, 3])
     :borrow(upload, part, file, offset, length) =>
       @borrow(upload, part + 1, @files.get(file) else return, offset, length)
     :borrow_while_deleting(part, file, delay_ms) => if file < @files.size {
       @borrow_while_deleting(part + 1, file, 1ms * delay_ms)
     }
-    :complete(upload, parts) => @complete(upload, parts.map(part => part + 1))
+    :complete(upload, parts, hash) => @complete(upload, parts.map(part => part + 1), hash)
     :complete_stale(upload, part) => @complete_stale(@uploads[upload], part + 1)
     :complete_all(upload) => @complete(upload, @uploads[upload].attempts.keys())
-    :complete_damaged(upload, left_out, damage, restarts) =>
-      @complete_damaged(upload, left_out.map(part => part + 1), damage, restarts)
+    :complete_damaged(upload, left_out, damage, restarts, hash) =>
+      @complete_damaged(upload, left_out.map(part => part + 1), damage, restarts, hash)
+    :complete_altered(upload, byte) => @complete_altered(upload, byte)
+    :check_damaged(file, damage, altered) =>
+      @check_damaged(@files.get(file) else return, damage, altered)
     :drop(upload, caller) => @drop(upload, caller)
     :intrude(upload, caller) => @intrude(@uploads[upload], caller)
     :delete(file, caller) => @delete(file, caller)
@@ -414,7 +511,12 @@ fn Model.check_everything(self) {
     == @uploads.map(it => "{it.id} {it.attempts.size}").sorted()
   expect lines_of(admin.get("/files"), ["id", "size"])
     == @files.map(it => "{it.id} {it.bytes.size}").sorted()
-  for file in @files { expect content(admin, file.id) == text_of(file.bytes) }
+  for file in @files {
+    (body, download) = (text_of(file.bytes), admin.get("/files/{file.id}/content"))
+    expect download.status() == 200 and download.body == body
+    expect download.contains(digest_of(body)) == file.is_hashed
+    expect admin.get("/files/{file.id}").contains(hash_of(body)) == file.is_hashed
+  }
 }
 
 fn compare_with_model(steps: [Step]) {
@@ -477,7 +579,23 @@ test "it agrees as uploads are refused, and a borrowed piece is lost and put bac
     :pass_hours(1),
     :send_labeled(0, 0, :ann, 0, []),
     :send_labeled(0, 1, :bo, none, [:identity, :gzip]),
-    :complete_damaged(0, none, [removed, Damage { byte: 6, kept: 2 }], false),
-    :complete_damaged(0, 0, [removed, removed], true),
+    :complete_damaged(0, none, [removed, Damage { byte: 6, kept: 2 }], false, :absent),
+    :complete_damaged(0, 0, [removed, removed], true, :absent),
+  ])
+}
+
+test "it agrees as hashes are wrong, bytes are altered, and files that share pieces are checked" {
+  removed = Damage { byte: 0, kept: none }
+  compare_with_model([
+    :borrow(0, 0, 2, 1, 6),
+    :send_with_digest(0, 1, 4, true),
+    :send_with_digest(0, 1, 4, false),
+    :pass_hours(1),
+    :complete(0, [1, 0, 1], :wrong),
+    :clear(0, :olga),
+    :complete_altered(0, 3),
+    :complete_damaged(0, none, [removed, removed], false, :right),
+    :complete(0, [1, 0, 1], :right),
+    :check_damaged(0, removed, 6),
   ])
 }
