@@ -4,6 +4,7 @@
 It runs in an empty folder, with the server's path in PROGRAM and a free port in PORT. PART_MIB is
 the size of the large part, which slow/largest_part.sh raises to the limit.
 """
+import base64
 import hashlib
 import http.client
 import json
@@ -27,13 +28,17 @@ def start():
     return server
 
 
-def send(method, path, body=None, headers={}):
+def begin(method, path, body=None, headers={}):
     headers = {**headers, "authorization": f"Bearer {token}"} if token else dict(headers)
     if isinstance(body, dict):
         body, headers["content-type"] = json.dumps(body), "application/json"
     connection = http.client.HTTPConnection("127.0.0.1", int(os.environ["PORT"]), timeout=120)
     connection.request(method, path, body, headers)
-    return connection.getresponse()
+    return connection
+
+
+def send(method, path, body=None, headers={}):
+    return begin(method, path, body, headers).getresponse()
 
 
 def call(status, method, path, body=None, headers={}):
@@ -47,13 +52,16 @@ def open_session():
     return call(201, "POST", "/sessions", {"name": "a.bin"})["id"]
 
 
-def ask_to_complete(status, session, parts):
-    listing = [{"number": part["number"], "attempt": part["attempt"]} for part in parts]
-    return call(status, "POST", f"/sessions/{session}/complete", {"parts": listing})
+def completion(parts, **more):
+    return {"parts": [{"number": part["number"], "attempt": part["attempt"]} for part in parts], **more}
 
 
-def complete(session, parts):
-    return ask_to_complete(201, session, parts)["id"]
+def ask_to_complete(status, session, parts, **more):
+    return call(status, "POST", f"/sessions/{session}/complete", completion(parts, **more))
+
+
+def complete(session, parts, **more):
+    return ask_to_complete(201, session, parts, **more)["id"]
 
 
 def join_slices(slices):
@@ -88,16 +96,17 @@ def bytes_on_disk():
     return total
 
 
-def large_body():
+def large_body(mib=PART_MIB):
     noise = hashlib.shake_128(b"noise").digest(MIB - 8)
-    return (index.to_bytes(8, "big") + noise for index in range(PART_MIB))
+    return (index.to_bytes(8, "big") + noise for index in range(mib))
 
 
 def a_large_part_is_borrowed_without_a_copy():
     size, session, expected = PART_MIB * MIB, open_session(), sha256(large_body())
     path = f"/sessions/{session}/parts/1"
     call(413, "PUT", path, b"", {"content-length": str((5 << 30) + 1)})
-    part = call(200, "PUT", path, large_body(), {"content-length": str(size)})
+    digest = f"sha-256=:{base64.b64encode(bytes.fromhex(expected)).decode()}:"
+    part = call(200, "PUT", path, large_body(), {"content-length": str(size), "content-digest": digest})
     assert part["sha256"] == expected
     source = complete(session, [part])
 
@@ -119,10 +128,41 @@ def a_large_part_is_borrowed_without_a_copy():
     received = sum(len(chunk) for chunk in iter(lambda: reply.read(MIB), b""))
     assert received < int(reply.headers["content-length"]) == size * 20
 
+    wait_for(lambda: bytes_on_disk() < size, "the piece is still on the disk")
+
+
+def wait_for(condition, failure):
     deadline = time.monotonic() + 60
-    while bytes_on_disk() >= size:
-        assert time.monotonic() < deadline, "the piece is still on the disk"
+    while not condition():
+        assert time.monotonic() < deadline, failure
         time.sleep(0.2)
+
+
+def open_pieces():
+    found = 0
+    for link in pathlib.Path(f"/proc/{server.pid}/fd").iterdir():
+        try:
+            found += "/pieces/" in os.readlink(link)
+        except FileNotFoundError:
+            pass  # The server has just closed it.
+    return found
+
+
+def a_part_is_hashed_twenty_times_and_checked_once():
+    mib, session = min(PART_MIB, 1024), open_session()
+    part = call(200, "PUT", f"/sessions/{session}/parts/1", large_body(mib), {"content-length": str(mib * MIB)})
+    expected = sha256(chunk for _ in range(20) for chunk in large_body(mib))
+
+    # This reading would take minutes. Others are served meanwhile, and it ends with its connection.
+    endless = begin("POST", f"/sessions/{session}/complete", completion([part] * 10_000, sha256=expected))
+    wait_for(open_pieces, "the reading didn't begin")
+    call(200, "PUT", f"/sessions/{session}/parts/2", b"not listed")
+    endless.close()
+    wait_for(lambda: not any(open_pieces() for _ in range(100)), "the reading didn't stop")
+
+    file = complete(session, [part] * 20, sha256=expected)
+    assert call(200, "GET", f"/admin/files/{file}/check") == {"pieces": 1, "damaged": []}
+    call(204, "DELETE", f"/files/{file}")
 
 
 def a_damaged_piece_is_never_sent_as_whole():
@@ -171,6 +211,19 @@ def completion_looks_at_every_piece(file, size):
     call(204, "DELETE", f"/files/{complete(session, [part])}")
 
 
+def every_piece_is_hashed_and_checked(file, body):
+    session = open_session()
+    part = call(200, "PUT", f"/sessions/{session}/parts/1/slice", {"file": file, "offset": 0, "length": len(body)})
+    hashed = complete(session, [part], sha256=sha256([body]))
+    assert call(200, "GET", f"/admin/files/{hashed}/check") == {"pieces": 20_000, "damaged": []}
+
+    os.rename("data/pieces", "pieces")
+    report = call(200, "GET", f"/admin/files/{hashed}/check")
+    os.rename("pieces", "data/pieces")
+    assert [item["condition"] for item in report["damaged"]] == ["missing"] * 20_000
+    call(204, "DELETE", f"/files/{hashed}")
+
+
 def the_most_parts_and_extents_survive_a_kill():
     global server
     sources = [store_numbers(range(10_000)), store_numbers(range(10_000, 20_000))]
@@ -186,6 +239,7 @@ def the_most_parts_and_extents_survive_a_kill():
     assert b"".join(download(joined)) == expected
     assert len(call(200, "GET", "/admin/pieces?limit=1000")["items"]) == 1000
     completion_looks_at_every_piece(joined, len(expected))
+    every_piece_is_hashed_and_checked(joined, expected)
 
     # An abandoned session is the last to need all 20,000 pieces.
     everything = {"file": joined, "offset": 0, "length": len(expected)}
@@ -217,6 +271,7 @@ def every_report_works_with_a_million_extents_for_each_uploader():
 
     assert column("/sessions", "size") == [60_000] * 50
     assert column(f"/sessions/{session}/parts", "size") == [30_000] * 2
+    di = token
     token = owner
     assert column("/admin/sessions", "size") == [60_000] * 100
     assert column("/files", "size") == [30_000] + [60_000] * 100
@@ -225,11 +280,19 @@ def every_report_works_with_a_million_extents_for_each_uploader():
     assert column(f"/admin/pieces/{piece}/parts", "needed_bytes") == [3] * 200
     assert call(200, "GET", f"/admin/pieces/{piece}")["needed_bytes"] == 3
 
+    # A completion that would pass the million is refused before it's found to have the wrong hash.
+    token = di
+    part = call(200, "PUT", f"/sessions/{session}/parts/1/slice", {**whole, "length": 3})
+    too_many = [parts[1]] + [part] * 9_999
+    call(200, "PUT", f"/sessions/{open_session()}/parts/1/slice", {**whole, "length": 6})
+    assert ask_to_complete(409, session, too_many, sha256="0" * 64) == ask_to_complete(409, session, too_many)
+
 
 server = start()
 try:
     token = call(200, "POST", "/login", LOGIN)["token"]
     a_large_part_is_borrowed_without_a_copy()
+    a_part_is_hashed_twenty_times_and_checked_once()
     a_damaged_piece_is_never_sent_as_whole()
     the_most_parts_and_extents_survive_a_kill()
     every_report_works_with_a_million_extents_for_each_uploader()
