@@ -2,6 +2,7 @@
 import error
 import json { Json }
 import server/http { Request, Staff }
+import server/saved_state
 import server/verbs { Verbs }
 import ./limits
 import ./piece_files { Damage }
@@ -17,6 +18,9 @@ data Damaged { piece: Text, condition: Damage }
 data Report is Json { pieces: Int, damaged: List<Damaged> }
 
 fn check_file(_: Staff<Text>, request: Request, id: Str) -> Report {
+  // It writes no file, and so copies no bytes.
+  claim never uses files except [saved_state.Store, files.read]
+
   needed = database.read(request, state => pieces_of(state, id))
   var damaged = List<Damaged>()
   for (piece, uploaded) in needed {

@@ -74,6 +74,18 @@ fn complete(uploader: Uploader, request: Request, id: Str, completion: Completio
     any piece_files.measure(_) returned measured { identical(measured, sizes) }
   }
 
+  // A file gets a hash just if the request gave one, and that's the one that this request found.
+  claim if completion.sha256 is none { piece_files.hash_of never called }
+  claim before State.complete(_, _, _, _, hashed, _) {
+    if completion.sha256 is some(given) {
+      hashed is some(found)
+        and piece_files.hash_of returned found
+        and found.sha256 == given.lower_ascii()
+    } else {
+      hashed is none
+    }
+  }
+
   if completion.sha256 is some(expected) {
     complete_hashed(uploader, request, id, completion.parts, expected.lower_ascii())
   } else {

@@ -66,6 +66,12 @@ fn upload(
     piece_files.save returned recorded and not record called
   }
 
+  // A body that doesn't match its digest is never recorded.
+  claim before record(_, _, _, _, recorded, _) {
+    last body_headers.expected_sha256(_) returned given
+      and (given is none or given == recorded.sha256)
+  }
+
   body_headers.refuse_unless_plain(request)
   expected = body_headers.expected_sha256(request)
   quota = piece_files.storage().quota_bytes

@@ -29,6 +29,7 @@ pub data Saved { piece: Text, size: Size, sha256: Text }
 // file appears.
 pub fn save(piece: Str, expected: Text?, source: fn() -> List<u8>? fails error.Error) -> Saved {
   claim if succeeds { result.piece == piece }
+  claim if succeeds and expected is some(wanted) { result.sha256 == wanted }
 
   var hash = Sha256.new(), found = ""
   io.save_with(path_of(piece), add => {
@@ -105,16 +106,33 @@ pub data Lost { extent: Extent }
 // that's because some are `Lost`.
 pub fn hash_of(extents: [Extent]) -> Hashed {
   claim never uses files except [files.read]
+  claim if succeeds {
+    result.extents == extents
+      and any hash_extents(read) returned hex { read == extents and hex == result.sha256 }
+  }
 
-  sha256 = cores.without_blocking(() => hash_extents(extents)) catch failure {
+  found = cores.without_blocking(() => hash_extents(extents)) catch failure {
     if failure is Lost(lost) { fail lost }
     fail error.other("the pieces' files couldn't be read: {failure}")
   }
 
-  Hashed { extents, sha256 }
+  Hashed { extents, sha256: found }
 }
 
 fn hash_extents(extents: [Extent]) -> Text {
+  // It adds all of each extent's bytes, once and in order, from the file of that extent's piece.
+  claim before add_bytes(file, from, upto, _) {
+    extents.get(add_bytes.calls.size) is some(extent)
+      and (from, upto) == (extent.from, extent.upto)
+      and last path_of(extent.piece) returned path
+      and file.name == path.display()
+  }
+
+  claim if succeeds {
+    add_bytes.calls.size == extents.size
+      and every add_bytes(_, _, _, _) returned is_whole { is_whole }
+  }
+
   var hash = Sha256.new()
   for extent in extents {
     file = open_if_there(extent.piece) else fail Lost { extent }
@@ -128,20 +146,33 @@ pub type Damage = missing | altered
 
 // Reads the whole piece, and says how it differs from the body that had this size and hash. This
 // fails with a 5xx if the disk doesn't say.
-pub fn check(piece: Str, size: Size, sha256: Str) -> Damage? {
+pub fn check(piece: Str, size: Size, uploaded_hash: Str) -> Damage? {
   claim never uses files except [files.read]
 
-  cores.without_blocking(() => find_damage(piece, size, sha256)) catch failure {
+  cores.without_blocking(() => find_damage(piece, size, uploaded_hash)) catch failure {
     fail error.other("the piece {piece} couldn't be checked: {failure}")
   }
 }
 
-fn find_damage(piece: Str, size: Size, sha256: Str) -> Damage? {
+fn find_damage(piece: Str, size: Size, uploaded_hash: Str) -> Damage? {
+  // A file that's there is called altered just if it has another size or another hash.
+  claim never uses files except [files.read]
+  claim if succeeds { (result == :missing) == open_if_there returned none }
+  claim every contents: List<u8> {
+    if succeeds
+        and result != :missing
+        and last path_of(piece) returned path
+        and io.holds(path.display(), contents) {
+      (result is none)
+        == (contents.size == size and codec.hex_of(sha256.sha256_of(contents)) == uploaded_hash)
+    }
+  }
+
   file = open_if_there(piece) else return :missing
   var hash = Sha256.new()
   is_intact = add_bytes(file, 0, size, edit hash)
     and file.size() == size
-    and codec.hex(hash.digest()) == sha256
+    and codec.hex(hash.digest()) == uploaded_hash
   if is_intact { none } else { :altered }
 }
 
@@ -155,10 +186,47 @@ const chunk_size = 128 << 10
 // Returns false if the file ends before `upto`. Its reads block, so call it only inside
 // `cores.without_blocking`, where each lets other requests run, and fails after a cancel.
 fn add_bytes(file: io.File, from: Size, upto: Size, edit hash: Sha256) -> Bool {
+  require from <= upto
+  claim every contents: List<u8> {
+    if succeeds and io.holds(file.name, contents) and from < upto {
+      result == (upto <= contents.size)
+    }
+  }
+
+  claim every contents: List<u8>, earlier: List<u8> {
+    if succeeds
+        and result
+        and io.holds(file.name, contents)
+        and upto <= contents.size
+        and (old hash).has_input(earlier) {
+      hash.has_input(earlier + contents[from..upto])
+    }
+  }
+
   var at = from
   while at < upto {
+    invariant from <= at <= upto
+    invariant every contents: List<u8> {
+      if io.holds(file.name, contents) and from < at { at <= contents.size }
+    }
+
+    invariant every contents: List<u8>, earlier: List<u8> {
+      if io.holds(file.name, contents) and at <= contents.size and (old hash).has_input(earlier) {
+        hash.has_input(earlier + contents[from..at])
+      }
+    }
+
     chunk = file.read_exact(at, min(chunk_size, upto - at)) else return false
+    spec was = hash
     hash.add(chunk)
+    prove every contents: List<u8>, earlier: List<u8> {
+      if io.holds(file.name, contents) and (old hash).has_input(earlier) {
+        hash.has_input(earlier + contents[from..at] + chunk)
+      }
+    } by {
+      hash.add_appends_input(was, earlier + contents[from..at], chunk)
+    }
+
     at += chunk.size
   }
 

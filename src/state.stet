@@ -335,6 +335,8 @@ pub fn State.complete(
       and (old self).is_all_on_disk(id, listing, on_disk)
       and (old self).listed_extents(id, listing) <= limits.max_extents)
   claim if succeeds { are_on_disk(result.extents, on_disk) }
+  claim if succeeds { result.sha256 == hashed?.sha256 }
+  claim if succeeds and hashed is some(found) { found.extents == result.extents }
   claim if succeeds { @files.row(id) is some(saved) and identical(saved, result) }
   claim if succeeds {
     extents.places(result.extents) == (old self).listed_places(id, listing)
