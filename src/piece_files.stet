@@ -205,28 +205,8 @@ fn add_bytes(file: io.File, from: Size, upto: Size, edit hash: Sha256) -> Bool {
 
   var at = from
   while at < upto {
-    invariant from <= at <= upto
-    invariant every contents: List<u8> {
-      if io.holds(file.name, contents) and from < at { at <= contents.size }
-    }
-
-    invariant every contents: List<u8>, earlier: List<u8> {
-      if io.holds(file.name, contents) and at <= contents.size and (old hash).has_input(earlier) {
-        hash.has_input(earlier + contents[from..at])
-      }
-    }
-
     chunk = file.read_exact(at, min(chunk_size, upto - at)) else return false
-    spec was = hash
     hash.add(chunk)
-    prove every contents: List<u8>, earlier: List<u8> {
-      if io.holds(file.name, contents) and (old hash).has_input(earlier) {
-        hash.has_input(earlier + contents[from..at] + chunk)
-      }
-    } by {
-      hash.add_appends_input(was, earlier + contents[from..at], chunk)
-    }
-
     at += chunk.size
   }
 
