@@ -1,7 +1,7 @@
 import tasks
 import server/scenarios {
-  Reply, TestClient, becomes_true, main_host, remove_file, set_disk_fault, stored_rows, wait,
-  write_file,
+  Reply, TestClient, becomes_true, checkpoint, send_sigterm, main_host, remove_file, set_disk_fault,
+  stored_rows, wait, write_file,
 }
 import ./scene {
   content, finish, member, open_session, owner, piece_with, pieces_on_disk, send_part, store_file,
@@ -134,5 +134,19 @@ test "a check may take up to six hours" {
     )
 
     expect checked.status() == status
+  })
+}
+
+// A shutdown waits eight seconds for a request that's still running.
+test "a check stops when its client disconnects" {
+  with_server(() => {
+    olga = owner()
+    file = store_file(olga, ["world"])
+    set_disk_fault(:stalled("data/pieces/{piece_with("world")}"))
+    expect check(olga.with_timeout(15s), file).end is :gave_up
+    wait(1s)
+    asked_at = checkpoint().at
+    send_sigterm()
+    expect checkpoint().at - asked_at < 2_000
   })
 }
