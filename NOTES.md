@@ -1,7 +1,10 @@
 # Notes
 
 ## Open questions about the spec
-None.
+- Is it all right that a completion without `sha256` shares a route with those that read? A time
+  limit and stopping on a disconnect are set for a whole route. So it now waits for the same slots
+  as uploads and downloads, and isn't begun if its client has already disconnected or closed its
+  sending side. A separate path for completing with a hash would undo both.
 
 ## What must always hold
 1. A finished file is exactly the listed parts, in order, byte for byte, and never changes.
@@ -42,6 +45,7 @@ None.
   nothing.
 - Several `Content-Digest` lines are one list. `sha-256` may be in either case, and its base64 is
   the standard kind, padded or not. Nothing may follow its last colon. A trailer isn't looked at.
+- An upload that gets `digest_mismatch` was still a use of its session.
 - Completion drops the parts that weren't listed. An empty list is refused, so an empty file is
   made from an empty part.
 - If a list has several faults, a part whose bytes are missing from the disk is named first. An
@@ -53,7 +57,9 @@ None.
 - A completion with `sha256` gets every other refusal before anything is read, including those for a
   used `Idempotency-Key`, a full disk and the uploader's limit on extents. Once it has read the
   bytes it gets them again, ahead of `digest_mismatch`.
-- A completion without `sha256` runs to its end even if its client disconnects.
+- A completion without `sha256` that has begun runs to its end, even if its client disconnects. A
+  shutdown waits for it too, up to its 30 seconds.
+- A check's caller is looked at only when it begins.
 - A check calls a piece `missing` if there's a folder, or anything else but a file, in its place.
 - A slice holds its bytes from the moment that it's named, so its source may be deleted before the
   session is completed.

@@ -16,27 +16,37 @@ copy no bytes. A piece is freed as soon as nothing points into it.
 
 That makes the first account, and serves http://127.0.0.1:8080. The other settings are `HOST`,
 `PORT`, `HOSTS` (the names that it answers to), `DATA` (its folder, `data` by default) and
-`QUOTA_MIB`. In another shell, with curl and jq:
+`QUOTA_MIB`. In another shell, with curl, jq and openssl:
 
 ```sh
 token=$(curl -s 127.0.0.1:8080/login --json '{"name":"olga","password":"a long password"}' | jq -r .token)
 api() { route=$1; shift; curl -s -H "Authorization: Bearer $token" "127.0.0.1:8080$route" "$@"; }
+digest() { echo "sha-256=:$(openssl dgst -sha256 -binary | base64):"; }
+hex() { openssl dgst -sha256 -r | cut -c1-64; }
 
-# A file in two parts.
+# A file in two parts. The server checks one as it arrives, and then the whole file.
 first=$(api /sessions --json '{"name":"first.txt"}' | jq -r .id)
-two=$(api /sessions/$first/parts/2 -X PUT --data-binary 'world' | jq '{number, attempt}')
+two=$(api /sessions/$first/parts/2 -X PUT --data-binary 'world' \
+  -H "Content-Digest: $(printf 'world' | digest)" | jq '{number, attempt}')
 one=$(api /sessions/$first/parts/1 -X PUT --data-binary 'hello, ' | jq '{number, attempt}')
-api /sessions/$first/complete --json "{\"parts\":[$one,$two]}"
+api /sessions/$first/complete \
+  --json "{\"parts\":[$one,$two],\"sha256\":\"$(printf 'hello, world' | hex)\"}"
 
-# Another, which borrows "world" and outlives the first.
+# Another, which borrows "world" and outlives the first. A wrong offset would get 422.
 second=$(api /sessions --json '{"name":"second.txt"}' | jq -r .id)
 one=$(api /sessions/$second/parts/1 -X PUT --data-binary 'goodbye, ' | jq '{number, attempt}')
 two=$(api /sessions/$second/parts/2/slice -X PUT \
   --json "{\"file\":\"$first\",\"offset\":7,\"length\":5}" | jq '{number, attempt}')
-api /sessions/$second/complete --json "{\"parts\":[$one,$two]}"
+api /sessions/$second/complete \
+  --json "{\"parts\":[$one,$two],\"sha256\":\"$(printf 'goodbye, world' | hex)\"}"
 api /files/$first -X DELETE
 api /files/$second/content   # goodbye, world
 
+# A reader checks a download by comparing these two.
+api /files/$second/content | digest
+api /files/$second/content -I | grep -i repr-digest
+
+api /admin/files/$second/check
 api /admin/pieces
 api /admin/sessions/clear --json '{"idle_seconds":86400}'
 api /admin/members --json '{"name":"ann","password":"her first password","role":"uploader"}'
@@ -55,8 +65,26 @@ pieces that the folder lacks, the start logs a warning, and serves.
 
 Completion asks the disk how long each listed piece's file is, and is refused if a listed part needs
 a byte that isn't there. Then send that part again, or put the piece back, which needs no restart.
-If the disk fails to say, the answer is a 5xx and nothing changes. Completion reads no piece's
-bytes, so it doesn't notice bytes that were altered in place, or that are lost after its check.
+If the disk fails to say, the answer is a 5xx and no file is made. Without `sha256`, completion reads
+no piece's bytes, so it doesn't notice bytes that were altered in place. Nor does any completion
+notice what happens to them afterward.
+
+## Checking the bytes
+- **A part.** Send `Content-Digest: sha-256=:BASE64:` with an upload, and it's stored only if its
+  body matches. Other algorithms in that header's list are ignored.
+- **A file.** Give a completion `sha256`, as 64 hex digits. The server reads the listed bytes from
+  the disk, slices included, and makes the file only if they match. Otherwise the session keeps all
+  of its parts. The reading counts as use of the session.
+- **A download.** A file that was completed that way shows its `sha256`, and its downloads have
+  `Repr-Digest: sha-256=:BASE64:`. That's the whole file's hash, on a 206 and a HEAD too. The server
+  hashes nothing as it sends, so **checking a download is the reader's job.**
+- **The disk.** An administrator's check of any file reads each piece that it needs, once and whole.
+  It returns how many `pieces` there are, and the `damaged` ones in the order that the file first
+  uses them. Each has its `piece` and a `condition`, which is `missing` or `altered`. Any other
+  failure of the disk gets a 5xx, and a file that's deleted meanwhile gets 404.
+
+A completion's or a check's reading may take six hours. It sends nothing until it's done and stops
+if its client disconnects, so give the client, and any proxy, a timeout to match.
 
 ## Routes
 The roles are `reader`, `uploader`, `admin` and `owner`, and each may do what those before it may.
@@ -73,11 +101,12 @@ The roles are `reader`, `uploader`, `admin` and `owner`, and each may do what th
 | uploader | `PUT /sessions/:id/parts/:number` | Stores the body, and returns its `attempt`, `size` and `sha256` |
 | uploader | `PUT /sessions/:id/parts/:number/slice` | Takes `file`, `offset` and `length` in place of the bytes |
 | uploader | `GET /sessions/:id/parts` | Lists each part's latest attempt, so that you can resume |
-| uploader | `POST /sessions/:id/complete` | Takes `parts`, a list of `number` and `attempt`. The file keeps the session's id |
+| uploader | `POST /sessions/:id/complete` | Takes `parts`, a list of `number` and `attempt`, and maybe `sha256`. The file keeps the session's id |
 | uploader | `DELETE /sessions/:id`, `DELETE /files/:id` | Removes your own. An admin may delete any file |
 | admin | `GET /admin/sessions?idle_seconds=N` | Lists sessions that have been idle that long, longest first |
 | admin | `POST /admin/sessions/clear` | Takes `idle_seconds`, and drops those sessions |
 | admin | `DELETE /admin/sessions/:id` | Drops one |
+| admin | `GET /admin/files/:id/check` | Reads the file's pieces, and lists the damaged ones |
 | admin | `GET /admin/pieces` | Lists the stored pieces, with how many `files` and `parts` need each |
 | admin | `GET /admin/pieces/:id` | Adds `needed_bytes`, which is how much of it is in use |
 | admin | `GET /admin/pieces/:id/files`, `GET /admin/pieces/:id/parts` | Lists what needs it |
@@ -92,6 +121,8 @@ up to 1,000 items. To retry a slice or a completion and get the first reply agai
 |-|-|-|
 | 400 | `partial_part` | An upload has a `Content-Range`. A part can't be resumed, so send all of it |
 | 415 | `encoded_part` | An upload's `Content-Encoding` names anything but `identity`. A compressed file is sent without that header |
+| 400 | `bad_digest` | An upload's `Content-Digest` doesn't have exactly one `sha-256`, of 32 bytes in base64 |
+| 422 | `digest_mismatch` | An upload's body, or a completion's bytes, have another hash. The message gives that, and their size |
 | 409 | `part_missing`, `part_replaced` | A listed part was never sent or has bytes missing from the disk, or that isn't its latest attempt |
 | 409 | `already_completed` | The session is now a file |
 | 409 | `source_missing` | A slice names a file that doesn't exist |
@@ -109,8 +140,8 @@ lack the room to drop a session of 20,000 extents.
 
 ## What's proved, and what's tested
 The proofs are about which byte of which piece stands at each position in a part or a file, and
-about which pieces' files are read and removed. They take the store's word for its tables, don't
-cover the bytes on the disk, and say nothing of a request that panics.
+about which pieces' files are read and removed. They take the store's word for its tables and the
+disk's for what a read returns, and say nothing of a request that panics.
 
 **Proved of every route:**
 - None changes a finished file or a piece, or removes a piece that a file or a part points into. So
@@ -127,10 +158,10 @@ cover the bytes on the disk, and say nothing of a request that panics.
 - A finished file is exactly the listed parts, in the list's order.
 - Completing an open session is refused, and changes nothing, just when a listed part is missing or
   replaced, or needs a byte past its piece's measured size, or the file would have too many extents.
-  The route also checks the caller, the list's length, the quotas and the disk's room.
+  The route also checks the caller, the list's length, the quotas, the disk's room and any `sha256`.
 - Every byte of a new file is within a size that was measured for its piece during that request, and
-  completion touches the pieces' files only to open and measure them. That the right files are
-  measured, and that an absent one counts as empty, are only tested.
+  a completion without `sha256` touches the pieces' files only to open and measure them. That the
+  right files are measured, and that an absent one counts as empty, are only tested.
 - An upload's part is all of its piece. A slice is exactly the bytes named, and stores no piece.
   Each records its session's use, and leaves every other part and session, and every file, alone.
 - Either is refused, and changes nothing, just when the session has no room for its extents or the
@@ -147,6 +178,17 @@ cover the bytes on the disk, and say nothing of a request that panics.
   all is checked on every read. Choosing the extents from the `Range`, and the reading itself, are
   only tested.
 
+**Proved about hashes,** where it's only tested that the right hash is accepted:
+- An upload is recorded only if the hash that was found for it is its digest's. Reading the header,
+  and that it's the stored bytes that are hashed, are only tested.
+- A new file has a `sha256` just if its completion had one, and only if that request's own reading
+  found it. That the reading was of the file's very extents is checked on every completion.
+- That reading takes each extent once and in order, from its piece's file, and adds exactly the
+  extent's bytes to a hash, or else fails. That it reports that same hash is only tested.
+- A check writes no file. It calls a piece that's there `altered` just if its size or its SHA-256
+  differs from the one that it's given, so long as the piece's file doesn't change as it's read.
+  Finding each piece and its hash, telling that one is missing, and the report are only tested.
+
 **Proved about removing files from pieces/:**
 - A start removes only files whose names mark them as half written, whatever its store says. It sets
   aside none that has a row, and does neither if it finds a piece that its store doesn't know. A new
@@ -159,10 +201,11 @@ cover the bytes on the disk, and say nothing of a request that panics.
 **Only checked on every change,** which saves nothing if one fails: the limits on an uploader's
 sessions, extents and pieces. A test breaks each.
 
-**Only tested:** storing a body, refusing a partial or an encoded one, roles and sign-in, the quota
+**Only tested:** storing a body, refusing a partial or an encoded one, `Repr-Digest`, the order of a
+hashed completion's refusals, a reading's time limit and when it stops, roles and sign-in, the quota
 of stored and arriving bytes, the start's warning of lost pieces, the administrators' reports,
 races, surviving crashes and disk faults, and what's refused or removed on a full disk, which is a
 simulated one. Random requests from three callers are compared with a model that copies every byte,
 as are the administrators' reports and the files in pieces/. test/large.py runs the built server
 with 10,000 parts and 20,000 pieces, with four million extents, and without its store, and
-slow/largest_part.sh runs it with a part of 5 GiB.
+slow/largest_part.sh runs it with a part of 5 GiB and a hashed file of 20 GiB.
