@@ -149,7 +149,7 @@ def open_pieces():
 
 
 def a_part_is_hashed_twenty_times_and_checked_once():
-    mib, session = min(PART_MIB, 1024), open_session()
+    mib, session = PART_MIB // 5, open_session()
     part = call(200, "PUT", f"/sessions/{session}/parts/1", large_body(mib), {"content-length": str(mib * MIB)})
     expected = sha256(chunk for _ in range(20) for chunk in large_body(mib))
 
