@@ -11,7 +11,10 @@ import ./state { database, Piece, State }
 const long_reading = http.Options { time_limit: limits.max_reading_time }
 
 pub fn add_routes(edit router: http.Router<Text>) {
-  router.with(long_reading, group => group.read("GET /admin/files/:id/check", check_file))
+  // Past a `cpu` limit, a read may be refused. This one lets other requests run after each chunk.
+  router.any_cpu(unlimited => {
+    unlimited.with(long_reading, group => group.read("GET /admin/files/:id/check", check_file))
+  })
 }
 
 data Damaged { piece: Text, condition: Damage }

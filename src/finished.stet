@@ -25,7 +25,12 @@ const long_completion = http.Options {
 }
 
 pub fn add_routes(edit router: http.Router<Text>) {
-  router.with(long_completion, group => group.write("POST /sessions/:id/complete", complete))
+  // Any `cpu` limit also stops a request at 40 times that in all, which is far short of six hours.
+  // The reading lets other requests run after each chunk.
+  router.any_cpu(unlimited => {
+    unlimited.with(long_completion, group => group.write("POST /sessions/:id/complete", complete))
+  })
+
   router.read("GET /files", list)
   router.read("GET /files/:id", show)
   router.write("DELETE /files/:id", delete)
