@@ -1,10 +1,9 @@
 # Notes
 
 ## Open questions about the spec
-- Is it all right that a completion without `sha256` shares a route with those that read? A time
-  limit and stopping on a disconnect are set for a whole route. So it now waits for the same slots
-  as uploads and downloads, and isn't begun if its client has already disconnected or closed its
-  sending side. A separate path for completing with a hash would undo both.
+- May `replaces` name someone else's file? The ticket says only "a finished file", but rule 6 lets
+  just its owner or an administrator delete one. So an administrator may replace any file, and
+  anyone else gets 403 `not_yours` for one that isn't theirs, as a delete does.
 
 ## What must always hold
 1. A finished file is exactly the listed parts, in order, byte for byte, and never changes.
@@ -14,7 +13,7 @@
 4. Borrowing a slice copies no bytes, and a piece is kept only while something needs it.
 5. A part or a file that was acknowledged survives a crash, and half of a part never counts.
 6. Nobody else can add to or finish my session. Only I or an administrator can drop it, or delete
-   my file.
+   or replace my file.
 7. Clearing abandoned sessions never takes one that was used more recently than the administrator
    said, and never touches a finished file.
 8. A start destroys no piece, even if its store is missing, out of date or the wrong one.
@@ -27,6 +26,8 @@
     never changes.
 14. A body that doesn't match its digest never becomes a part, or replaces one.
 15. A check reports a piece just if it's damaged, and copies no bytes.
+16. When a completion replaces a file, the new one appears and the old one goes together, or neither
+    happens, even across a crash. A refused completion deletes nothing.
 
 ## Other rules that a user would notice
 - "In order" means the list's order, and not the parts' numbers. A list may skip numbers, and a part
@@ -53,12 +54,21 @@
 - A completion gets 500 if a piece's file that it needs can't be opened for any reason but its
   absence, or if the disk hasn't answered for all of them in time. That's 30 seconds without
   `sha256`, and the request's six hours with it.
-- A `sha256` of null gets 400, so that a client's slip can't turn the check off.
+- A `sha256` of null gets 400, so that a client's slip can't turn the check off. So does a
+  `replaces` that isn't text.
+- A completion is refused for its caller, its session, a full disk, `not_yours`, its list,
+  `nothing_to_replace` and the uploader's limit on extents, in that order.
+- That limit goes by what the uploader will have once the replaced file is gone. So an administrator
+  gains no room by replacing someone else's.
+- An administrator who replaces someone else's file owns the new one.
+- A session doesn't reserve the file that it will replace, even during its reading. Of two that
+  replace the same file, the first to finish wins.
 - A completion with `sha256` gets every other refusal before anything is read, including those for a
   used `Idempotency-Key`, a full disk and the uploader's limit on extents. Once it has read the
   bytes it gets them again, ahead of `digest_mismatch`.
-- A completion without `sha256` that has begun runs to its end, even if its client disconnects. A
-  shutdown waits for it too, up to its 30 seconds.
+- A completion without `sha256` waits for the same slots as uploads and downloads, and isn't begun
+  if its client has already disconnected or closed its sending side. Once begun, it runs to its end
+  even if its client disconnects. A shutdown waits for it too, up to its 30 seconds.
 - A check's caller is looked at only when it begins.
 - A check calls a piece `missing` if there's a folder, or anything else but a file, in its place.
 - A slice holds its bytes from the moment that it's named, so its source may be deleted before the
@@ -68,20 +78,20 @@
 - A piece is freed whole or not at all. Borrowing one byte keeps all of it, and it goes on counting
   against the quota of whoever uploaded it, even after they delete their file. So someone else's
   open session can keep them at their quota, and only an administrator can see why.
-- Deleting a file may cut short its own downloads that are under way, which then end before their
-  stated length.
+- Deleting or replacing a file may cut short its own downloads that are under way, which then end
+  before their stated length.
 - A session is used when it's opened, when a part begins or is saved, and while a part's bytes
   arrive. That last is recorded every ten seconds, so a session can look that much more idle than it
   is. A part whose session has ended is refused at the next of those times.
 - A completion's reading is recorded as use when it begins and every ten seconds, even while the
-  disk isn't answering. If its session has ended or a listed part has been replaced, it stops at the
-  next of those times.
+  disk isn't answering. If its session has ended, a listed part has been replaced or the file that
+  it replaces has gone, it stops at the next of those times.
 - A `Range` from byte 0 of an empty file gets 200, and not 416.
 - A list's `from` that isn't one of its cursors isn't refused.
 - Nothing limits how many downloads one member has open, except the server's own limits.
 - Someone else's session gets 404, as if it didn't exist.
-- A file's name is a label of 1 to 255 bytes. Two files may share one, and neither replaces the
-  other.
+- A file's name is a label of 1 to 255 bytes. Two files may share one, and only `replaces` makes
+  one replace another, whatever their names.
 - A removed member's files stay, and so do their sessions until they're cleared.
 - An administrator chooses a new member's first password, and so could sign in as them until they
   change it. They may add another administrator, whom only the owner can demote or remove.
