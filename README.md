@@ -69,6 +69,9 @@ If the disk fails to say, the answer is a 5xx and no file is made. Without `sha2
 no piece's bytes, so it doesn't notice bytes that were altered in place. Nor does any completion
 notice what happens to them afterward.
 
+A client that asks for a completion, with or without `sha256`, has to **keep its connection open,
+both ways, until the reply.** If it closes even its sending side, the completion may not happen.
+
 ## Checking the bytes
 - **A part.** Send `Content-Digest: sha-256=:BASE64:` with an upload, and it's stored only if its
   body matches. Other algorithms in that header's list are ignored.
