@@ -44,6 +44,12 @@ pub fn permit_delete(state: State, tx: Tx, id: Str) {
   }
 }
 
+// Replacing a file deletes it, so it takes the same right. It's for the completion to refuse a file
+// that doesn't exist, after it has looked at its list.
+pub fn permit_replace(state: State, tx: Tx, replaces: Str?) {
+  if replaces is some(id) and state.files.has(id) { permit_delete(state, tx, id) }
+}
+
 // A staff route has checked this already, but a proof about its change can't see that.
 pub fn permit_clearing(tx: Tx) {
   if tx.role < Role.admin.level { fail error.forbidden() }

@@ -63,8 +63,9 @@ type Listing = List<Listed> where 1 <= it.size <= limits.max_parts
 type HexSha256 = Text
   where it.size == 64 and codec.from_hex(it) is not none, "must be 64 hex digits"
 
-// A client that sends a null by mistake mustn't get a 201 for bytes that nobody has checked.
-data Completion { parts: Listing, sha256: HexSha256? }
+// A client that sends a null by mistake mustn't get a 201 for bytes that nobody has checked, or
+// with the old file still there.
+data Completion { parts: Listing, sha256: HexSha256?, replaces: Text? }
 Completion is Json { null_is_none = false }
 
 fn complete(uploader: Uploader, request: Request, id: Str, completion: Completion) -> Response {
@@ -75,13 +76,13 @@ fn complete(uploader: Uploader, request: Request, id: Str, completion: Completio
     piece_files.measure,
     piece_files.hash_of,
   ]
-  claim before State.complete(_, _, _, sizes, _, _) {
+  claim before State.complete(_, _, _, _, sizes, _, _) {
     any piece_files.measure(_) returned measured { identical(measured, sizes) }
   }
 
   // A file gets a hash just if the request gave one, and that's the one that this request found.
   claim if completion.sha256 is none { piece_files.hash_of never called }
-  claim before State.complete(_, _, _, _, hashed, _) {
+  claim before State.complete(_, _, _, _, _, hashed, _) {
     if completion.sha256 is some(given) {
       hashed is some(found)
         and piece_files.hash_of returned found
@@ -91,15 +92,22 @@ fn complete(uploader: Uploader, request: Request, id: Str, completion: Completio
     }
   }
 
-  if completion.sha256 is some(expected) {
-    complete_hashed(uploader, request, id, completion.parts, expected.lower_ascii())
+  Completion { parts, sha256, replaces } = completion
+  if sha256 is some(expected) {
+    complete_hashed(uploader, request, id, parts, replaces, expected.lower_ascii())
   } else {
     // With nothing to read, it has an ordinary write's time, and outlasts its client as that does.
-    tasks.uncanceled(30s, () => complete_unread(uploader, request, id, completion.parts))
+    tasks.uncanceled(30s, () => complete_unread(uploader, request, id, parts, replaces))
   }
 }
 
-fn complete_unread(uploader: Uploader, request: Request, id: Str, listing: [Listed]) -> Response {
+fn complete_unread(
+  uploader: Uploader,
+  request: Request,
+  id: Str,
+  listing: [Listed],
+  replaces: Str?,
+) -> Response {
   // It reads no piece's bytes.
   claim never uses files except [saved_state.Store, disk_room.measure, piece_files.measure]
 
@@ -108,7 +116,11 @@ fn complete_unread(uploader: Uploader, request: Request, id: Str, listing: [List
   database.write(request, uploader.caller, (state, tx) => {
     _ = access.own_session(state, tx.user_id, id)
     room.refuse_if_full()
-    file = state.complete(id, listing, on_disk, none, tx.now) catch refusal { fail refusal.error() }
+    access.permit_replace(state, tx, replaces)
+    file = state.complete(id, listing, replaces, on_disk, none, tx.now) catch refusal {
+      fail refusal.error()
+    }
+
     Created(view(id, file)).respond()
   })
 }
@@ -118,21 +130,22 @@ fn complete_hashed(
   request: Request,
   id: Str,
   listing: [Listed],
+  replaces: Str?,
   expected: Str,
 ) -> Response {
   if first_reply(uploader, request, id) is some(response) { return response }
-  (hashed, on_disk) = listed_bytes.hash(uploader, request, id, listing) catch failure {
+  (hashed, on_disk) = listed_bytes.hash(uploader, request, id, listing, replaces) catch failure {
     return refuse(uploader, request, id, listing, failure)
   }
 
   room = disk_room.measure()
   database.write(request, uploader.caller, (state, tx) => {
-    joined = listed_bytes.extents_if_ready(state, tx, room, id, listing, on_disk)
+    joined = listed_bytes.extents_if_ready(state, tx, room, id, listing, replaces, on_disk)
     if hashed.sha256 != expected {
       fail Refusal.digest_mismatch(hashed.sha256, extents.total_size(joined)).error()
     }
 
-    file = state.complete(id, listing, on_disk, hashed, tx.now) catch refusal {
+    file = state.complete(id, listing, replaces, on_disk, hashed, tx.now) catch refusal {
       fail refusal.error()
     }
 

@@ -11,8 +11,8 @@ import ./main
 import ./piece_files { Saved }
 import ./state { database, Listed, Slice, State }
 import ./scene {
-  finish, owner_settings, content, logged_in, open_session, owner, pieces_on_disk, send_part,
-  send_slice, store_file, store_slice, uploader, with_server,
+  finish, owner_settings, content, hash_of, logged_in, open_session, owner, pieces_on_disk,
+  send_part, send_slice, store_file, store_slice, uploader, with_server,
 }
 
 with scenarios
@@ -135,7 +135,7 @@ fn add_most_pieces(edit state: State, edit tx: Tx, session_id: Str) {
       })
     }
 
-    _ = state.complete(source, listing, on_disk, none, tx.now)
+    _ = state.complete(source, listing, none, on_disk, none, tx.now)
     _ = state.add_slice(edit tx, session_id, part, Slice { file: source, offset: 0, length: 2 })
     state.delete_file(source)
   }
@@ -206,6 +206,18 @@ test "once the disk is full, no session, part or file is saved, whoever asks" {
     }
 
     expect reply.status() == 507 and stored_rows() == before
+  })
+}
+
+test "a completion is refused on a full disk, though the file that it replaces would make room" {
+  with_server(() => {
+    ann = uploader("ann")
+    (source, id) = (store_file(ann, [large]), open_session(ann))
+    (listing, hash) = ([(1, send_part(ann, id, 1, "abc"))], each(none, some(hash_of("abc"))))
+    main_host().edit_disk(disk => { disk.free_bytes = 0 })
+    before = stored_rows()
+    expect finish(ann, id, listing, hash, replaces: source).status() == 507
+    expect stored_rows() == before
   })
 }
 

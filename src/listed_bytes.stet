@@ -32,20 +32,28 @@ pub fn extents_if_ready(
   room: Room,
   id: Str,
   listing: [Listed],
+  replaces: Str?,
   on_disk: Sizes,
 ) -> List<Extent> {
   _ = access.own_session(state, tx.user_id, id)
   room.refuse_if_full()
-  joined = state.join_on_disk(id, listing, on_disk) catch refusal { fail refusal.error() }
+  access.permit_replace(state, tx, replaces)
+  joined = state.join_on_disk(id, listing, replaces, on_disk) catch refusal { fail refusal.error() }
   state.refuse_if_over_extents(tx.user_id, id, joined)
   joined
 }
 
 // Hashes the listed bytes, unless the completion would be refused anyway. It also returns the
 // pieces' sizes afterward, since one that was read early may have been lost since.
-pub fn hash(uploader: Uploader, request: Request, id: Str, listing: [Listed]) -> (Hashed, Sizes) {
+pub fn hash(
+  uploader: Uploader,
+  request: Request,
+  id: Str,
+  listing: [Listed],
+  replaces: Str?,
+) -> (Hashed, Sizes) {
   tasks.cancel_when(
-    () => hash_and_measure(uploader, request, id, listing),
+    () => hash_and_measure(uploader, request, id, listing, replaces),
     () => keep_in_use(uploader, id, listing),
   )
 }
@@ -64,8 +72,9 @@ fn hash_and_measure(
   request: Request,
   id: Str,
   listing: [Listed],
+  replaces: Str?,
 ) -> (Hashed, Sizes) {
-  wanted = begin_reading(uploader, id, listing, measure(uploader, request, id, listing))
+  wanted = begin_reading(uploader, id, listing, replaces, measure(uploader, request, id, listing))
   hashed = piece_files.hash_of(wanted) catch piece_files.Lost(lost) {
     number = database.read(request, state => state.find_part_with(id, listing, lost.extent))
       else fail error.other("the piece {lost.extent.piece} was freed before it was read")
@@ -75,10 +84,16 @@ fn hash_and_measure(
   (hashed, measure(uploader, request, id, listing))
 }
 
-fn begin_reading(uploader: Uploader, id: Str, listing: [Listed], on_disk: Sizes) -> List<Extent> {
+fn begin_reading(
+  uploader: Uploader,
+  id: Str,
+  listing: [Listed],
+  replaces: Str?,
+  on_disk: Sizes,
+) -> List<Extent> {
   room = disk_room.measure()
   database.change(rules.caller(uploader.caller), (state, tx) => {
-    wanted = extents_if_ready(state, tx, room, id, listing, on_disk)
+    wanted = extents_if_ready(state, tx, room, id, listing, replaces, on_disk)
     state.mark_used(id, tx.now)
     wanted
   })

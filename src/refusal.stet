@@ -8,6 +8,7 @@ pub type Refusal =
   | part_missing(Int)
   | part_lost(Int)
   | part_replaced(Int)
+  | nothing_to_replace
   | source_missing
   | slice_outside_source(Int)
   | too_many_extents
@@ -21,6 +22,9 @@ pub fn Refusal.error(self) -> error.Error {
     }
     :part_replaced(number) => {
       error.conflict("that isn't the latest attempt at part {number}", code: "part_replaced")
+    }
+    :nothing_to_replace => {
+      error.conflict("there's no such file to replace", code: "nothing_to_replace")
     }
     :source_missing => error.conflict("there's no such file to borrow from", code: "source_missing")
     :slice_outside_source(size) => {

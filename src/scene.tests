@@ -66,18 +66,21 @@ pub fn send_slice(
 
 pub fn hash_of(bytes: [u8]) -> Text { codec.hex(sha256.sha256(bytes)) }
 
-// Asks to complete a session with these numbers and attempts, and maybe a `sha256`.
+// Asks to complete a session with these numbers and attempts, and maybe `sha256` and `replaces`.
 pub fn finish(
   client: TestClient,
   session_id: Str,
   listing: [(Int, Text)],
   hash: Str? = none,
+  replaces: Str? = none,
 ) -> Reply {
   entries = listing.map(((number, attempt)) => {
     json.object().put("number", number).put("attempt", attempt).finish()
   })
 
-  rest = if hash is some(hex) { ",\"sha256\":{json.quote(hex)}" } else { "" }
+  var rest = ""
+  if hash is some(hex) { rest.add(",\"sha256\":{json.quote(hex)}") }
+  if replaces is some(file) { rest.add(",\"replaces\":{json.quote(file)}") }
   client.post("/sessions/{session_id}/complete", "\{\"parts\":[{entries.join(",")}]{rest}}")
 }
 
@@ -140,6 +143,32 @@ pub fn send_greeting() -> Greeting {
   id = open_session(olga)
   listing = [(1, send_part(olga, id, 1, "hello, ")), (2, send_part(olga, id, 2, "world"))]
   Greeting { olga, id, listing, world: piece_with("world") }
+}
+
+// Ann's file `source` has the parts "hello, " and "world". In her session, part 1 is "goodbye, "
+// and part 2 borrows that "world".
+pub data Farewell { ann: TestClient, source: Text, id: Text, listing: List<(Int, Text)> }
+
+pub const goodbye_world = "41d8dfe07cfa2111d75a6b318c4e35e2f6bab9daf0d5b0748acb162bb909fa04"
+
+pub fn send_farewell() -> Farewell {
+  ann = uploader("ann")
+  (source, id) = (store_file(ann, ["hello, ", "world"], "yesterday.img"), open_session(ann))
+  listing = [
+    (1, send_part(ann, id, 1, "goodbye, ")),
+    (2, send_slice(ann, id, 2, source, 7, 5).text_at("attempt")),
+  ]
+
+  Farewell { ann, source, id, listing }
+}
+
+// This field of each item of a list.
+pub fn column(list: Reply, field: Str) -> List<Text> {
+  List.filled_by(list.int_at("items.size"), at => list.text_at("items.{at}.{field}"))
+}
+
+pub fn expect_refused(reply: Reply, status: Int, code: Str) {
+  expect reply.status() == status and reply.text_at("error") == code
 }
 
 pub fn expect_lost(reply: Reply, number: Int) {

@@ -320,12 +320,13 @@ pub fn State.find_part_with(self, session_id: Str, listing: [Listed], extent: Ex
   none
 }
 
-// Turns an open session into a file of the listed attempts. Its other parts are dropped. A piece
-// that isn't in `on_disk` counts as lost.
+// Turns an open session into a file of the listed attempts, and deletes the file that it
+// `replaces`. Its other parts are dropped. A piece that isn't in `on_disk` counts as lost.
 pub fn State.complete(
   edit self,
   id: Str,
   listing: [Listed],
+  replaces: Str?,
   on_disk: Sizes,
   hashed: Hashed?,
   now: Moment,
@@ -333,7 +334,8 @@ pub fn State.complete(
   claim succeeds
     == ((old self).is_up_to_date(id, listing)
       and (old self).is_all_on_disk(id, listing, on_disk)
-      and (old self).listed_extents(id, listing) <= limits.max_extents)
+      and (old self).listed_extents(id, listing) <= limits.max_extents
+      and (if replaces is some(replaced) { (old @files).row(replaced) is not none }))
   claim if succeeds { are_on_disk(result.extents, on_disk) }
   claim if succeeds { result.sha256 == hashed?.sha256 }
   claim if succeeds and hashed is some(found) { found.extents == result.extents }
@@ -342,8 +344,17 @@ pub fn State.complete(
     extents.places(result.extents) == (old self).listed_places(id, listing)
   }
 
+  claim if succeeds { @drops_just(old self, id) }
+
+  // The replaced file is gone, and the others are as they were.
   claim if succeeds {
-    @drops_just(old self, id) and @files.differs_only_at(old @files, id)
+    every other: Text {
+      if replaces == other {
+        @files.row(other) is none
+      } else {
+        other == id or identical(@files.row(other), (old @files).row(other))
+      }
+    }
   }
 
   claim if fails { identical(self, old self) }
@@ -352,7 +363,7 @@ pub fn State.complete(
   claim if (old self).needs_every_piece() { @needs_every_piece() }
 
   session = @sessions.get(id) else panic("the caller has found the session")
-  joined = @join_on_disk(id, listing, on_disk)
+  joined = @join_on_disk(id, listing, replaces, on_disk)
   if hashed is some(found) and found.extents != joined {
     panic("an attempt's extents never change")
   }
@@ -368,6 +379,7 @@ pub fn State.complete(
   // The file comes first, so that its pieces are still needed once the parts are gone.
   @files.insert(id, file)
   @drop_session(id)
+  if replaces is some(replaced) { @delete_file(replaced) }
   file
 }
 
@@ -376,13 +388,20 @@ pub fn State.join_on_disk(
   self,
   session_id: Str,
   listing: [Listed],
+  replaces: Str?,
   on_disk: Sizes,
 ) -> List<Extent> {
   if @find_lost_part(session_id, listing, on_disk) is some(number) {
     fail Refusal.part_lost(number)
   }
 
-  @join(session_id, listing)
+  joined = @join(session_id, listing)
+  @refuse_if_gone(replaces)
+  joined
+}
+
+fn State.refuse_if_gone(self, replaces: Str?) {
+  if replaces is some(id) and not @files.has(id) { fail Refusal.nothing_to_replace }
 }
 
 pub fn State.join(self, session_id: Str, listing: [Listed]) -> List<Extent> {

@@ -1,0 +1,137 @@
+// Completions that replace a file.
+import server/scenarios { becomes_true, kill, start, stored_rows, wait }
+import ./scene {
+  Farewell, column, content, expect_lost, expect_refused, finish, goodbye_world, hash_of,
+  keep_of_piece, member, open_session, owner, piece_with, pieces_on_disk, send_farewell, send_part,
+  send_slice, store_file, uploader, with_server,
+}
+
+with scenarios
+
+const zeros = "0".repeat(64)
+
+fn each_hash(hash: Str) -> Str? {
+  if each(false, true) { hash } else { none }
+}
+
+test "the new file takes the old one's place, and the pieces that only that needed are freed" {
+  with_server(() => {
+    Farewell { ann, source, id, listing } = send_farewell()
+    file = finish(ann, id, listing, each_hash(goodbye_world), replaces: source)
+    expect file.status() == 201 and file.text_at("id") == id and file.text_at("name") == "a.bin"
+    expect becomes_true(1m, () => pieces_on_disk().values().sorted() == ["goodbye, ", "world"])
+
+    for _ in 0..2 {
+      expect ann.get("/files").json_at("items") == "[{file.body}]"
+      expect content(ann, id) == "goodbye, world"
+      expect ann.get("/files/{source}").status() == 404
+      expect ann.get("/files/{source}/content").status() == 404
+      expect column(owner().get("/admin/pieces"), "size").sorted() == ["5", "9"]
+      kill()
+      start([])
+    }
+  })
+}
+
+test "a completion that's refused for its hash or its list deletes nothing" {
+  with_server(() => {
+    Farewell { ann, source, id, listing } = send_farewell()
+    latest = [(1, send_part(ann, id, 1, "goodbye, ")), listing[1]]
+    expect_refused(finish(ann, id, latest, zeros, replaces: source), 422, "digest_mismatch")
+    expect content(ann, source) == "hello, world"
+    expect_refused(finish(ann, id, listing, replaces: source), 409, "part_replaced")
+    expect content(ann, source) == "hello, world"
+
+    file = finish(ann, id, latest, goodbye_world, replaces: source)
+    expect file.status() == 201 and ann.get("/files/{id}").text_at("sha256") == goodbye_world
+    expect ann.get("/files/{source}").status() == 404
+  })
+}
+
+// Reading would count as use, and so would change the session's row.
+test "only a finished file can be replaced, and that's found before any reading" {
+  with_server(() => {
+    Farewell { ann, id, listing, .. } = send_farewell()
+    (other, deleted) = (open_session(ann), store_file(ann, ["deleted"]))
+    _ = send_part(ann, other, 1, "other")
+    expect ann.delete("/files/{deleted}").status() == 204
+    wait(1m)
+
+    before = stored_rows()
+    hash = each_hash(zeros)
+    names: List<Text> = ["nothing", "", id, other, deleted, "x".repeat(100_000)]
+    for replaces in names {
+      expect_refused(finish(ann, id, listing, hash, replaces), 409, "nothing_to_replace")
+    }
+
+    expect stored_rows() == before
+  })
+}
+
+test "a `replaces` that isn't text gets 400" {
+  with_server(() => {
+    Farewell { ann, source, id, listing } = send_farewell()
+    parts = "[\{\"number\":1,\"attempt\":\"{listing[0].1}\"}]"
+    for value in ["null", "7", "true", "[\"{source}\"]"] {
+      body = "\{\"parts\":{parts},\"replaces\":{value}}"
+      expect ann.post("/sessions/{id}/complete", body).status() == 400
+    }
+  })
+}
+
+test "the refusals of the caller, the session and the list come before nothing_to_replace" {
+  with_server(() => {
+    Farewell { ann, source, id, listing } = send_farewell()
+    hash = each_hash(zeros)
+    expect finish(member("rita", "reader"), id, listing, hash, "nothing").status() == 403
+    expect finish(uploader("bo"), id, listing, hash, "nothing").status() == 404
+    expect_refused(finish(ann, source, listing, hash, "nothing"), 409, "already_completed")
+    expect_refused(finish(ann, id, [(3, "never sent")], hash, "nothing"), 409, "part_missing")
+    expect_refused(finish(ann, id, [(1, "stale")], hash, "nothing"), 409, "part_replaced")
+    keep_of_piece(piece_with("world"), "world", none)
+    expect_lost(finish(ann, id, listing, hash, "nothing"), 2)
+  })
+}
+
+test "only its owner or an administrator replaces a file" {
+  with_server(() => {
+    Farewell { ann, source, .. } = send_farewell()
+    (bo, ada, hash) = (uploader("bo"), member("ada", "admin"), each_hash(hash_of("new")))
+    (bos, adas) = (open_session(bo), open_session(ada))
+    (bos_part, adas_part) = (send_part(bo, bos, 1, "new"), send_part(ada, adas, 1, "new"))
+    wait(1m)
+
+    before = stored_rows()
+    expect_refused(finish(bo, bos, [(1, bos_part)], hash, replaces: source), 403, "not_yours")
+    expect stored_rows() == before
+
+    adas_id = ada.get("/sessions/{adas}").text_at("owner")
+    expect finish(ada, adas, [(1, adas_part)], hash, replaces: source).text_at("owner") == adas_id
+    expect column(ann.get("/files"), "id") == [adas]
+  })
+}
+
+test "a session that borrowed from a replaced file stays whole, and can replace its successor" {
+  with_server(() => {
+    Farewell { ann, source, id, listing } = send_farewell()
+    second = open_session(ann)
+    hello = [(1, send_slice(ann, second, 1, source, 0, 5).text_at("attempt"))]
+    expect finish(ann, id, listing, replaces: source).status() == 201
+    expect_refused(finish(ann, second, hello, replaces: source), 409, "nothing_to_replace")
+
+    expect finish(ann, second, hello, replaces: id).status() == 201
+    expect content(ann, second) == "hello" and column(ann.get("/files"), "id") == [second]
+    expect column(owner().get("/admin/pieces"), "size") == ["7"]
+  })
+}
+
+test "a repeat under the same key gets the first reply, though the old file has gone" {
+  with_server(() => {
+    Farewell { ann, source, id, listing } = send_farewell()
+    (keyed, hash) = (ann.with_header("idempotency-key", "k"), each_hash(goodbye_world))
+    first = finish(keyed, id, listing, hash, replaces: source)
+    repeat = finish(keyed, id, listing, hash, replaces: source)
+    expect first.status() == 201 and repeat.status() == 201 and repeat.body == first.body
+    expect_refused(finish(ann, id, listing, hash, replaces: source), 409, "already_completed")
+  })
+}
