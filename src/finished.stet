@@ -135,7 +135,7 @@ fn complete_hashed(
 ) -> Response {
   if first_reply(uploader, request, id) is some(response) { return response }
   (hashed, on_disk) = listed_bytes.hash(uploader, request, id, listing, replaces) catch failure {
-    return refuse(uploader, request, id, listing, failure)
+    return refuse(uploader, request, id, listing, replaces, failure)
   }
 
   room = disk_room.measure()
@@ -167,19 +167,22 @@ fn first_reply(uploader: Uploader, request: Request, id: Str) -> Response? {
   if response.is_repeat { response } else { none }
 }
 
-// Answers a request whose reading has failed. If that's because the session or a part has gone, it
-// gets the usual refusal. If its twin under the same key has made the file, it gets that reply.
+// Answers a request whose reading has failed. If that's because the session, a part or the file to
+// replace has gone, it gets the usual refusal. If its twin under the same key has made the file, it
+// gets that reply.
 fn refuse(
   uploader: Uploader,
   request: Request,
   id: Str,
   listing: [Listed],
+  replaces: Str?,
   failure: error.Error,
 ) -> Response {
   database.write(request, uploader.caller, (state, tx) => {
     _ = access.own_session(state, tx.user_id, id)
     if failure.status >= 500 {
       _ = state.join(id, listing) catch refusal { fail refusal.error() }
+      state.refuse_if_gone(replaces) catch refusal { fail refusal.error() }
     }
 
     fail failure

@@ -54,15 +54,16 @@ pub fn hash(
 ) -> (Hashed, Sizes) {
   tasks.cancel_when(
     () => hash_and_measure(uploader, request, id, listing, replaces),
-    () => keep_in_use(uploader, id, listing),
+    () => keep_in_use(uploader, id, listing, replaces),
   )
 }
 
 // Records the session's use, by the clock so that a slow disk can't make it look abandoned. It
-// returns once the list can no longer be completed.
-fn keep_in_use(uploader: Uploader, id: Str, listing: [Listed]) {
+// returns once the list can no longer be completed, or the file that it replaces has gone.
+fn keep_in_use(uploader: Uploader, id: Str, listing: [Listed], replaces: Str?) {
   while tasks.sleep(sessions.mark_interval) is :woke {
     _ = database.state().join(id, listing) catch _ { return }
+    database.state().refuse_if_gone(replaces) catch _ { return }
     sessions.mark_used(uploader, id) catch _ { return }
   }
 }

@@ -4,8 +4,9 @@ import server/scenarios {
   stored_rows, wait, write_file,
 }
 import ./scene {
-  pieces_on_disk, Greeting, content, expect_lost, finish, hash_of, keep_of_piece, open_session,
-  owner, piece_with, send_greeting, send_part, send_slice, store_file, uploader, with_server,
+  Farewell, expect_refused, goodbye_world, member, send_farewell, pieces_on_disk, Greeting, content,
+  expect_lost, finish, hash_of, keep_of_piece, open_session, owner, piece_with, send_greeting,
+  send_part, send_slice, store_file, uploader, with_server,
 }
 
 with scenarios
@@ -177,11 +178,17 @@ test "a piece that can't be read gets a 5xx, and isn't called lost" {
 
 // Asks to complete the greeting with its hash, and calls `meanwhile` once "hello, " has been read
 // and the disk has stalled on "world". The disk answers again when that returns.
-fn finish_stalled(client: TestClient, greeting: Greeting, meanwhile: concurrent fn()) -> Reply {
+fn finish_stalled(
+  client: TestClient,
+  greeting: Greeting,
+  hash: Str = hello_world,
+  replaces: Str? = none,
+  meanwhile: concurrent fn(),
+) -> Reply {
   // A slow sync of the session's use leaves time to stall the piece after it's been measured.
   set_disk_fault(:slow(2s))
   (reply, _) = tasks.all(
-    () => finish(client, greeting.id, greeting.listing, hello_world),
+    () => finish(client, greeting.id, greeting.listing, hash, replaces),
     () => {
       wait(1s)
       set_disk_fault(:stalled("data/pieces/{greeting.world}"))
@@ -239,6 +246,52 @@ test "a reading stops within ten seconds once it's of no use, though the disk ha
     })
 
     expect reply.status() == status and reply.contains(code)
+  })
+}
+
+test "a file that goes during the reading leaves nothing to replace, whatever the hash" {
+  with_server(() => {
+    Farewell { ann, source, id, listing } = send_farewell()
+    session = Greeting { olga: ann, id, listing, world: piece_with("world") }
+    parts = ann.get("/sessions/{id}/parts").body
+    reply = finish_stalled(ann, session, each(goodbye_world, hello_world), source, () => {
+      expect ann.with_header("range", "bytes=0-4").get("/files/{source}/content").body == "hello"
+      expect ann.delete("/files/{source}").status() == 204
+    })
+
+    expect_refused(reply, 409, "nothing_to_replace")
+    expect ann.get("/files").int_at("items.size") == 0
+    expect ann.get("/sessions/{id}/parts").body == parts
+  })
+}
+
+test "a reading stops within ten seconds once it has nothing to replace" {
+  with_server(() => {
+    greeting = send_greeting()
+    olga = greeting.olga
+    source = store_file(olga, ["yesterday"])
+    reply = finish_stalled(olga.with_timeout(20s), greeting, replaces: source, () => {
+      expect content(olga, source) == "yesterday"
+      expect olga.delete("/files/{source}").status() == 204
+      wait(1m)
+    })
+
+    expect_refused(reply, 409, "nothing_to_replace")
+  })
+}
+
+test "an administrator who is demoted during the reading can't replace someone else's file" {
+  with_server(() => {
+    (ann, ada) = (uploader("ann"), member("ada", "admin"))
+    (source, id) = (store_file(ann, ["yesterday"]), open_session(ada))
+    listing = [(1, send_part(ada, id, 1, "hello, ")), (2, send_part(ada, id, 2, "world"))]
+    session = Greeting { olga: ada, id, listing, world: piece_with("world") }
+    (olga, adas_id) = (owner(), ada.get("/sessions/{id}").text_at("owner"))
+    reply = finish_stalled(ada, session, replaces: source, () => {
+      expect olga.put("/admin/members/{adas_id}/role", `{"role":"uploader"}`).status() == 204
+    })
+
+    expect reply.status() == 403 and content(ann, source) == "yesterday"
   })
 }
 

@@ -400,7 +400,7 @@ pub fn State.join_on_disk(
   joined
 }
 
-fn State.refuse_if_gone(self, replaces: Str?) {
+pub fn State.refuse_if_gone(self, replaces: Str?) {
   if replaces is some(id) and not @files.has(id) { fail Refusal.nothing_to_replace }
 }
 
