@@ -39,7 +39,7 @@ pub fn extents_if_ready(
   room.refuse_if_full()
   access.permit_replace(state, tx, replaces)
   joined = state.join_on_disk(id, listing, replaces, on_disk) catch refusal { fail refusal.error() }
-  state.refuse_if_over_extents(tx.user_id, id, joined)
+  state.refuse_if_over_extents(tx.user_id, id, replaces, joined)
   joined
 }
 

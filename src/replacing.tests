@@ -1,9 +1,9 @@
 // Completions that replace a file.
-import server/scenarios { becomes_true, kill, start, stored_rows, wait }
+import server/scenarios { TestClient, becomes_true, kill, start, stored_rows, wait }
 import ./scene {
   Farewell, column, content, expect_lost, expect_refused, finish, goodbye_world, hash_of,
   keep_of_piece, member, open_session, owner, piece_with, pieces_on_disk, send_farewell, send_part,
-  send_slice, store_file, uploader, with_server,
+  send_slice, store_file, store_slice, uploader, with_server,
 }
 
 with scenarios
@@ -133,5 +133,32 @@ test "a repeat under the same key gets the first reply, though the old file has 
     repeat = finish(keyed, id, listing, hash, replaces: source)
     expect first.status() == 201 and repeat.status() == 201 and repeat.body == first.body
     expect_refused(finish(ann, id, listing, hash, replaces: source), 409, "already_completed")
+  })
+}
+
+// Makes a file of 20,000 extents, from one of 10,000 bytes that has as many.
+fn store_widest(client: TestClient, source: Str) -> Text {
+  id = open_session(client)
+  listed = (1, send_slice(client, id, 1, source, 0, 10_000).text_at("attempt"))
+  expect finish(client, id, [listed, listed]).status() == 201
+  id
+}
+
+test "an uploader who has a million extents can complete a session by replacing a large file" {
+  set_time_limit(5m)
+  with_server(() => {
+    Farewell { ann, id, listing, .. } = send_farewell()
+    source = open_session(ann)
+    byte = (1, send_part(ann, source, 1, "x"))
+    expect finish(ann, source, List.filled(10_000, byte)).status() == 201
+    widest = List.filled_by(49, _ => store_widest(ann, source))
+    _ = store_slice(ann, source, 0, 9_996)  // She began with four.
+    expect send_slice(ann, id, 3, source, 0, 1).status() == 409
+
+    (long, hash) = (List.filled(10_000, listing[0]), each_hash(hash_of("goodbye, ".repeat(10_000))))
+    refused = finish(ann, id, long, hash)
+    expect refused.status() == 409 and refused.contains("too many extents")
+    expect_refused(finish(ann, id, long, hash, "nothing"), 409, "nothing_to_replace")
+    expect finish(ann, id, long, hash, replaces: widest[0]).status() == 201
   })
 }

@@ -173,10 +173,40 @@ test "a completion is refused before its reading just if it would go over that m
   state.sessions.put("s", session)
   state.parts.put(("s", 1), part_of("p", 1))
   state.files.put("f", File { ..file_of("p", 1), extents: List.filled(999_998, extent) })
-  state.refuse_if_over_extents("ann", "s", [extent, extent])
-  expect state.refuse_if_over_extents("ann", "s", [extent, extent, extent]) fails error.Error {
-    status: 409,
-    ..,
+  state.refuse_if_over_extents("ann", "s", none, [extent, extent])
+  expect state.refuse_if_over_extents("ann", "s", none, [
+    extent,
+    extent,
+    extent,
+  ]) fails error.Error { status: 409, .. }
+}
+
+test "that refusal and the rule both leave out a replaced file, if it's the uploader's own" {
+  var state = State {}
+  extent = Extent { piece: "p", from: 0, upto: 1 }
+  state.sessions.put("s", session)
+  state.pieces.put("p", piece_of("p"))
+  state.parts.put(("s", 1), part_of("p", 1))
+  state.files.put("most", File { ..file_of("p", 1), extents: List.filled(999_995, extent) })
+  state.files.put("three", File { ..file_of("p", 1), extents: [extent, extent, extent] })
+  state.files.put("empty", File { ..file_of("p", 1), extents: [] })
+  state.files.put("bo's", File { ..file_of("p", 1), owner: "bo" })
+
+  for (replaces, room) in [("three", 4), ("empty", 2), ("bo's", 1)] {
+    state.refuse_if_over_extents("ann", "s", replaces, List.filled(room, extent))
+    expect state.refuse_if_over_extents(
+      "ann",
+      "s",
+      replaces,
+      List.filled(room + 1, extent),
+    ) fails error.Error { status: 409, .. }
+
+    for (count, broken) in [(room, ""), (room + 1, "{over_extents}")] {
+      listing = List.filled(count, Listed { number: 1, attempt: "a" })
+      expect broken_from(state, "ann", :admin, after => {
+        _ = after.complete("s", listing, replaces, Map.of_pairs([("p", 1)]), none, Moment.epoch())
+      }) == broken
+    }
   }
 }
 

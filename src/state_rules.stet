@@ -176,9 +176,20 @@ fn State.extents_held_by(self, owner: Str) -> Int {
     + open_ids.sum(id => @parts.sum_by(it => it.session_extents, id))
 }
 
-// Fails as the rule on an uploader's extents would, if this session became a file of `joined`.
-pub fn State.refuse_if_over_extents(self, owner: Str, session_id: Str, joined: [Extent]) {
-  others = @extents_held_by(owner) - @parts.sum_by(it => it.session_extents, session_id)
+// Fails as the rule on an uploader's extents would, if this session became a file of `joined` and
+// the file that it `replaces` went.
+pub fn State.refuse_if_over_extents(
+  self,
+  owner: Str,
+  session_id: Str,
+  replaces: Str?,
+  joined: [Extent],
+) {
+  var others = @extents_held_by(owner) - @parts.sum_by(it => it.session_extents, session_id)
+  if replaces is some(id) and @files.get(id) is some(file) and file.owner == owner {
+    others -= counted(file.extents)
+  }
+
   if others + counted(joined) > limits.max_extents_per_uploader {
     fail error.conflict("{over_extents}")
   }
