@@ -5,8 +5,8 @@ import sha256
 import tasks
 import server/scenarios { Reply, TestClient, move_clock, power_loss, start, wait, write_file }
 import ./scene {
-  content, finish, hash_of, keep_of_piece, open_session, owner, pieces_on_disk, send_part,
-  send_slice, uploader, with_server,
+  content, expect_refused, finish, hash_of, keep_of_piece, open_session, owner, pieces_on_disk,
+  send_part, send_slice, uploader, with_server,
 }
 
 with scenarios
@@ -27,6 +27,9 @@ data Damage { byte: Length, kept: Few? }
 // What a request says that its bytes' hash is.
 type Hash = absent | right | wrong
 
+// What a completion's `replaces` names.
+type Target = file(Few) | session(Few) | deleted
+
 type Step =
   | send(upload: Few, part: Few, length: Length)
   | send_labeled(upload: Few, part: Few, by: Caller, from: Length?, encodings: List<Encoding>)
@@ -35,6 +38,7 @@ type Step =
   | borrow(upload: Few, part: Few, file: Few, offset: Length, length: Length)
   | borrow_while_deleting(part: Few, file: Few, delay_ms: Length)
   | complete(upload: Few, parts: List<Few>, hash: Hash)
+  | complete_replacing(upload: Few, left_out: Few?, hash: Hash, target: Target)
   | complete_stale(upload: Few, part: Few)
   | complete_all(upload: Few)
   | complete_damaged(upload: Few, left_out: Few?, damage: [Damage; 2], restarts: Bool, hash: Hash)
@@ -64,6 +68,7 @@ type Model {
   clients: List<TestClient>,
   uploads: List<Upload> = [],
   files: List<Stored> = [],
+  last_deleted: Text = "",
   bodies: Map<Text, Text> = Map(),  // every body that was ever uploaded, by its piece's id
   damaged: Map<Text, Int> = Map(),  // how many bytes are left of each piece that's lost some
   bytes_sent: Int = 0,
@@ -211,7 +216,13 @@ fn Model.is_on_disk(self, byte: Byte) -> Bool {
   byte.at < (@damaged.get(byte.piece) else @bodies[byte.piece].size)
 }
 
-fn Model.complete(edit self, upload: Few, numbers: [Int], hash: Hash = :absent) {
+fn Model.complete(
+  edit self,
+  upload: Few,
+  numbers: [Int],
+  hash: Hash = :absent,
+  replaces: Str? = none,
+) {
   if numbers.is_empty() { return }
   session = @uploads[upload]
   var listing = List<(Int, Text)>(), bytes = List<Byte>(), missing = List<Int>()
@@ -234,11 +245,20 @@ fn Model.complete(edit self, upload: Few, numbers: [Int], hash: Hash = :absent) 
     :wrong => wrong[..]
   }
 
-  reply = finish(@client(session.owner), session.id, listing, given)
+  reply = finish(@client(session.owner), session.id, listing, given, replaces)
+  replaced = @files.find_where(file => replaces == file.id)
+  if replaced is some(file) and @files[file].owner != session.owner {
+    return expect_refused(reply, 403, "not_yours")
+  }
+
   if not missing.is_empty() {
     expect reply.status() == 409 and reply.text_at("error") == "part_missing"
     expect missing.any(number => reply.text_at("message").starts_with("part {number} "))
     return
+  }
+
+  if replaces is not none and replaced is none {
+    return expect_refused(reply, 409, "nothing_to_replace")
   }
 
   if hash is :wrong {
@@ -249,6 +269,7 @@ fn Model.complete(edit self, upload: Few, numbers: [Int], hash: Hash = :absent) 
 
   expect reply.int_at("size") == bytes.size
   expect content(@client(session.owner), session.id) == text_of(bytes)
+  if replaced is some(file) { @last_deleted = @files.remove(file).id }
   @files.insert(0, Stored {
     id: session.id,
     owner: session.owner,
@@ -257,6 +278,17 @@ fn Model.complete(edit self, upload: Few, numbers: [Int], hash: Hash = :absent) 
   })
 
   @reopen(upload)
+}
+
+fn Model.complete_replacing(edit self, upload: Few, left_out: Int?, hash: Hash, target: Target) {
+  replaces: Text = match target {
+    :file(file) => @files.get(file)?.id else "nothing"
+    :session(other) => @uploads[other].id
+    :deleted => @last_deleted
+  }
+
+  numbers = @uploads[upload].attempts.keys().filter(number => number != left_out)
+  @complete(upload, if numbers.is_empty() { [1] } else { numbers }, hash, replaces)
 }
 
 // Damages some of a session's pieces, asks to complete it, and puts back those that are still
@@ -374,7 +406,7 @@ fn Model.delete(edit self, file: Few, caller: Caller) {
   stored = @files.get(file) else return
   is_allowed = caller is :olga or caller == stored.owner
   expect @client(caller).delete("/files/{stored.id}").status() == if is_allowed { 204 } else { 403 }
-  if is_allowed { @files.remove(file) }
+  if is_allowed { @last_deleted = @files.remove(file).id }
 }
 
 fn Model.read_range(self, file: Stored, caller: Caller, first: Int, last: Int) {
@@ -427,6 +459,8 @@ fn Model.take_step(edit self, step: Step) {
       @borrow_while_deleting(part + 1, file, 1ms * delay_ms)
     }
     :complete(upload, parts, hash) => @complete(upload, parts.map(part => part + 1), hash)
+    :complete_replacing(upload, left_out, hash, target) =>
+      @complete_replacing(upload, left_out.map(part => part + 1), hash, target)
     :complete_stale(upload, part) => @complete_stale(@uploads[upload], part + 1)
     :complete_all(upload) => @complete(upload, @uploads[upload].attempts.keys())
     :complete_damaged(upload, left_out, damage, restarts, hash) =>
@@ -532,7 +566,7 @@ fn compare_with_model(steps: [Step]) {
 
     for index, step in steps {
       model.take_step(step)
-      if index % 8 == 7 or step is :delete(..) | :drop(..) | :clear(..) {
+      if index % 8 == 7 or step is :complete_replacing(..) | :delete(..) | :drop(..) | :clear(..) {
         model.check_everything()
       } else {
         model.check_pieces()
@@ -597,5 +631,21 @@ test "it agrees as hashes are wrong, bytes are altered, and files that share pie
     :complete_damaged(0, none, [removed, removed], false, :right),
     :complete(0, [1, 0, 1], :right),
     :check_damaged(0, removed, 6),
+  ])
+}
+
+// The files begin as Bo's and two of Ann's, and each new one goes to the front.
+test "it agrees as files are replaced, and others that borrowed from them stay" {
+  compare_with_model([
+    :complete_replacing(0, none, :absent, :deleted),
+    :borrow(0, 0, 2, 0, 2),
+    :send(0, 1, 4),
+    :borrow(1, 0, 2, 6, 6),
+    :complete_replacing(0, none, :right, :file(0)),
+    :complete_replacing(0, none, :wrong, :file(2)),
+    :complete_replacing(0, none, :wrong, :session(0)),
+    :complete_replacing(0, 0, :right, :file(2)),
+    :complete_replacing(1, none, :absent, :deleted),
+    :complete_replacing(1, none, :absent, :file(2)),
   ])
 }
