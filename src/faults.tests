@@ -3,8 +3,8 @@
 import tasks
 import server/scenarios { power_loss, start, wait }
 import ./scene {
-  Greeting, hash_of, send_greeting, content, finish, open_session, owner, pieces_on_disk, send_part,
-  store_file, store_slice, with_server,
+  Farewell, Greeting, column, goodbye_world, send_farewell, hash_of, send_greeting, content, finish,
+  open_session, owner, pieces_on_disk, send_part, store_file, store_slice, with_server,
 }
 
 with scenarios
@@ -73,6 +73,32 @@ test "whatever fails, a file has a hash only if that's right, and a retry makes 
     if right.end is :status(201) { expect olga.get("/files/{id}").text_at("sha256") == hash }
     expect finish(keyed, id, listing, hash).text_at("sha256") == hash
     expect content(olga, id) == "hello, world"
+  })
+}
+
+test "whatever fails, there's just the old file or just the one that replaces it" {
+  set_time_limit(5m)
+  with_server(() => {
+    Farewell { ann, source, id, listing } = send_farewell()
+    (keyed, hash) = (ann.with_header("idempotency-key", "k"), each(none, some(goodbye_world)))
+    reply = simulate(() => {
+      sent = finish(keyed, id, listing, hash, replaces: source)
+      wait(1s)
+      sent
+    })
+
+    power_loss()
+    start([])
+    files = column(ann.get("/files"), "id")
+    if reply.end is :status(201) { expect files == [id] }
+    if files != [id] {
+      expect files == [source] and content(ann, source) == "hello, world"
+    }
+
+    expect finish(keyed, id, listing, hash, replaces: source).status() == 201
+    expect column(ann.get("/files"), "id") == [id] and content(ann, id) == "goodbye, world"
+    wait(1s)
+    expect_pieces(["goodbye, ", "world"], "hello, ")
   })
 }
 

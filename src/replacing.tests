@@ -1,4 +1,5 @@
 // Completions that replace a file.
+import tasks
 import server/scenarios { TestClient, becomes_true, kill, start, stored_rows, wait }
 import ./scene {
   Farewell, column, content, expect_lost, expect_refused, finish, goodbye_world, hash_of,
@@ -133,6 +134,53 @@ test "a repeat under the same key gets the first reply, though the old file has 
     repeat = finish(keyed, id, listing, hash, replaces: source)
     expect first.status() == 201 and repeat.status() == 201 and repeat.body == first.body
     expect_refused(finish(ann, id, listing, hash, replaces: source), 409, "already_completed")
+  })
+}
+
+test "of two sessions that replace a file at once, just one does, and a reader sees one file" {
+  with_server(() => {
+    Farewell { ann, source, id, listing } = send_farewell()
+    rival = open_session(ann)
+    hello = [(1, send_slice(ann, rival, 1, source, 0, 5).text_at("attempt"))]
+    (hash, delay) = (each_hash(goodbye_world), each(0ms, 10ms, 30ms))
+    (first, second, seen) = simulate(only: [], () => {
+      tasks.all(
+        () => finish(ann, id, listing, hash, replaces: source),
+        () => {
+          wait(delay)
+          finish(ann, rival, hello, replaces: source)
+        },
+        () => tasks.map_index(4, at => {
+          wait(5ms * at)
+          column(ann.get("/files"), "id")
+        }),
+      )
+    })
+
+    (winner, loser, refusal) = if first.status() == 201 {
+      (id, rival, second)
+    } else {
+      (rival, id, first)
+    }
+
+    expect_refused(refusal, 409, "nothing_to_replace")
+    expect column(ann.get("/files"), "id") == [winner]
+      and column(ann.get("/sessions"), "id") == [loser]
+    expect seen.all(files => files == [source] or files == [winner])
+  })
+}
+
+test "twins under one key both get the same 201, though one finds the old file gone" {
+  with_server(() => {
+    Farewell { ann, source, id, listing } = send_farewell()
+    keyed = ann.with_header("idempotency-key", "k")
+    (hash, delay) = (each_hash(goodbye_world), each(0ms, 10ms))
+    replies = simulate(only: [], () => tasks.map_index(2, at => {
+      wait(delay * at)
+      finish(keyed, id, listing, hash, replaces: source)
+    }))
+
+    expect replies.all(reply => reply.status() == 201 and reply.body == replies[0].body)
   })
 }
 
