@@ -92,6 +92,10 @@ fn complete(uploader: Uploader, request: Request, id: Str, completion: Completio
     }
   }
 
+  // It deletes a file only in the step that makes the new one, and only the one that was named.
+  claim never uses State.delete_file except [State.complete]
+  claim before State.complete(_, _, _, replaced, _, _, _) { replaced == completion.replaces }
+
   Completion { parts, sha256, replaces } = completion
   if sha256 is some(expected) {
     complete_hashed(uploader, request, id, parts, replaces, expected.lower_ascii())
