@@ -288,15 +288,16 @@ def every_report_works_with_a_million_extents_for_each_uploader():
     assert ask_to_complete(409, session, too_many, sha256="0" * 64) == ask_to_complete(409, session, too_many)
 
 
-server = start()
-try:
-    token = call(200, "POST", "/login", LOGIN)["token"]
-    a_large_part_is_borrowed_without_a_copy()
-    a_part_is_hashed_twenty_times_and_checked_once()
-    a_damaged_piece_is_never_sent_as_whole()
-    the_most_parts_and_extents_survive_a_kill()
-    every_report_works_with_a_million_extents_for_each_uploader()
-    server.terminate()
-    assert server.wait(60) == 0, "the server didn't stop cleanly"
-finally:
-    server.kill()
+if __name__ == "__main__":
+    server = start()
+    try:
+        token = call(200, "POST", "/login", LOGIN)["token"]
+        a_large_part_is_borrowed_without_a_copy()
+        a_part_is_hashed_twenty_times_and_checked_once()
+        a_damaged_piece_is_never_sent_as_whole()
+        the_most_parts_and_extents_survive_a_kill()
+        every_report_works_with_a_million_extents_for_each_uploader()
+        server.terminate()
+        assert server.wait(60) == 0, "the server didn't stop cleanly"
+    finally:
+        server.kill()
