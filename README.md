@@ -32,14 +32,13 @@ one=$(api /sessions/$first/parts/1 -X PUT --data-binary 'hello, ' | jq '{number,
 api /sessions/$first/complete \
   --json "{\"parts\":[$one,$two],\"sha256\":\"$(printf 'hello, world' | hex)\"}"
 
-# Another, which borrows "world" and outlives the first. A wrong offset would get 422.
+# Another, which borrows "world" from the first and replaces it. A wrong offset would get 422.
 second=$(api /sessions --json '{"name":"second.txt"}' | jq -r .id)
 one=$(api /sessions/$second/parts/1 -X PUT --data-binary 'goodbye, ' | jq '{number, attempt}')
 two=$(api /sessions/$second/parts/2/slice -X PUT \
   --json "{\"file\":\"$first\",\"offset\":7,\"length\":5}" | jq '{number, attempt}')
 api /sessions/$second/complete \
-  --json "{\"parts\":[$one,$two],\"sha256\":\"$(printf 'goodbye, world' | hex)\"}"
-api /files/$first -X DELETE
+  --json "{\"parts\":[$one,$two],\"sha256\":\"$(printf 'goodbye, world' | hex)\",\"replaces\":\"$first\"}"
 api /files/$second/content   # goodbye, world
 
 # A reader checks a download by comparing these two.
@@ -71,6 +70,16 @@ notice what happens to them afterward.
 
 A client that asks for a completion, with or without `sha256`, has to **keep its connection open,
 both ways, until the reply.** If it closes even its sending side, the completion may not happen.
+
+## Replacing a file
+Give a completion `replaces`, the id of a finished file that you may delete. If it succeeds, that
+file is deleted in the same step, so there are never both or neither, even after a crash. If it's
+refused, nothing is deleted. The new file keeps its session's id and name, and the old id gets 404.
+
+Of two sessions that replace the same file, only one completes. The other gets `nothing_to_replace`
+and keeps its parts, as does a completion whose old file goes while it's reading for a `sha256`.
+Your limit on extents goes by what you'll have once the old file is gone, but a full disk still gets
+507.
 
 ## Checking the bytes
 - **A part.** Send `Content-Digest: sha-256=:BASE64:` with an upload, and it's stored only if its
@@ -104,7 +113,7 @@ The roles are `reader`, `uploader`, `admin` and `owner`, and each may do what th
 | uploader | `PUT /sessions/:id/parts/:number` | Stores the body, and returns its `attempt`, `size` and `sha256` |
 | uploader | `PUT /sessions/:id/parts/:number/slice` | Takes `file`, `offset` and `length` in place of the bytes |
 | uploader | `GET /sessions/:id/parts` | Lists each part's latest attempt, so that you can resume |
-| uploader | `POST /sessions/:id/complete` | Takes `parts`, a list of `number` and `attempt`, and maybe `sha256`. The file keeps the session's id |
+| uploader | `POST /sessions/:id/complete` | Takes `parts`, a list of `number` and `attempt`, and maybe `sha256` and `replaces`. The file keeps the session's id |
 | uploader | `DELETE /sessions/:id`, `DELETE /files/:id` | Removes your own. An admin may delete any file |
 | admin | `GET /admin/sessions?idle_seconds=N` | Lists sessions that have been idle that long, longest first |
 | admin | `POST /admin/sessions/clear` | Takes `idle_seconds`, and drops those sessions |
@@ -128,6 +137,8 @@ up to 1,000 items. To retry a slice or a completion and get the first reply agai
 | 422 | `digest_mismatch` | An upload's body, or a completion's bytes, have another hash. The message gives that, and their size |
 | 409 | `part_missing`, `part_replaced` | A listed part was never sent or has bytes missing from the disk, or that isn't its latest attempt |
 | 409 | `already_completed` | The session is now a file |
+| 409 | `nothing_to_replace` | A completion's `replaces` names no finished file |
+| 403 | `not_yours` | The file to delete or replace is someone else's, and you aren't an admin |
 | 409 | `source_missing` | A slice names a file that doesn't exist |
 | 422 | `slice_outside_source` | A slice runs past the end of its file |
 | 422 | `too_many_extents` | A session or a file would have over 20,000 |
@@ -155,13 +166,17 @@ disk's for what a read returns, and say nothing of a request that panics.
   sorts later. So a replaced attempt's id never comes back while its session is open. That a closed
   session's own id is never used again is the store's word.
 - Only its owner changes a session or its parts, or makes its file. Only they or an administrator
-  drop the session or delete the file.
+  drop the session, or delete or replace the file.
 
 **Proved of one step,** where it's only tested that a route passes on what the request said:
 - A finished file is exactly the listed parts, in the list's order.
 - Completing an open session is refused, and changes nothing, just when a listed part is missing or
-  replaced, or needs a byte past its piece's measured size, or the file would have too many extents.
-  The route also checks the caller, the list's length, the quotas, the disk's room and any `sha256`.
+  replaced, or needs a byte past its piece's measured size, or the file would have too many extents,
+  or `replaces` names no finished file. The route also checks the caller, the list's length, the
+  quotas, the disk's room and any `sha256`.
+- The step that makes a file also deletes the one that the request's `replaces` names, and no other.
+  That the store saves all of that step or none, even across a crash, and none if the route then
+  refuses it, is only tested.
 - Every byte of a new file is within a size that was measured for its piece during that request, and
   a completion without `sha256` touches the pieces' files only to open and measure them. That the
   right files are measured, and that an absent one counts as empty, are only tested.
@@ -205,10 +220,12 @@ disk's for what a read returns, and say nothing of a request that panics.
 sessions, extents and pieces. A test breaks each.
 
 **Only tested:** storing a body, refusing a partial or an encoded one, `Repr-Digest`, the order of a
-hashed completion's refusals, a reading's time limit and when it stops, roles and sign-in, the quota
-of stored and arriving bytes, the start's warning of lost pieces, the administrators' reports,
-races, surviving crashes and disk faults, and what's refused or removed on a full disk, which is a
-simulated one. Random requests from three callers are compared with a model that copies every byte,
-as are the administrators' reports and the files in pieces/. test/large.py runs the built server
-with 10,000 parts and 20,000 pieces, with four million extents, and without its store, and
-slow/largest_part.sh runs it with a part of 5 GiB and a hashed file of 20 GiB.
+completion's refusals, leaving a replaced file out of the extents that are counted before a reading,
+a reading's time limit and when it stops, roles and sign-in, the quota of stored and arriving bytes,
+the start's warning of lost pieces, the administrators' reports, races, surviving crashes and disk
+faults, and what's refused or removed on a full disk, which is a simulated one. Random requests from
+three callers are compared with a model that copies every byte, as are the administrators' reports
+and the files in pieces/. test/large.py runs the built server with 10,000 parts and 20,000 pieces,
+with four million extents, and without its store. test/largest_replacement.py has one completion
+free nearly 40,000 pieces, and slow/largest_part.sh runs the server with a part of 5 GiB and a
+hashed file of 20 GiB.
