@@ -153,22 +153,24 @@ of bytes (1 TiB by default). Give the server 512 MB of memory or more: with 256 
 lack the room to drop a session of 20,000 extents.
 
 ## What's proved, and what's tested
-The proofs are about which byte of which piece stands at each position in a part or a file, and
-about which pieces' files are read and removed. They take the store's word for its tables and the
-disk's for what a read returns, and say nothing of a request that panics.
+Most of the proofs are about the store's records, which say which byte of which piece stands at each
+position in a part or a file. The rest are about how the files in pieces/ are read and removed.
+**That nothing overwrites a piece's file isn't proved,** and a start can do so (see below). The proofs
+trust the store and what the disk returns, and say nothing of a request that panics.
 
-**Proved of every route:**
+**Proved of the records, for every route:**
 - None changes a finished file or a piece, or removes a piece that a file or a part points into. So
   deleting a file never damages one that borrowed from it.
 - Every byte of every file and part is in a stored piece, and every stored piece is needed by a file
   or a part. Both are true of a new store, and every change keeps them true.
-- A part belongs to an open session, and goes only with that session or for an attempt whose id
-  sorts later. So a replaced attempt's id never comes back while its session is open. That a closed
-  session's own id is never used again is the store's word.
+- A part belongs to an open session, and stays until that session ends or a later attempt replaces
+  it. A replaced attempt's id never comes back while its session is open. The store is trusted never
+  to use a session's id again.
 - Only its owner changes a session or its parts, or makes its file. Only they or an administrator
   drop the session, or delete or replace the file.
 
-**Proved of one step,** where it's only tested that a route passes on what the request said:
+**Proved of one step of a request.** That the route gives the step what was asked, and replies with
+its result, is only tested.
 - A finished file is exactly the listed parts, in the list's order.
 - Completing an open session is refused, and changes nothing, just when a listed part is missing or
   replaced, or needs a byte past its piece's measured size, or the file would have too many extents,
@@ -182,9 +184,10 @@ disk's for what a read returns, and say nothing of a request that panics.
   right files are measured, and that an absent one counts as empty, are only tested.
 - An upload's part is all of its piece. A slice is exactly the bytes named, and stores no piece.
   Each records its session's use, and leaves every other part and session, and every file, alone.
-- Either is refused, and changes nothing, just when the session has no room for its extents or the
-  slice isn't inside a finished file. Counting the extents that a session already has is only
-  tested, and the route also checks the caller, the quotas and the disk's room.
+- An upload or a slice is refused, and changes nothing, just when the session has no room for its
+  extents or the slice isn't inside a finished file. Counting the extents that a session already has
+  is only tested. The route also checks the caller, the quotas, the disk's room, and an upload's
+  headers and digest.
 - Completing or dropping a session removes all of its parts, and no others.
 - Clearing leaves every file alone, and every session whose last recorded use was less than
   `idle_seconds` before it began, with its parts. That it takes all of the others, and that an
@@ -193,28 +196,31 @@ disk's for what a read returns, and say nothing of a request that panics.
   reply tells an uploader or a reader of it is only tested.
 - A download reads each of its extents once and in order, or else fails. It asks for just an
   extent's bytes, and only of a file that it has found long enough to have them. That it got them
-  all is checked on every read. Choosing the extents from the `Range`, and the reading itself, are
-  only tested.
+  all is checked on every read. Choosing the extents from the `Range`, opening the right piece's file
+  and the reading itself are only tested.
 
 **Proved about hashes,** where it's only tested that the right hash is accepted:
-- An upload is recorded only if the hash that was found for it is its digest's. Reading the header,
-  and that it's the stored bytes that are hashed, are only tested.
+- An upload with a `Content-Digest` is recorded only if the server found that same hash. Reading the
+  header, and that it's the stored bytes that are hashed, are only tested.
 - A new file has a `sha256` just if its completion had one, and only if that request's own reading
   found it. That the reading was of the file's very extents is checked on every completion.
 - That reading takes each extent once and in order, from its piece's file, and adds exactly the
   extent's bytes to a hash, or else fails. That it reports that same hash is only tested.
 - A check writes no file. It calls a piece that's there `altered` just if its size or its SHA-256
-  differs from the one that it's given, so long as the piece's file doesn't change as it's read.
-  Finding each piece and its hash, telling that one is missing, and the report are only tested.
+  isn't the expected one, so long as the piece's file doesn't change as it's read. Finding each piece
+  and what to expect of it, telling that one is missing, and the report are only tested.
 
 **Proved about removing files from pieces/:**
-- A start removes only files whose names mark them as half written, whatever its store says. It sets
-  aside none that has a row, and does neither if it finds a piece that its store doesn't know. A new
-  store knows none. Telling a piece by its name, bringing one back from pieces/strays/, and that a
-  refused start leaves the store new for the next one, are only tested.
-- After that, a freed piece's file goes only if the saved store has no row for it. An upload removes
-  only its own file, and only if that's empty or the store says that it wasn't recorded. That the
-  files do go is only tested.
+- A start should destroy no piece, but only part of that is proved. It deletes only files whose names
+  mark them as half written, and sets aside no piece that its store records. Bringing a piece back
+  from pieces/strays/ is left out, and **that overwrites any file of the same name in pieces/, even a
+  good copy with a damaged one** (bug 1 in REVIEWS.md).
+- A start deletes and moves nothing if it finds a piece that its store doesn't know, and a new store
+  knows none. Telling a piece by its name, and that a refused start leaves the store new for the next
+  one, are only tested.
+- While the server runs, a freed piece's file goes only if the store no longer records it. An upload
+  removes only its own file, and only if that's empty or the store says that it wasn't recorded. That
+  it's the saved store that is asked, and that the files do go, are only tested.
 
 **Only checked on every change,** which saves nothing if one fails: the limits on an uploader's
 sessions, extents and pieces. A test breaks each.
