@@ -1,10 +1,10 @@
 import server/scenarios {
-  becomes_true, checkpoint, kill, main_host, move_clock, read_file, remove_file, run_command,
-  send_sigterm, set_disk_fault, start, day, start_command, wait, write, write_file,
+  TestClient, becomes_true, checkpoint, kill, main_host, move_clock, read_file, remove_file,
+  run_command, send_sigterm, set_disk_fault, start, day, start_command, wait, write, write_file,
 }
 import ./scene {
-  content, finish, open_session, owner, part_head, pieces_on_disk, send_part, send_slice,
-  store_file, with_server,
+  content, finish, open_session, owner, part_head, piece_with, pieces_on_disk, send_part,
+  send_slice, store_file, with_server,
 }
 
 with scenarios
@@ -251,5 +251,61 @@ test "whichever piece a start lacks, a session is completed just if it can be do
 
     expect finish(olga, id, listing).status() == 201 and content(olga, id) == "abd"
     expect since.was_logged("pieces/ lacks 1 of")
+  })
+}
+
+// Olga's file has one part, whose piece is `piece`. One store is from before she deleted that file,
+// and the other from after. The server is stopped, with the later store and no copy of the piece.
+data Deleted { olga: TestClient, file: Text, piece: Text, backup: StoreFiles, latest: StoreFiles }
+
+fn back_up_and_delete(body: Str) -> Deleted {
+  olga = owner()
+  file = store_file(olga, [body])
+  piece = piece_with(body)
+  backup = stop_and_copy_store()
+  start([])
+  expect olga.delete("/files/{file}").status() == 204
+  latest = stop_and_copy_store()
+  expect pieces_on_disk().is_empty()
+  Deleted { olga, file, piece, backup, latest }
+}
+
+fn set_aside_by_a_start(piece: Str, bytes: Str) {
+  write_file("data/pieces/{piece}", bytes)
+  start([])
+  send_sigterm()
+  expect read_file("data/pieces/{piece}") is none
+}
+
+// The contents of the files in pieces/strays/, sorted.
+fn strays_on_disk() -> List<Text> {
+  pieces_on_disk()
+    .filter_map((name, bytes) => if name.starts_with("strays/") { copy bytes } else { none })
+    .sorted()
+}
+
+test "a restore ends with the whole copy served and the bad one kept, wherever each was" {
+  set_time_limit(5m)
+  with_server(() => {
+    whole = "0123456789".repeat(100_000)
+    bad = if each(true, false) { copy whole[..4_096] } else { "x" + whole[1..] }
+    Deleted { olga, file, piece, backup, .. } = back_up_and_delete(whole)
+    (first, second) = if each(true, false) { (bad, whole) } else { (whole, bad) }
+    set_aside_by_a_start(piece, first)
+    if each(true, false) {
+      write_file("data/pieces/{piece}", second)
+    } else {
+      set_aside_by_a_start(piece, second)
+    }
+
+    replace_store(backup)
+    for _ in 0..2 {
+      since = checkpoint()
+      start([])
+      expect content(olga, file) == whole and strays_on_disk() == [bad]
+      expect olga.get("/admin/files/{file}/check").int_at("damaged.size") == 0
+      expect since.was_logged("kept under pieces/strays/")
+      send_sigterm()
+    }
   })
 }
