@@ -7,6 +7,7 @@
 // it is only likely to be a stray, so it's set aside, and comes back if a later store has a row for
 // it.
 import file_trees
+import io
 import tasks
 import server/http
 import server/rules
@@ -30,6 +31,15 @@ pub fn tidy_at_start(state: State) {
   claim before piece_files.remove(removed) {
     every name in removed { file_trees.is_unfinished(name) }
   }
+
+  // Nor does it write to a file, or move one over another.
+  claim never uses files except [
+    files.read,
+    io.make_folders,
+    io.rename_new,
+    io.sync,
+    piece_files.remove,
+  ]
 
   claim before piece_files.set_aside(moved) {
     every name in moved {

@@ -309,3 +309,47 @@ test "a restore ends with the whole copy served and the bad one kept, wherever e
     }
   })
 }
+
+type PieceCopy = whole | short | altered | long
+
+// What an operator does before a start. A copy goes into pieces/ only if there's none there.
+data Restore { adds: PieceCopy?, store_needs_it: Bool }
+type Restores = List<Restore> where it.size <= 6
+
+test "whatever was restored before it, a start keeps every copy and serves a whole one if it can" (
+  restores: Restores,
+) {
+  set_time_limit(5m)
+  with_server(() => {
+    whole = "abcdefgh"
+    Deleted { piece, backup, latest, .. } = back_up_and_delete(whole)
+    path = "data/pieces/{piece}"
+    for at, restore in restores {
+      if read_file(path) is none and restore.adds is some(kind) {
+        write_file(path, match kind {
+          :whole => copy whole
+          :short => copy whole[..at]
+          :altered => "{at}{whole[1..]}"
+          :long => "{whole}{at}"
+        })
+      }
+
+      (copies, was_in_place) = (pieces_on_disk().values().sorted(), read_file(path))
+      replace_store(if restore.store_needs_it { backup } else { latest })
+      start([])
+      send_sigterm()
+
+      served: Text? = if not restore.store_needs_it {
+        none
+      } else if copies.has(whole) {
+        whole
+      } else if copies is [only] {
+        only
+      } else {
+        was_in_place
+      }
+
+      expect pieces_on_disk().values().sorted() == copies and read_file(path) == served
+    }
+  })
+}
