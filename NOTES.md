@@ -16,7 +16,8 @@
    or replace my file.
 7. Clearing abandoned sessions never takes one that was used more recently than the administrator
    said, and never touches a finished file.
-8. A start destroys no piece, even if its store is missing, out of date or the wrong one.
+8. A start destroys no copy of a piece, other than a half-written upload, even if its store is
+   missing, out of date or the wrong one.
 9. A file can be deleted, and a session dropped, on a full disk, and that makes room again.
 10. A refused upload leaves the part's earlier attempt as it was.
 11. Completion never makes a file whose bytes were already missing from the disk.
@@ -102,6 +103,8 @@
   operator. That goes for an older backup's store too, and not just a missing one.
 - A start with missing pieces warns and serves, so that one lost piece doesn't stop the rest. Files
   that need one are still listed, though their downloads fail until it's put back.
+- A copy of a piece that a start can't read doesn't count as intact. If it can't move a copy, as on
+  a full disk, it warns and serves with whatever is in pieces/.
 - Only the operator empties pieces/strays/, so after a crash a deleted file's bytes can stay there
   for good.
 - A file in pieces/ with no row is set aside as a stray if its id was made between the store's first

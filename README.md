@@ -62,6 +62,12 @@ pieces/strays/, and says so in its log. They come back by themselves if a later 
 them, so empty that folder only once you're sure that the store is the right one. If the store has
 pieces that the folder lacks, the start logs a warning, and serves.
 
+A start never overwrites one copy of a piece with another. A second stray of the same piece is named
+`ID.2`, a third `ID.3`, and so on. If a start finds several copies of a piece that its store needs, it
+serves one that has the right size and SHA-256. If none has, any copy in pieces/ stays there. The
+others are kept under pieces/strays/, and the log says so. Every start reads such a piece again until
+you remove them, but one that finds no second copy reads no piece's bytes.
+
 Completion asks the disk how long each listed piece's file is, and is refused if a listed part needs
 a byte that isn't there. Then send that part again, or put the piece back, which needs no restart.
 If the disk fails to say, the answer is a 5xx and no file is made. Without `sha256`, completion reads
@@ -155,8 +161,8 @@ lack the room to drop a session of 20,000 extents.
 ## What's proved, and what's tested
 Most of the proofs are about the store's records, which say which byte of which piece stands at each
 position in a part or a file. The rest are about how the files in pieces/ are read and removed.
-**That nothing overwrites a piece's file isn't proved,** and a start can do so (see below). The proofs
-trust the store and what the disk returns, and say nothing of a request that panics.
+The proofs trust the store and what the disk returns, and say nothing of a request that panics. The
+store is also trusted to give each upload a new id, so that it doesn't overwrite a piece's file.
 
 **Proved of the records, for every route:**
 - None changes a finished file or a piece, or removes a piece that a file or a part points into. So
@@ -211,10 +217,11 @@ its result, is only tested.
   and what to expect of it, telling that one is missing, and the report are only tested.
 
 **Proved about removing files from pieces/:**
-- A start should destroy no piece, but only part of that is proved. It deletes only files whose names
-  mark them as half written, and sets aside no piece that its store records. Bringing a piece back
-  from pieces/strays/ is left out, and **that overwrites any file of the same name in pieces/, even a
-  good copy with a damaged one** (bug 1 in REVIEWS.md).
+- A start destroys no copy of a piece. It deletes only files whose names mark them as half written,
+  writes to none, and moves one only by a rename that refuses to replace another.
+- It sets aside a piece that its store records only once it has found a stray with the right size and
+  SHA-256. That this stray then takes its place, which copy is served otherwise, and that a sole copy
+  isn't read, are only tested.
 - A start deletes and moves nothing if it finds a piece that its store doesn't know, and a new store
   knows none. Telling a piece by its name, and that a refused start leaves the store new for the next
   one, are only tested.

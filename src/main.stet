@@ -38,7 +38,8 @@ claim never uses piece_files.set_aside except [sweep.tidy_at_start]
 
 // Nor can other code go around those.
 claim never uses io.remove except [piece_files.remove]
-claim never uses io.rename except [piece_files.set_aside, piece_files.bring_back]
+claim never uses io.rename except [io.rename_new]
+claim never uses io.rename_new except [piece_files.set_aside, piece_files.bring_back]
 
 // No file is made except by the route that has asked the disk for its pieces.
 claim never uses state.State.complete except [finished.complete]

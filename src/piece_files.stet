@@ -22,6 +22,8 @@ fn strays_folder() -> Path { "{folder()}/strays" }
 
 fn path_of(piece: Str) -> Path { "{folder()}/{piece}" }
 
+fn path_of_stray(name: Str) -> Path { "{strays_folder()}/{name}" }
+
 // A file that's safely on the disk.
 pub data Saved { piece: Text, size: Size, sha256: Text }
 
@@ -135,7 +137,7 @@ fn hash_extents(extents: [Extent]) -> Text {
 
   var hash = Sha256.new()
   for extent in extents {
-    file = open_if_there(extent.piece) else fail Lost { extent }
+    file = open_if_there(path_of(extent.piece)) else fail Lost { extent }
     if not add_bytes(file, extent.from, extent.upto, edit hash) { fail Lost { extent } }
   }
 
@@ -148,27 +150,32 @@ pub type Damage = missing | altered
 // fails with a 5xx if the disk doesn't say.
 pub fn check(piece: Str, size: Size, uploaded_hash: Str) -> Damage? {
   claim never uses files except [files.read]
+  claim before find_damage(path, _, _) { last path_of(piece) returned path }
 
-  cores.without_blocking(() => find_damage(piece, size, uploaded_hash)) catch failure {
+  cores.without_blocking(() => find_damage(path_of(piece), size, uploaded_hash)) catch failure {
     fail error.other("the piece {piece} couldn't be checked: {failure}")
   }
 }
 
-fn find_damage(piece: Str, size: Size, uploaded_hash: Str) -> Damage? {
+// Like `check`, for a copy that was set aside under this name.
+pub fn check_stray(name: Str, size: Size, uploaded_hash: Str) -> Damage? {
+  cores.without_blocking(() => find_damage(path_of_stray(name), size, uploaded_hash)) catch failure {
+    fail error.other("the stray {name} couldn't be checked: {failure}")
+  }
+}
+
+fn find_damage(path: Path, size: Size, uploaded_hash: Str) -> Damage? {
   // A file that's there is called altered just if it has another size or another hash.
   claim never uses files except [files.read]
   claim if succeeds { (result == :missing) == open_if_there returned none }
   claim every contents: List<u8> {
-    if succeeds
-        and result != :missing
-        and last path_of(piece) returned path
-        and io.holds(path.display(), contents) {
+    if succeeds and result != :missing and io.holds(path.display(), contents) {
       (result is none)
         == (contents.size == size and codec.hex_of(sha256.sha256_of(contents)) == uploaded_hash)
     }
   }
 
-  file = open_if_there(piece) else return :missing
+  file = open_if_there(path) else return :missing
   var hash = Sha256.new()
   is_intact = add_bytes(file, 0, size, edit hash)
     and file.size() == size
@@ -176,8 +183,8 @@ fn find_damage(piece: Str, size: Size, uploaded_hash: Str) -> Damage? {
   if is_intact { none } else { :altered }
 }
 
-fn open_if_there(piece: Str) -> io.File? {
-  file = io.open(path_of(piece)) catch io.Error { reason: :missing, .. } { return none }
+fn open_if_there(path: Path) -> io.File? {
+  file = io.open(path) catch io.Error { reason: :missing, .. } { return none }
   if file.stat().kind is :file { file } else { none }
 }
 
@@ -229,23 +236,42 @@ pub fn names() -> List<Text> {
 }
 
 pub fn set_aside(pieces: [Text]) {
-  claim before io.rename(path, _, _) {
+  claim before io.rename_new(path, _, _) {
     any piece in pieces { path_of(piece) returned path }
   }
 
   io.make_folders(strays_folder())
-  for piece in pieces {
-    io.rename(path_of(piece), "{strays_folder()}/{piece}", durable: false)
-  }
+  for piece in pieces { move_to_strays(piece) }
 
   io.sync(strays_folder())
   io.sync(folder())
 }
 
-pub fn names_set_aside() -> List<Text> {
-  io.list_names(strays_folder()) catch io.Error { reason: :missing, .. } { [] }
+// A stray is named by its piece's id, or if that's taken, by ID.2, ID.3 and so on.
+fn move_to_strays(piece: Str) {
+  var name = copy piece, number = 1
+  loop {
+    io.rename_new(path_of(piece), path_of_stray(name), durable: false) catch io.Error {
+      reason: :exists,
+      ..,
+    } {
+      number += 1
+      name = "{piece}.{number}"
+      continue
+    }
+
+    return
+  }
 }
 
-pub fn bring_back(pieces: [Text]) {
-  for piece in pieces { io.rename("{strays_folder()}/{piece}", path_of(piece)) }
+// The names in the strays' folder, by the piece that each is a copy of.
+pub fn names_set_aside() -> Map<Text, List<Text>> {
+  found = io.list_names(strays_folder()) catch io.Error { reason: :missing, .. } { [] }
+  found.group_by(name => {
+    (piece, number) = name.cut('.')
+    if number?.to_u64() is none { copy name } else { copy piece }
+  })
 }
+
+// This fails if anything is in the piece's place.
+pub fn bring_back(name: Str, piece: Str) { io.rename_new(path_of_stray(name), path_of(piece)) }

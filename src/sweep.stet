@@ -12,6 +12,7 @@ import tasks
 import server/http
 import server/rules
 import server/store
+import ./copies
 import ./piece_files
 import ./state { database, State }
 
@@ -41,9 +42,14 @@ pub fn tidy_at_start(state: State) {
     piece_files.remove,
   ]
 
+  // A piece that the store records leaves its place only for a copy that was found to be intact.
   claim before piece_files.set_aside(moved) {
     every name in moved {
-      state.pieces.row(name) is none and not is_unknown(state, name)
+      if state.pieces.row(name) is some(piece) {
+        last piece_files.check_stray(_, piece.size, piece.sha256) returned none
+      } else {
+        not is_unknown(state, name)
+      }
     }
   }
 
@@ -53,12 +59,12 @@ pub fn tidy_at_start(state: State) {
   }
 
   claim before piece_files.set_aside(_) { piece_files.remove called }
-  claim before piece_files.bring_back(_) { piece_files.remove called }
+  claim before piece_files.bring_back(_, _) { piece_files.remove called }
 
   names = piece_files.names()
   found = strays(state, names)
   piece_files.remove(names.filter(name => file_trees.is_unfinished(name)))
-  piece_files.bring_back(piece_files.names_set_aside().filter(name => state.pieces.has(name)))
+  copies.bring_back_needed(state, Set.of(names))
   if found.is_empty() { return }
 
   // This may fail on a full disk, and the server has to start if anyone is to make room.

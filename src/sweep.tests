@@ -353,3 +353,30 @@ test "whatever was restored before it, a start keeps every copy and serves a who
     }
   })
 }
+
+test "a start that's cut off as it exchanges two copies loses neither" {
+  set_time_limit(5m)
+  with_server(() => {
+    Deleted { olga, file, piece, backup, .. } = back_up_and_delete("whole")
+    set_aside_by_a_start(piece, "whole")
+    write_file("data/pieces/{piece}", "wh")
+    replace_store(backup)
+    simulate(() => start([]))
+
+    start([])
+    expect content(olga, file) == "whole" and strays_on_disk() == ["wh"]
+  })
+}
+
+test "a start serves even if it can't bring a piece back" {
+  with_server(() => {
+    Deleted { olga, file, piece, backup, .. } = back_up_and_delete("whole")
+    set_aside_by_a_start(piece, "whole")
+    main_host().edit_disk(disk => disk.denied.push("data/pieces/strays/{piece}"))
+    replace_store(backup)
+    since = checkpoint()
+    start([])
+    expect since.was_logged("couldn't be brought back") and strays_on_disk() == ["whole"]
+    expect olga.delete("/files/{file}").status() == 204
+  })
+}
