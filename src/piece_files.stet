@@ -159,7 +159,9 @@ pub fn check(piece: Str, size: Size, uploaded_hash: Str) -> Damage? {
 
 // Like `check`, for a copy that was set aside under this name.
 pub fn check_stray(name: Str, size: Size, uploaded_hash: Str) -> Damage? {
-  cores.without_blocking(() => find_damage(path_of_stray(name), size, uploaded_hash)) catch failure {
+  cores.without_blocking(
+    () => find_damage(path_of_stray(name), size, uploaded_hash)
+  ) catch failure {
     fail error.other("the stray {name} couldn't be checked: {failure}")
   }
 }
@@ -251,10 +253,11 @@ pub fn set_aside(pieces: [Text]) {
 fn move_to_strays(piece: Str) {
   var name = copy piece, number = 1
   loop {
-    io.rename_new(path_of(piece), path_of_stray(name), durable: false) catch io.Error {
-      reason: :exists,
-      ..,
-    } {
+    io.rename_new(
+      path_of(piece),
+      path_of_stray(name),
+      durable: false,
+    ) catch io.Error { reason: :exists, .. } {
       number += 1
       name = "{piece}.{number}"
       continue
