@@ -18,7 +18,8 @@
    said, and never touches a finished file.
 8. A start destroys no copy of a piece, other than a half-written upload, even if its store is
    missing, out of date or the wrong one.
-9. A file can be deleted, and a session dropped, on a full disk, and that makes room again.
+9. A file can be deleted, and a session dropped, on a full disk, and that makes room again. With
+   512 MB or more, the same goes for a memory that the stored data has filled.
 10. A refused upload leaves the part's earlier attempt as it was.
 11. Completion never makes a file whose bytes were already missing from the disk.
 12. Whatever has been removed or cut short, each byte that a download sends is the file's byte at
@@ -57,16 +58,16 @@
   `sha256`, and the request's six hours with it.
 - A `sha256` of null gets 400, so that a client's slip can't turn the check off. So does a
   `replaces` that isn't text.
-- A completion is refused for its caller, its session, a full disk, `not_yours`, its list,
-  `nothing_to_replace` and the uploader's limit on extents, in that order.
+- A completion is refused for its caller, its session, a full disk, a full memory, `not_yours`, its
+  list, `nothing_to_replace` and the uploader's limit on extents, in that order.
 - That limit goes by what the uploader will have once the replaced file is gone. So an administrator
   gains no room by replacing someone else's.
 - An administrator who replaces someone else's file owns the new one.
 - A session doesn't reserve the file that it will replace, even during its reading. Of two that
   replace the same file, the first to finish wins.
 - A completion with `sha256` gets every other refusal before anything is read, including those for a
-  used `Idempotency-Key`, a full disk and the uploader's limit on extents. Once it has read the
-  bytes it gets them again, ahead of `digest_mismatch`.
+  used `Idempotency-Key`, a full disk or memory and the uploader's limit on extents. Once it has read
+  the bytes it gets them again, ahead of `digest_mismatch`.
 - A completion without `sha256` waits for the same slots as uploads and downloads, and isn't begun
   if its client has already disconnected or closed its sending side. Once begun, it runs to its end
   even if its client disconnects. A shutdown waits for it too, up to its 30 seconds.
@@ -115,3 +116,5 @@
 - On a full disk, removals are saved in the store's reserve of about 1.3 MB. The largest takes most
   of that, so it can get 507 once sign-ins, changes to members or removals that freed nothing have
   drawn on it. Removing something with fewer pieces first makes room.
+- When many large slices or completions come at once, some may get 507 `memory` a little before it's
+  full, since what the others will take is estimated.

@@ -84,8 +84,8 @@ refused, nothing is deleted. The new file keeps its session's id and name, and t
 
 Of two sessions that replace the same file, only one completes. The other gets `nothing_to_replace`
 and keeps its parts, as does a completion whose old file goes while it's reading for a `sha256`.
-Your limit on extents goes by what you'll have once the old file is gone, but a full disk still gets
-507.
+Your limit on extents goes by what you'll have once the old file is gone, but a full disk or memory
+still gets 507.
 
 ## Checking the bytes
 - **A part.** Send `Content-Digest: sha-256=:BASE64:` with an upload, and it's stored only if its
@@ -150,13 +150,17 @@ up to 1,000 items. To retry a slice or a completion and get the first reply agai
 | 422 | `too_many_extents` | A session or a file would have over 20,000 |
 | 403 | `over_quota` | The uploader has too many bytes stored, or too many arriving |
 | 507 | `full` | The disk has less than 1 MiB free, so no session, part or file is saved |
+| 507 | `memory` | The stored data takes 60% of the memory limit, so no session, part or file is saved |
 
 ## Limits
 Parts are numbered from 1 to 10,000, and a list may have as many entries. An uploaded part may be
 5 GiB, and take six hours. It's one extent, and a slice has one for each extent that it overlaps.
 Each uploader may have 1,000 open sessions, a million extents, a million pieces, and `QUOTA_MIB`
-of bytes (1 TiB by default). Give the server 512 MB of memory or more: with 256 MB that's full, it can
-lack the room to drop a session of 20,000 extents.
+of bytes (1 TiB by default).
+
+Give the server 512 MB of memory or more. Its limit is `STET_MEMORY`, or else the container's or the
+machine's. It refuses new sessions, parts and files once 60% of that is taken, even a completion with
+`replaces`. That leaves the room to delete any file and to drop or clear any session.
 
 ## What's proved, and what's tested
 Most of the proofs are about the store's records, which say which byte of which piece stands at each
@@ -181,7 +185,7 @@ its result, is only tested.
 - Completing an open session is refused, and changes nothing, just when a listed part is missing or
   replaced, or needs a byte past its piece's measured size, or the file would have too many extents,
   or `replaces` names no finished file. The route also checks the caller, the list's length, the
-  quotas, the disk's room and any `sha256`.
+  quotas, the room on the disk and in memory, and any `sha256`.
 - The step that makes a file also deletes the one that the request's `replaces` names, and no other.
   That the store saves all of that step or none, even across a crash, and none if the route then
   refuses it, is only tested.
@@ -192,8 +196,10 @@ its result, is only tested.
   Each records its session's use, and leaves every other part and session, and every file, alone.
 - An upload or a slice is refused, and changes nothing, just when the session has no room for its
   extents or the slice isn't inside a finished file. Counting the extents that a session already has
-  is only tested. The route also checks the caller, the quotas, the disk's room, and an upload's
-  headers and digest.
+  is only tested. The route also checks the caller, the quotas, the room on the disk and in memory,
+  and an upload's headers and digest.
+- No session, part or file is saved unless that same change has passed the check for room. That the
+  check leaves enough for the largest removal is only tested.
 - Completing or dropping a session removes all of its parts, and no others.
 - Clearing leaves every file alone, and every session whose last recorded use was less than
   `idle_seconds` before it began, with its parts. That it takes all of the others, and that an
@@ -241,4 +247,5 @@ three callers are compared with a model that copies every byte, as are the admin
 and the files in pieces/. test/large.py runs the built server with 10,000 parts and 20,000 pieces,
 with four million extents, and without its store. test/largest_replacement.py has one completion
 free nearly 40,000 pieces, and slow/largest_part.sh runs the server with a part of 5 GiB and a
-hashed file of 20 GiB.
+hashed file of 20 GiB. test/full_memory.py and slow/full_memory.py fill its 512 MB, and then make the
+largest removals.

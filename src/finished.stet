@@ -7,7 +7,7 @@ import server/http { Created, Reply, Request, Response, SignedIn }
 import server/saved_state
 import server/verbs { Verbs }
 import ./access
-import ./disk_room
+import ./headroom
 import ./extents
 import ./limits
 import ./listed_bytes
@@ -72,7 +72,7 @@ fn complete(uploader: Uploader, request: Request, id: Str, completion: Completio
   // It goes by the sizes that the disk gave during this request.
   claim never uses files except [
     saved_state.Store,
-    disk_room.measure,
+    headroom.measure,
     piece_files.measure,
     piece_files.hash_of,
   ]
@@ -113,13 +113,13 @@ fn complete_unread(
   replaces: Str?,
 ) -> Response {
   // It reads no piece's bytes.
-  claim never uses files except [saved_state.Store, disk_room.measure, piece_files.measure]
+  claim never uses files except [saved_state.Store, headroom.measure, piece_files.measure]
 
   on_disk = listed_bytes.measure(uploader, request, id, listing)
-  room = disk_room.measure()
+  room = headroom.measure()
   database.write(request, uploader.caller, (state, tx) => {
     _ = access.own_session(state, tx.user_id, id)
-    room.refuse_if_full()
+    room.refuse_if_full(state)
     access.permit_replace(state, tx, replaces)
     file = state.complete(id, listing, replaces, on_disk, none, tx.now) catch refusal {
       fail refusal.error()
@@ -142,7 +142,7 @@ fn complete_hashed(
     return refuse(uploader, request, id, listing, replaces, failure)
   }
 
-  room = disk_room.measure()
+  room = headroom.measure()
   database.write(request, uploader.caller, (state, tx) => {
     joined = listed_bytes.extents_if_ready(state, tx, room, id, listing, replaces, on_disk)
     if hashed.sha256 != expected {
@@ -160,10 +160,10 @@ fn complete_hashed(
 // Returns the stored reply if this request is a repeat. Only a write looks at the idempotency key,
 // so this makes one and takes it back, which leaves the key unused.
 fn first_reply(uploader: Uploader, request: Request, id: Str) -> Response? {
-  room = disk_room.measure()
+  room = headroom.measure()
   response = database.write(request, uploader.caller, (state, tx) => {
     _ = access.own_session(state, tx.user_id, id)
-    room.refuse_if_full()
+    room.refuse_if_full(state)
     tx.rollback()
     http.empty(409)
   })

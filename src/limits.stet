@@ -20,3 +20,10 @@ pub const max_extents_per_uploader = 1_000_000
 
 // With less than this free, the store's disk counts as full. It's enough for the largest row.
 pub const min_free_bytes = 1 << 20
+
+// Once the stored data takes this much of the memory limit, the memory counts as full. Of 512 MB,
+// that leaves a request over 50 MB, where the largest removal needs about 20.
+pub const max_memory_percent = 60
+
+// An extent and its index entry take up to about 140 bytes.
+pub const memory_per_extent = 200

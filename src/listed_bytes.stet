@@ -7,7 +7,7 @@ import server/http { Request }
 import server/rules
 import server/saved_state { Tx }
 import ./access
-import ./disk_room { Room }
+import ./headroom { Room }
 import ./extents { Extent }
 import ./piece_files { Hashed, Sizes }
 import ./refusal { Refusal }
@@ -36,7 +36,7 @@ pub fn extents_if_ready(
   on_disk: Sizes,
 ) -> List<Extent> {
   _ = access.own_session(state, tx.user_id, id)
-  room.refuse_if_full()
+  room.refuse_if_full(state)
   access.permit_replace(state, tx, replaces)
   joined = state.join_on_disk(id, listing, replaces, on_disk) catch refusal { fail refusal.error() }
   state.refuse_if_over_extents(tx.user_id, id, replaces, joined)
@@ -92,7 +92,7 @@ fn begin_reading(
   replaces: Str?,
   on_disk: Sizes,
 ) -> List<Extent> {
-  room = disk_room.measure()
+  room = headroom.measure()
   database.change(rules.caller(uploader.caller), (state, tx) => {
     wanted = extents_if_ready(state, tx, room, id, listing, replaces, on_disk)
     state.mark_used(id, tx.now)

@@ -16,6 +16,7 @@ import ./arrivals { Arriving }
 import ./checks
 import ./downloads
 import ./finished
+import ./headroom
 import ./limits
 import ./lost_pieces
 import ./parts
@@ -43,6 +44,19 @@ claim never uses io.rename_new except [piece_files.set_aside, piece_files.bring_
 
 // No file is made except by the route that has asked the disk for its pieces.
 claim never uses state.State.complete except [finished.complete]
+
+// Each change that saves a session, a part or a file first makes sure that removals will have room.
+claim before state.State.open_session(_, _, _) inside saved_state.Database.write {
+  headroom.Room.refuse_if_full returned _
+}
+
+claim before state.State.put_part(_, _, _, _, _) inside saved_state.Database.write {
+  headroom.Room.refuse_if_full returned _
+}
+
+claim before state.State.complete(_, _, _, _, _, _, _) inside saved_state.Database.write {
+  headroom.Room.refuse_if_full returned _
+}
 
 // One request may free or open 20,000 pieces. That can take over a second, so under the default
 // limit the server could finish a file and then be unable to delete it.

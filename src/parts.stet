@@ -9,7 +9,7 @@ import server/verbs { Verbs }
 import ./access
 import ./arrivals { Arrival }
 import ./body_headers
-import ./disk_room
+import ./headroom
 import ./extents
 import ./limits
 import ./paging { Page, Wanted }
@@ -77,10 +77,10 @@ fn upload(
   quota = piece_files.storage().quota_bytes
   if request.header("content-length")?.to_int() is some(size) and size > quota { fail over_quota() }
 
-  room = disk_room.measure()
+  room = headroom.measure()
   piece = database.change(rules.caller(uploader.caller), (state, tx) => {
     _ = access.own_session(state, tx.user_id, id)
-    room.refuse_if_full()
+    room.refuse_if_full(state)
     state.begin_upload(edit tx, id)
   })
 
@@ -116,13 +116,13 @@ fn record(
   stored: Saved,
   quota: Size,
 ) -> Response {
-  room = disk_room.measure()
+  room = headroom.measure()
 
   // A streamed body can't be compared with an earlier one, so each upload is a new attempt.
   database.write(request, rules.caller(uploader.caller).ignore_idempotency_key(), (state, tx) => {
     // The session may have been completed or dropped while the part arrived.
     _ = access.own_session(state, tx.user_id, id)
-    room.refuse_if_full()
+    room.refuse_if_full(state)
     part = state.add_upload(edit tx, id, number, stored) catch refusal { fail refusal.error() }
 
     // This comes last, since the attempt that was replaced may have freed some of the quota.
@@ -152,10 +152,10 @@ fn borrow(
   // It reads and writes no bytes but the store's own.
   claim never uses files except [saved_state.Store, FileInfo.disk_space]
 
-  room = disk_room.measure()
+  room = headroom.measure()
   database.write(request, uploader.caller, (state, tx) => {
     _ = access.own_session(state, tx.user_id, id)
-    room.refuse_if_full()
+    room.refuse_if_full(state)
     part = state.add_slice(edit tx, id, number, slice) catch refusal { fail refusal.error() }
     http.json_of(200, view(number, part))
   })

@@ -4,7 +4,7 @@ import server/http { Created, Reply, Request, Response }
 import server/rules
 import server/verbs { Verbs }
 import ./access
-import ./disk_room
+import ./headroom
 import ./paging { Page, Wanted }
 import ./roles { Uploader }
 import ./state { database, FileName, Session, State }
@@ -41,9 +41,9 @@ pub fn view(state: State, id: Str, session: Session) -> SessionView {
 data NewSession is Json { name: FileName }
 
 fn open(uploader: Uploader, request: Request, new: NewSession) -> Response {
-  room = disk_room.measure()
+  room = headroom.measure()
   database.write(request, uploader.caller, (state, tx) => {
-    room.refuse_if_full()
+    room.refuse_if_full(state)
     id = state.open_session(edit tx, new.name)
     Created(view(state, id, access.own_session(state, tx.user_id, id))).respond()
   })
@@ -79,10 +79,10 @@ pub const mark_interval = 10s
 // Fails if the session has ended or is no longer the caller's. A fault of the store's may be over
 // by the time that the request's work is done, so that doesn't end it.
 pub fn mark_used(uploader: Uploader, id: Str) {
-  room = disk_room.measure()
+  room = headroom.measure()
   database.change(rules.caller(uploader.caller), (state, tx) => {
     _ = access.own_session(state, tx.user_id, id)
-    room.refuse_if_full()
+    room.refuse_if_disk_is_full()
     state.mark_used(id, tx.now)
   }) catch failure {
     if failure.status < 500 { fail failure }

@@ -67,10 +67,14 @@ pub SessionIndexes is store.Indexes<Text, Session> {
 // An empty part or file has no extents, but it takes memory too, so the limits count it as one.
 fn counted(held: [Extent]) -> Size { max(held.size, 1) }
 
+// Every row has this key in `all_extents`, so that its sum is the whole table's.
+const sole_key = 0
+
 pub data PartIndexes {
   piece: store.Index<Text>,
   session_bytes: store.Index<Text>,
   session_extents: store.Index<Text>,
+  all_extents: store.Index<Int>,
 }
 
 pub PartIndexes is store.Indexes<(Text, Int), Part> {
@@ -81,6 +85,7 @@ pub PartIndexes is store.Indexes<(Text, Int), Part> {
 
     @session_bytes.add_amount(key.0, extents.total_size(part.extents))
     @session_extents.add_amount(key.0, counted(part.extents))
+    @all_extents.add_amount(sole_key, counted(part.extents))
     for index, extent in part.extents {
       invariant every id: Text {
         @piece.has(id) == ((old @piece).has(id) or points_into(part.extents[..index], id))
@@ -91,7 +96,11 @@ pub PartIndexes is store.Indexes<(Text, Int), Part> {
   }
 }
 
-pub data FileIndexes { piece: store.Index<Text>, owner_extents: store.Index<Text> }
+pub data FileIndexes {
+  piece: store.Index<Text>,
+  owner_extents: store.Index<Text>,
+  all_extents: store.Index<Int>,
+}
 
 pub FileIndexes is store.Indexes<Text, File> {
   fn add_keys(edit self, _id: Text, file: File) {
@@ -100,6 +109,7 @@ pub FileIndexes is store.Indexes<Text, File> {
     }
 
     @owner_extents.add_amount(file.owner, counted(file.extents))
+    @all_extents.add_amount(sole_key, counted(file.extents))
     for index, extent in file.extents {
       invariant every id: Text {
         @piece.has(id) == ((old @piece).has(id) or points_into(file.extents[..index], id))
@@ -126,6 +136,11 @@ pub type State {
 pub State is store.Tables
 
 pub const database = saved_state.Database<State>.new()
+
+// How many extents all of the parts and files have.
+pub fn State.extent_count(self) -> Int {
+  @parts.sum_by(it => it.all_extents, sole_key) + @files.sum_by(it => it.all_extents, sole_key)
+}
 
 // Opens a session for the member who makes the change, and returns its id.
 pub fn State.open_session(edit self, edit tx: Tx, name: FileName) -> Text {
