@@ -31,7 +31,7 @@ def adding_a_part(session):
 
 
 def adding_a_file(session):
-    return "POST", f"/sessions/{session}/complete", completion([borrow(session, filler, 2)] * 10_000)
+    return "POST", f"/sessions/{session}/complete", completion([borrow(session, filler, 100)] * 200)
 
 
 def fill_memory(adding):
