@@ -2,12 +2,12 @@ import codec
 import sha256
 import tasks
 import server/scenarios {
-  TestClient, anonymous, becomes_true, close, count_files_containing, kill, power_loss,
+  Reply, TestClient, anonymous, becomes_true, close, count_files_containing, kill, power_loss,
   set_disk_fault, start, stored_rows, wait, write, write_bytes,
 }
 import ./scene {
-  content, finish, hash_of, member, store_file, open_session, owner, part_head, pieces_on_disk,
-  send_part, uploader, with_server,
+  content, expect_refused, finish, hash_of, member, store_file, open_session, owner, part_head,
+  pieces_on_disk, send_part, uploader, with_server,
 }
 
 with scenarios
@@ -250,6 +250,40 @@ test "a body is asked for just if its digest has one well-formed SHA-256" {
     encoded = reply_to_head(ann, id, ["content-digest: md5=:AAAA:", "content-encoding: gzip"])
     expect is_refusal(encoded, 415, "encoded_part")
   })
+}
+
+test "an upload that announces its digest as a trailer is refused, even if that's right" {
+  with_server(() => {
+    ann = uploader("ann")
+    id = open_session(ann)
+    hello = send_part(ann, id, 1, "hello")
+    careful = ann.with_header("content-digest", world_digest)
+    for client in [ann, careful] {
+      for names in ["Content-Digest", "X-Note, content-digest"] {
+        for body in ["w0rld", "world"] {
+          refused = send_with_trailer(client.with_header("Trailer", names), id, body)
+          expect_refused(refused, 400, "bad_digest")
+          expect refused.text_at("message").contains("only as a header")
+          expect ann.get("/sessions/{id}/parts").text_at("items.0.attempt") == hello
+        }
+      }
+    }
+
+    noting = careful.with_header("Trailer", "X-Note")
+    expect_refused(send_with_trailer(noting, id, "w0rld"), 422, "digest_mismatch")
+    expect send_with_trailer(noting, id, "world").status() == 200
+
+    // A trailer that wasn't announced isn't looked at.
+    expect send_with_trailer(ann, id, "w0rld").status() == 200
+  })
+}
+
+// Sends the first part in a chunk, and then the digest of "world".
+fn send_with_trailer(client: TestClient, id: Str, body: Str) -> Reply {
+  chunks = "{body.size.hex(1)}\r\n{body}\r\n0\r\nContent-Digest: {world_digest}\r\n\r\n"
+  replies = write("chunked", part_head(client, id, none) + chunks, 1s)
+  close("chunked")
+  replies[0]
 }
 
 test "those refusals come after sign-in and role, and are the same for any session" {
