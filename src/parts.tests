@@ -247,8 +247,13 @@ test "a body is asked for just if its digest has one well-formed SHA-256" {
       }
     }
 
-    encoded = reply_to_head(ann, id, ["content-digest: md5=:AAAA:", "content-encoding: gzip"])
-    expect is_refusal(encoded, 415, "encoded_part")
+    for line in ["content-digest: md5=:AAAA:", "trailer: content-digest"] {
+      expect is_refusal(
+        reply_to_head(ann, id, [line, "content-encoding: gzip"]),
+        415,
+        "encoded_part",
+      )
+    }
   })
 }
 
@@ -286,6 +291,43 @@ fn send_with_trailer(client: TestClient, id: Str, body: Str) -> Reply {
   replies[0]
 }
 
+table TrailerName | text: Str          | is_the_digest: Bool {
+  usual           | "Content-Digest"   | true
+  lower           | "content-digest"   | true
+  upper           | "CONTENT-DIGEST"   | true
+  longer          | "Content-Digest-2" | false
+  prefixed        | "X-Content-Digest" | false
+  other           | "X-Note"           | false
+  not_utf8        | "?"                | false
+  blank           | ""                 | false
+}
+
+table Separator | text: Str {
+  comma         | ","
+  spaced        | " \t, "
+  new_line      | "\r\ntrailer: "
+}
+
+test "a body is asked for just if no trailer is announced as its digest" (
+  list: List<(TrailerName, Separator)>,
+  has_header: Bool,
+) {
+  with_server(() => {
+    olga = owner()
+    id = open_session(olga)
+    before = stored_rows()
+    names = list.first_items(20)
+    trailer = "Trailer: " + names.map(((name, separator)) => name.text + separator.text).join("")
+    client = if has_header { olga.with_header("content-digest", world_digest) } else { olga }
+    reply = reply_to_head(client, id, [trailer, "expect: 100-continue"])
+    if names.any(((name, _)) => name.is_the_digest) {
+      expect is_refusal(reply, 400, "bad_digest") and stored_rows() == before
+    } else {
+      expect reply.starts_with("HTTP/1.1 100")
+    }
+  })
+}
+
 test "those refusals come after sign-in and role, and are the same for any session" {
   with_server(() => {
     start(["QUOTA_MIB=1"])
@@ -294,6 +336,7 @@ test "those refusals come after sign-in and role, and are the same for any sessi
       ("content-range", "bytes 3-5/6", 400),
       ("content-encoding", "gzip", 415),
       ("content-digest", "md5=:AAAA:", 400),
+      ("trailer", "content-digest", 400),
     )
     path = "/sessions/{open_session(ann)}/parts/1"
     expect anonymous().with_header(name, value).put(path, "def", :text).status() == 401
