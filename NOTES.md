@@ -26,7 +26,8 @@
     that position. It stops early if it has to.
 13. A file has a `sha256` only if the server read exactly that file's bytes and found that hash. It
     never changes.
-14. A body that doesn't match its digest never becomes a part, or replaces one.
+14. A body that doesn't match its digest never becomes a part, or replaces one. A part whose request
+    announces a digest is never stored unchecked.
 15. A check reports a piece just if it's damaged, and copies no bytes.
 16. When a completion replaces a file, the new one appears and the old one goes together, or neither
     happens, even across a crash. A refused completion deletes nothing.
@@ -47,7 +48,10 @@
 - An empty `Content-Range` or `Content-Digest` is refused too, but an empty `Content-Encoding` names
   nothing.
 - Several `Content-Digest` lines are one list. `sha-256` may be in either case, and its base64 is
-  the standard kind, padded or not. Nothing may follow its last colon. A trailer isn't looked at.
+  the standard kind, padded or not. Nothing may follow its last colon.
+- A `Trailer` that names `Content-Digest` is refused along with that header's form, whether or not the
+  body is chunked. Several `Trailer` lines are one list, and count as naming it if one isn't UTF-8.
+  A slice's request has no body to store, so its digest and trailers are ignored.
 - An upload that gets `digest_mismatch` was still a use of its session.
 - Completion drops the parts that weren't listed. An empty list is refused, so an empty file is
   made from an empty part.

@@ -89,7 +89,9 @@ still gets 507.
 
 ## Checking the bytes
 - **A part.** Send `Content-Digest: sha-256=:BASE64:` with an upload, and it's stored only if its
-  body matches. Other algorithms in that header's list are ignored.
+  body matches. Other algorithms in that header's list are ignored. Send it only as a header: an upload
+  whose `Trailer` header names `Content-Digest` is refused, and **a trailer that wasn't announced isn't
+  looked at,** so that part is stored unchecked.
 - **A file.** Give a completion `sha256`, as 64 hex digits. The server reads the listed bytes from
   the disk, slices included, and makes the file only if they match. Otherwise the session keeps all
   of its parts. The reading counts as use of the session.
@@ -139,7 +141,7 @@ up to 1,000 items. To retry a slice or a completion and get the first reply agai
 |-|-|-|
 | 400 | `partial_part` | An upload has a `Content-Range`. A part can't be resumed, so send all of it |
 | 415 | `encoded_part` | An upload's `Content-Encoding` names anything but `identity`. A compressed file is sent without that header |
-| 400 | `bad_digest` | An upload's `Content-Digest` doesn't have exactly one `sha-256`, of 32 bytes in base64 |
+| 400 | `bad_digest` | An upload's `Content-Digest` doesn't have exactly one `sha-256`, of 32 bytes in base64, or its `Trailer` names `Content-Digest` |
 | 422 | `digest_mismatch` | An upload's body, or a completion's bytes, have another hash. The message gives that, and their size |
 | 409 | `part_missing`, `part_replaced` | A listed part was never sent or has bytes missing from the disk, or that isn't its latest attempt |
 | 409 | `already_completed` | The session is now a file |
@@ -238,7 +240,8 @@ its result, is only tested.
 **Only checked on every change,** which saves nothing if one fails: the limits on an uploader's
 sessions, extents and pieces. A test breaks each.
 
-**Only tested:** storing a body, refusing a partial or an encoded one, `Repr-Digest`, the order of a
+**Only tested:** storing a body, refusing a partial or an encoded one or one that announces its digest
+as a trailer, `Repr-Digest`, the order of a
 completion's refusals, leaving a replaced file out of the extents that are counted before a reading,
 a reading's time limit and when it stops, roles and sign-in, the quota of stored and arriving bytes,
 the start's warning of lost pieces, the administrators' reports, races, surviving crashes and disk

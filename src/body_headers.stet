@@ -39,6 +39,15 @@ fn names_an_encoding(list: [u8]) -> Bool {
 
 // Returns the SHA-256 that the body has to have, in hex, or none if the uploader gave no digest.
 pub fn expected_sha256(request: Request) -> Text? {
+  // The server library drops trailers, so the body would be stored unchecked.
+  if announces_a_trailing_digest(request) {
+    fail error.new(
+      400,
+      "a trailer isn't read, so send Content-Digest only as a header",
+      code: "bad_digest",
+    )
+  }
+
   list = try request.header_bytes("content-digest")
   digest = sole_sha256(list) else fail error.new(
     400,
@@ -47,6 +56,25 @@ pub fn expected_sha256(request: Request) -> Text? {
   )
 
   codec.hex(digest)
+}
+
+fn announces_a_trailing_digest(request: Request) -> Bool {
+  list = request.header_bytes("trailer") catch error.Error { status: 400, .. } {
+    // It was sent on several lines. Those can be read only if they're UTF-8, and any may name it.
+    lines = request.headers_with_prefix("trailer") catch error.Error { status: 400, .. } {
+      return true
+    }
+
+    return lines.any(((name, value)) => {
+      name.equals_no_case_ascii("trailer") and names_the_digest(value)
+    })
+  }
+
+  list is some(names) and names_the_digest(names)
+}
+
+fn names_the_digest(list: [u8]) -> Bool {
+  list.split(',').any(name => name.trim().equals_no_case_ascii("content-digest"))
 }
 
 fn sole_sha256(list: [u8]) -> List<u8>? {

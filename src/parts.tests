@@ -320,7 +320,8 @@ test "a body is asked for just if no trailer is announced as its digest" (
     trailer = "Trailer: " + names.map(((name, separator)) => name.text + separator.text).join("")
     client = if has_header { olga.with_header("content-digest", world_digest) } else { olga }
     reply = reply_to_head(client, id, [trailer, "expect: 100-continue"])
-    if names.any(((name, _)) => name.is_the_digest) {
+    is_unreadable = trailer.contains("\r\n") and trailer.contains("?")
+    if is_unreadable or names.any(((name, _)) => name.is_the_digest) {
       expect is_refusal(reply, 400, "bad_digest") and stored_rows() == before
     } else {
       expect reply.starts_with("HTTP/1.1 100")
