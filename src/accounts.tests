@@ -1,5 +1,7 @@
-import server/scenarios { anonymous }
-import ./scene { add_member, logged_in, member, owner, with_server }
+import server/scenarios { anonymous, write, write_bytes }
+import ./scene {
+  add_member, logged_in, member, open_session, owner, part_head, store_file, with_server,
+}
 
 with scenarios
 
@@ -39,5 +41,28 @@ test "a member replaces the password that they were given" {
     expect anonymous().post("/login", `{"name":"ann","password":"ann password"}`).status() == 401
     expect anonymous().post("/login", `{"name":"ann","password":"known only to her"}`).status()
       == 200
+  })
+}
+
+test "logging in again ends neither an upload nor a download that's under way" {
+  set_time_limit(5m)
+  with_server(() => {
+    ann = member("ann", "uploader")
+    body = "x".repeat(1_000_000) + "the end"
+    (file, id) = (store_file(ann, [body]), open_session(ann))
+
+    // The server's sends wait while this isn't read.
+    login = ann.headers.map(((name, value)) => "{name}: {value}\r\n").join("")
+    _ = write(
+      "download",
+      "GET /files/{file}/content HTTP/1.1\r\nhost: localhost\r\n{login}\r\n",
+      0s,
+    )
+    _ = write("upload", part_head(ann, id, 10), 1s)
+    for _ in 0..100 { _ = logged_in("ann") }
+    for _ in 0..9 { expect write("upload", "x", 5s)[0].end is :gave_up }
+
+    expect write("upload", "x", 1s)[0].status() == 200 and ann.get("/sessions").status() == 200
+    expect write_bytes("download", "", 10s).body.ends_with(body)
   })
 }
