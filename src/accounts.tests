@@ -1,4 +1,4 @@
-import server/scenarios { anonymous, write, write_bytes }
+import server/scenarios { TestClient, anonymous, day, move_clock, start, write, write_bytes }
 import ./scene {
   add_member, logged_in, member, open_session, owner, part_head, store_file, with_server,
 }
@@ -64,5 +64,44 @@ test "logging in again ends neither an upload nor a download that's under way" {
 
     expect write("upload", "x", 1s)[0].status() == 200 and ann.get("/sessions").status() == 200
     expect write_bytes("download", "", 10s).body.ends_with(body)
+  })
+}
+
+fn count_ended(tokens: [TestClient]) -> Int {
+  statuses = tokens.map(token => token.get("/files").status())
+  expect statuses.all(status => status is 200 | 401)
+  statuses.count(status => status == 401)
+}
+
+test "a member holds 1,000 tokens, which end only as README.md says" {
+  set_time_limit(5m)
+  with_server(() => {
+    olga = owner()
+    id = add_member(olga, "ann", "uploader").text_at("id")
+    tokens = List.filled_by(1_000, _ => logged_in("ann"))
+    start([])
+    expect count_ended(tokens) == 0
+
+    newest = logged_in("ann")
+    expect count_ended([newest, olga]) == 0 and count_ended(tokens) == 1
+    expect tokens[500].post("/logout", "").status() == 204 and count_ended(tokens) == 2
+    if each(true, false) {
+      change = `{"password":"ann password","new_password":"known only to her"}`
+      expect newest.post("/password", change).status() == 200
+    } else {
+      expect olga.delete("/admin/members/{id}").status() == 204
+    }
+
+    expect count_ended(tokens) == 1_000
+  })
+}
+
+test "a token lasts 30 days, whether or not it's used" {
+  with_server(() => {
+    tokens = [owner(), owner()]
+    move_clock(day * 30 - 1h)
+    expect count_ended(tokens[..1]) == 0
+    move_clock(2h)
+    expect count_ended(tokens) == 2
   })
 }
