@@ -75,7 +75,8 @@
 - A completion without `sha256` waits for the same slots as uploads and downloads, and isn't begun
   if its client has already disconnected or closed its sending side. Once begun, it runs to its end
   even if its client disconnects. A shutdown waits for it too, up to its 30 seconds.
-- A check's caller is looked at only when it begins.
+- A long check may end with 401 once its caller has logged out, or their token has otherwise ended.
+- The token that a 1,001st login ends is the least recently used of that member's 32 oldest.
 - A check calls a piece `missing` if there's a folder, or anything else but a file, in its place.
 - A slice holds its bytes from the moment that it's named, so its source may be deleted before the
   session is completed.

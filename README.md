@@ -160,6 +160,12 @@ Parts are numbered from 1 to 10,000, and a list may have as many entries. An upl
 Each uploader may have 1,000 open sessions, a million extents, a million pieces, and `QUOTA_MIB`
 of bytes (1 TiB by default).
 
+A token lasts 30 days, and a member may hold 1,000 at once. Only a login beyond that ends an older
+one. Logging out ends that token, and changing a password or removing the member ends all of theirs.
+A token that ends also cuts off the uploads and downloads that are under way with it. A part then gets
+401 "the session has ended", which means the sign-in. Its upload session is still open, so log in again
+and send that part again.
+
 Give the server 512 MB of memory or more. Its limit is `STET_MEMORY`, or else the container's or the
 machine's. It refuses new sessions, parts and files once 60% of that is taken, even a completion with
 `replaces`. That leaves the room to delete any file and to drop or clear any session.

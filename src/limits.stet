@@ -18,6 +18,9 @@ pub const max_pieces_per_uploader = 1_000_000
 pub const max_sessions_per_uploader = 1_000
 pub const max_extents_per_uploader = 1_000_000
 
+// A script may log in at each run, and a login past this limit ends one of its member's tokens.
+pub const max_tokens_per_member = 1_000
+
 // With less than this free, the store's disk counts as full. It's enough for the largest row.
 pub const min_free_bytes = 1 << 20
 

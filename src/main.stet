@@ -98,9 +98,13 @@ pub fn main() {
   data_folder = settings.path("DATA") else "data"
   storage = Storage { data_folder, quota_bytes: quota_mib << 20 }
 
+  store_options = saved_state.Options {
+    members: members.Options { max_sessions_per_member: limits.max_tokens_per_member },
+  }
+
   // Check the settings first, since opening the data may upgrade it, and that can't be undone.
   http_config.validate(host)
-  with saved_state.Store = database.open(),
+  with saved_state.Store = database.open(store_options),
       settings.Given = settings.give(storage),
       Arriving = arrivals.Tally() {
     sweep.tidy_at_start(database.state())
