@@ -1,9 +1,10 @@
 # Notes
 
 ## Open questions about the spec
-- May `replaces` name someone else's file? The ticket says only "a finished file", but rule 6 lets
-  just its owner or an administrator delete one. So an administrator may replace any file, and
-  anyone else gets 403 `not_yours` for one that isn't theirs, as a delete does.
+- Should logins stop before they can eat into the memory that's kept for removals? Sessions, parts
+  and files are refused at 60%, but members, tokens and the idempotency keys of other requests are
+  still saved, since whoever is to make room has to log in. It would take tens of megabytes of them,
+  added after the memory was full, to stop the largest removal.
 
 ## What must always hold
 1. A finished file is exactly the listed parts, in order, byte for byte, and never changes.
@@ -66,7 +67,8 @@
   list, `nothing_to_replace` and the uploader's limit on extents, in that order.
 - That limit goes by what the uploader will have once the replaced file is gone. So an administrator
   gains no room by replacing someone else's.
-- An administrator who replaces someone else's file owns the new one.
+- An administrator may replace any file, and owns the new one. Anyone else gets 403 `not_yours` for
+  one that isn't theirs.
 - A session doesn't reserve the file that it will replace, even during its reading. Of two that
   replace the same file, the first to finish wins.
 - A completion with `sha256` gets every other refusal before anything is read, including those for a
