@@ -121,6 +121,35 @@ test "a freed piece's file that can't be removed is tried again, and holds up no
   })
 }
 
+test "folders in three of 600 freed pieces' places keep no other piece on the disk" {
+  set_time_limit(5m)
+  with_server(() => {
+    olga = owner()
+    large = store_file(olga, List.filled(600, "x"))
+    pieces = pieces_on_disk().keys().sorted()
+    small = store_file(olga, ["y"])
+    stuck = [pieces[0], pieces[450], pieces[599]]
+    for piece in stuck {
+      remove_file("data/pieces/{piece}")
+      write_file("data/pieces/{piece}/inside", "the operator's")
+    }
+
+    expect olga.delete("/files/{large}").status() == 204
+    wait(1s)
+    expect olga.delete("/files/{small}").status() == 204
+    wait(10s)
+    expect pieces_on_disk().keys().sorted() == stuck.map(piece => "{piece}/inside")
+
+    for piece in stuck {
+      remove_file("data/pieces/{piece}/inside")
+      main_host().edit_disk(disk => _ = disk.folders.swap_remove("data/pieces/{piece}"))
+      write_file("data/pieces/{piece}", "an ordinary file")
+    }
+
+    expect becomes_true(1m, () => pieces_on_disk().is_empty())
+  })
+}
+
 test "a start on a backup from the middle of a part doesn't destroy that part" {
   with_server(() => {
     olga = owner()
