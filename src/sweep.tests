@@ -150,6 +150,53 @@ test "folders in three of 600 freed pieces' places keep no other piece on the di
   })
 }
 
+// Every `step`th of the pieces from `from` up to `upto` is stuck. A batch has 500.
+test "wherever the stuck pieces fall, each is logged and tried again, and the rest go at once" {
+  set_time_limit(5m)
+  with_server(() => {
+    olga = owner()
+    (from, upto, step) = each((0, 520, 1), (0, 500, 1), (1, 520, 2), (499, 501, 1), (519, 520, 1))
+    earlier = store_file(olga, ["earlier"])
+    large = store_file(olga, List.filled(520, "x"))
+    pieces = pieces_on_disk().keys().sorted()[1..].map(piece => copy piece)
+    later = store_file(olga, ["later"])
+    var stuck = List<Text>()
+    for at in from..upto by step { stuck.push(pieces[at]) }
+    main_host().edit_disk(disk => { disk.denied = stuck.map(piece => "data/pieces/{piece}") })
+
+    since = checkpoint()
+    for file in [large, earlier, later] {
+      expect olga.delete("/files/{file}").status() == 204
+      wait(1s)
+    }
+
+    expect pieces_on_disk().keys().sorted() == stuck
+    log = since.log_lines().join("\n")
+    expect stuck.all(piece => log.contains(piece))
+
+    wait(1m)
+    main_host().edit_disk(disk => disk.denied.clear())
+    expect becomes_true(10s, () => pieces_on_disk().is_empty())
+  })
+}
+
+test "a stray that can't be set aside keeps no other in pieces/" {
+  with_server(() => {
+    olga = owner()
+    file = store_file(olga, ["a", "b", "c"])
+    freed = pieces_on_disk()
+    expect olga.delete("/files/{file}").status() == 204
+    send_sigterm()
+    for name, bytes in freed { write_file("data/pieces/{name}", bytes) }
+    stuck = each("a", "b", "c")
+    path = "data/pieces/{piece_with(stuck)}"
+    main_host().edit_disk(disk => disk.denied.push(path))
+
+    start([])
+    expect strays_on_disk() == freed.values().sorted().filter(bytes => bytes != stuck)
+  })
+}
+
 test "a start on a backup from the middle of a part doesn't destroy that part" {
   with_server(() => {
     olga = owner()
