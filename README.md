@@ -68,6 +68,9 @@ serves one that has the right size and SHA-256. If none has, any copy in pieces/
 others are kept under pieces/strays/, and the log says so. Every start reads such a piece again until
 you remove them, but one that finds no second copy reads no piece's bytes.
 
+A freed piece's file is removed within seconds. One that can't be removed holds up no other. It's
+named in the log, once, and tried again every five seconds.
+
 Completion asks the disk how long each listed piece's file is, and is refused if a listed part needs
 a byte that isn't there. Then send that part again, or put the piece back, which needs no restart.
 If the disk fails to say, the answer is a 5xx and no file is made. Without `sha256`, completion reads

@@ -222,13 +222,28 @@ fn add_bytes(file: io.File, from: Size, upto: Size, edit hash: Sha256) -> Bool {
   true
 }
 
+// Why each of some pieces' files couldn't be removed or set aside. The call's other files were.
+pub data Stuck { failures: Map<Text, io.Error> }
+
+pub Stuck is Shown {
+  fn text(self) -> LogLine {
+    first = @failures.values().first() else panic("something is stuck")
+    "{first} ({@failures.size} stuck in all)"
+  }
+}
+
 pub fn remove(pieces: [Text]) {
   claim before io.remove(path, _) {
     any piece in pieces { path_of(piece) returned path }
   }
 
-  for piece in pieces { io.remove(path_of(piece), durable: false) }
+  var failures = Map<Text, io.Error>()
+  for piece in pieces {
+    io.remove(path_of(piece), durable: false) catch failure { failures[piece] = failure }
+  }
+
   io.sync(folder())
+  if not failures.is_empty() { fail Stuck { failures } }
 }
 
 // Lists the folder in order, and makes it first if it's missing.
@@ -243,10 +258,14 @@ pub fn set_aside(pieces: [Text]) {
   }
 
   io.make_folders(strays_folder())
-  for piece in pieces { move_to_strays(piece) }
+  var failures = Map<Text, io.Error>()
+  for piece in pieces {
+    move_to_strays(piece) catch failure { failures[piece] = failure }
+  }
 
   io.sync(strays_folder())
   io.sync(folder())
+  if not failures.is_empty() { fail Stuck { failures } }
 }
 
 // A stray is named by its piece's id, or if that's taken, by ID.2, ID.3 and so on.

@@ -105,37 +105,60 @@ fn is_id(name: Str) -> Bool {
   name.size == 32 and name.bytes.all(byte => byte is '0'..='9' | 'a'..='f')
 }
 
+// How long a file that couldn't be removed waits for its next try, at most.
+const retry_interval = 5s
+
 // Removes the files of freed pieces, for as long as the server runs.
 pub fn remove_freed() {
-  while store.on_sync.wait_until(forever, () => database.state().freed.size() > 0) {
-    // The next start would only set these files aside.
-    http.finish_before_shutdown(() => remove_round())
+  var stuck = Set<Text>()
+  loop {
+    patience = if stuck.is_empty() { forever } else { retry_interval }
+    _ = store.on_sync.wait_until(patience, () => database.state().freed.size() > stuck.size)
     if tasks.is_canceled() { return }
+
+    // The next start would only set these files aside.
+    stuck = http.finish_before_shutdown(() => remove_round(stuck))
   }
 }
 
-// Tries each file that's waiting.
-fn remove_round() {
-  var passed = ""
+// Tries each file that's waiting, and returns those that are stuck. It logs any that weren't
+// before.
+fn remove_round(stuck_before: Set<Text>) -> Set<Text> {
+  var passed = "", stuck = Set<Text>()
   while not tasks.is_canceled() {
     batch = database.state().freed.all().after(passed).limit(500).keys()
-    passed = batch.last() else return
-    remove_batch(batch) catch failure {
+    passed = batch.last() else break
+    failures = remove_batch(batch) catch failure {
       Log.line("some freed pieces' files couldn't be removed yet: {failure}")
-
-      // Leave the first for the next round, so that one bad file can't hold up the rest for good.
-      passed = batch[0]
       _ = tasks.sleep(1s)
+      continue
+    }
+
+    for piece, failure in failures {
+      stuck.add(piece)
+      if not stuck_before.has(piece) {
+        Log.line("a freed piece's file couldn't be removed, and will be tried again: {failure}")
+      }
     }
   }
+
+  stuck
 }
 
-fn remove_batch(freed: [Text]) {
-  remove_unless_pieces(database.state(), freed)
+// Returns why each of the files that are left couldn't be removed.
+fn remove_batch(freed: [Text]) -> Map<Text, io.Error> {
+  var failures = Map<Text, io.Error>()
+  remove_unless_pieces(database.state(), freed) catch piece_files.Stuck(stuck) {
+    failures = stuck.failures
+  }
+
+  gone = freed.filter(piece => not failures.has(piece))
   database.change(rules.no_caller(), (state, tx) => {
-    state.forget_freed(freed)
+    state.forget_freed(gone)
     tx.allow_when_full()
   })
+
+  failures
 }
 
 fn remove_unless_pieces(state: State, names: [Text]) {
