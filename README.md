@@ -171,7 +171,8 @@ and send that part again.
 
 Give the server 512 MB of memory or more. Its limit is `STET_MEMORY`, or else the container's or the
 machine's. It refuses new sessions, parts and files once 60% of that is taken, even a completion with
-`replaces`. That leaves the room to delete any file and to drop or clear any session.
+`replaces`. That leaves the room to delete any file and to drop or clear any session. Logins and changes
+to members still work then, and what they save comes out of that room of about 50 MB.
 
 ## What's proved, and what's tested
 Most of the proofs are about the store's records, which say which byte of which piece stands at each
@@ -209,7 +210,7 @@ its result, is only tested.
   extents or the slice isn't inside a finished file. Counting the extents that a session already has
   is only tested. The route also checks the caller, the quotas, the room on the disk and in memory,
   and an upload's headers and digest.
-- No session, part or file is saved unless that same change has passed the check for room. That the
+- No new session, part or file is saved unless that same change has passed the check for room. That the
   check leaves enough for the largest removal is only tested.
 - Completing or dropping a session removes all of its parts, and no others.
 - Clearing leaves every file alone, and every session whose last recorded use was less than
@@ -249,15 +250,14 @@ its result, is only tested.
 **Only checked on every change,** which saves nothing if one fails: the limits on an uploader's
 sessions, extents and pieces. A test breaks each.
 
-**Only tested:** storing a body, refusing a partial or an encoded one or one that announces its digest
-as a trailer, `Repr-Digest`, the order of a
-completion's refusals, leaving a replaced file out of the extents that are counted before a reading,
-a reading's time limit and when it stops, roles and sign-in, the quota of stored and arriving bytes,
-the start's warning of lost pieces, the administrators' reports, races, surviving crashes and disk
-faults, and what's refused or removed on a full disk, which is a simulated one. Random requests from
-three callers are compared with a model that copies every byte, as are the administrators' reports
-and the files in pieces/. test/large.py runs the built server with 10,000 parts and 20,000 pieces,
-with four million extents, and without its store. test/largest_replacement.py has one completion
-free nearly 40,000 pieces, and slow/largest_part.sh runs the server with a part of 5 GiB and a
-hashed file of 20 GiB. test/full_memory.py and slow/full_memory.py fill its 512 MB, and then make the
-largest removals.
+**Only tested:** storing a body, refusing a partial or an encoded one or one that announces its
+digest as a trailer, `Repr-Digest`, the order of a completion's refusals, leaving a replaced file
+out of the extents that are counted before a reading, a reading's time limit and when it stops,
+roles and sign-in, the quota of stored and arriving bytes, the start's warning of lost pieces, when
+a token ends, the administrators' reports, races, surviving crashes and disk faults, and what's
+refused or removed on a full disk, which is a simulated one. Random requests from three callers are
+compared with a model that copies every byte, as are the administrators' reports and the files in
+pieces/. test/large.py runs the built server with 10,000 parts and 20,000 pieces, with four million
+extents, and without its store. test/largest_replacement.py has one completion free nearly 40,000
+pieces, and slow/largest_part.sh runs the server with a part of 5 GiB and a hashed file of 20 GiB.
+test/full_memory.py and slow/full_memory.py fill its 512 MB, and then make the largest removals.

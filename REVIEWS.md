@@ -1,4 +1,5 @@
 # Reviews
+Bugs 1, 3 and 4 below have since been fixed, and bug 5 was settled in NOTES.md. Bug 2 is still open.
 
 ## 2027-01-06, of b499555
 Two bugs, neither of them in `replaces`. All of this was seen on the built server.
