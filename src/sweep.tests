@@ -437,10 +437,18 @@ test "a start that's cut off as it exchanges two copies loses neither" {
     set_aside_by_a_start(piece, "whole")
     write_file("data/pieces/{piece}", "wh")
     replace_store(backup)
-    simulate(() => start([]))
+    may_lose_power = each(true, false)
+    simulate(except: if may_lose_power { [] } else { [:power_loss] }, () => start([]))
 
     start([])
-    expect content(olga, file) == "whole" and strays_on_disk() == ["wh"]
+    expect content(olga, file) == "whole"
+
+    // A move syncs one folder and then the other. If the power fails between, both have the file.
+    expect match strays_on_disk() {
+      ["wh"] => true
+      ["wh", "wh" | "whole"] => may_lose_power
+      else => false
+    }
   })
 }
 
