@@ -1,6 +1,8 @@
 import tasks
 import server/scenarios { becomes_true, count_files_containing, wait }
-import ./scene { finish, member, open_session, send_part, store_file, uploader, with_server }
+import ./scene {
+  expect_refused, finish, member, open_session, send_part, store_file, uploader, with_server,
+}
 
 with scenarios
 
@@ -39,7 +41,7 @@ test "completion is refused for a missing or a replaced part, and can be tried a
       ((1, foreign), "part_replaced"),
     ] {
       refused = finish(ann, id, [(1, latest), listed])
-      expect refused.status() == 409 and refused.text_at("error") == code
+      expect_refused(refused, 409, code)
     }
 
     expect finish(ann, id, []).status() == 400
@@ -55,8 +57,8 @@ test "a client that missed the reply to its completion learns that the file exis
     listing = [(1, send_part(ann, id, 1, "abc"))]
     keyed = ann.with_header("idempotency-key", "k")
     for _ in 0..2 { expect finish(keyed, id, listing).status() == 201 }
-    expect finish(ann, id, listing).text_at("error") == "already_completed"
-    expect ann.put("/sessions/{id}/parts/1", "late", :text).text_at("error") == "already_completed"
+    expect_refused(finish(ann, id, listing), 409, "already_completed")
+    expect_refused(ann.put("/sessions/{id}/parts/1", "late", :text), 409, "already_completed")
   })
 }
 
@@ -81,7 +83,8 @@ test "of a completion and a new attempt at the same time, just one succeeds" {
     if completed.status() == 201 {
       expect replaced.status() == 409 and ann.get("/files/{id}").int_at("size") == 3
     } else {
-      expect completed.text_at("error") == "part_replaced" and replaced.status() == 200
+      expect_refused(completed, 409, "part_replaced")
+      expect replaced.status() == 200
     }
   })
 }

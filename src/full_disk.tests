@@ -11,8 +11,8 @@ import ./main
 import ./piece_files { Saved }
 import ./state { database, Listed, Slice, State }
 import ./scene {
-  finish, owner_settings, content, hash_of, logged_in, open_session, owner, pieces_on_disk,
-  send_part, send_slice, store_file, store_slice, uploader, with_server,
+  content, expect_refused, finish, hash_of, logged_in, open_session, owner, owner_settings,
+  pieces_on_disk, send_part, send_slice, store_file, store_slice, uploader, with_server,
 }
 
 with scenarios
@@ -229,7 +229,7 @@ test "a client that missed the reply to its completion learns of its file on a f
     expect finish(keyed, id, listing).status() == 201
     fill_disk(ann, open_session(ann))
     expect finish(keyed, id, listing).status() == 201
-    expect finish(ann, id, listing).text_at("error") == "already_completed"
+    expect_refused(finish(ann, id, listing), 409, "already_completed")
   })
 }
 

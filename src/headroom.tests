@@ -1,5 +1,5 @@
 import runtime
-import server/scenarios { wait, write }
+import server/scenarios { write }
 import ./scene {
   content, expect_refused, finish, open_session, owner, part_head, send_part, send_slice,
   store_file, with_server,

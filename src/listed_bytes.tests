@@ -4,19 +4,14 @@ import server/scenarios {
   stored_rows, wait, write_file,
 }
 import ./scene {
-  Farewell, expect_refused, goodbye_world, member, send_farewell, pieces_on_disk, Greeting, content,
-  expect_lost, finish, hash_of, keep_of_piece, open_session, owner, piece_with, send_greeting,
-  send_part, send_slice, store_file, uploader, with_server,
+  Farewell, Greeting, content, expect_lost, expect_mismatch, expect_refused, finish, goodbye_world,
+  hash_of, keep_of_piece, member, open_session, owner, piece_with, pieces_on_disk, send_farewell,
+  send_greeting, send_part, send_slice, store_file, uploader, with_server,
 }
 
 with scenarios
 
 const hello_world = "09ca7e4eaa6e8ae9c7d261167129184883644d07dfba7cbfbc4c8a2e08360d5b"
-
-fn expect_mismatch(reply: Reply, found: Str, size: Int) {
-  expect reply.status() == 422 and reply.text_at("error") == "digest_mismatch"
-  expect reply.text_at("message") == "found {size} bytes whose SHA-256 is {found}"
-}
 
 test "a file is made just if the listed bytes have the given hash, and then it shows that" {
   with_server(() => {
@@ -69,7 +64,7 @@ test "a slice from the wrong offset is caught, and the right one outlives its so
     right = (2, send_slice(olga, id, 2, source, 7, 5).text_at("attempt"))
     expect olga.delete("/files/{source}").status() == 204
     stale = finish(olga, id, [first, wrong], goodbye)
-    expect stale.status() == 409 and stale.text_at("error") == "part_replaced"
+    expect_refused(stale, 409, "part_replaced")
     expect finish(olga, id, [first, right], goodbye).status() == 201
     expect content(olga, id) == "goodbye, world"
   })
@@ -119,7 +114,7 @@ test "it goes by the bytes on the disk, except for a repeat" {
     remove_file("data/pieces/{world}")
     repeat = finish(keyed, id, listing, hello_world)
     expect first.status() == 201 and repeat.status() == 201 and repeat.body == first.body
-    expect finish(olga, id, listing, hello_world).text_at("error") == "already_completed"
+    expect_refused(finish(olga, id, listing, hello_world), 409, "already_completed")
   })
 }
 
@@ -212,7 +207,7 @@ test "a session isn't abandoned while it's being read, and a part can still be r
       expect olga.with_timeout(1s).put("/sessions/{id}/parts/{number}", body, :text).status() == 200
     })
 
-    expect reply.status() == 409 and reply.text_at("error") == "part_replaced"
+    expect_refused(reply, 409, "part_replaced")
     expect olga.get("/files").int_at("items.size") == 0
   })
 }
@@ -234,7 +229,7 @@ test "a reading stops within ten seconds once it's of no use, though the disk ha
   with_server(() => {
     greeting = send_greeting()
     Greeting { olga, id, listing, .. } = greeting
-    (status, code) = each((409, "part_replaced"), (409, "already_completed"), (401, ""))
+    (status, code) = each((409, "part_replaced"), (409, "already_completed"), (401, "bad_key"))
     reply = finish_stalled(olga.with_timeout(20s), greeting, () => {
       match code {
         "part_replaced" => _ = send_part(olga, id, 1, "hello, ")
@@ -245,7 +240,7 @@ test "a reading stops within ten seconds once it's of no use, though the disk ha
       wait(1m)
     })
 
-    expect reply.status() == status and reply.contains(code)
+    expect_refused(reply, status, code)
   })
 }
 
@@ -396,7 +391,8 @@ test "of a hashed completion and a new attempt at the same time, just one succee
     if completed.status() == 201 {
       expect replaced.status() == 409 and content(olga, id) == "hello, world"
     } else {
-      expect completed.text_at("error") == "part_replaced" and replaced.status() == 200
+      expect_refused(completed, 409, "part_replaced")
+      expect replaced.status() == 200
     }
   })
 }

@@ -1,7 +1,7 @@
 import server/scenarios { main_host, send_sigterm, set_disk_fault, start, stored_rows, write_file }
 import ./scene {
-  Greeting, content, expect_lost, send_greeting, finish, keep_of_piece, open_session, owner,
-  piece_with, send_part, send_slice, store_file, uploader, with_server,
+  Greeting, content, expect_lost, expect_refused, finish, keep_of_piece, open_session, owner,
+  piece_with, send_greeting, send_part, send_slice, store_file, uploader, with_server,
 }
 
 with scenarios
@@ -26,7 +26,7 @@ test "a part whose piece is cut short is refused until it's sent again, even aft
     expect_lost(finish(olga, id, listing), 2)
 
     again = (2, send_part(olga, id, 2, "world"))
-    expect finish(olga, id, listing).text_at("error") == "part_replaced"
+    expect_refused(finish(olga, id, listing), 409, "part_replaced")
     expect finish(olga, id, [listing[0], again]).status() == 201
     expect content(olga, id) == "hello, world"
   })
@@ -68,7 +68,7 @@ test "a repeated completion gets its first reply, though a piece has been lost s
     expect first.status() == 201 and repeat.status() == 201 and repeat.body == first.body
 
     unkeyed = finish(olga, id, listing)
-    expect unkeyed.status() == 409 and unkeyed.text_at("error") == "already_completed"
+    expect_refused(unkeyed, 409, "already_completed")
   })
 }
 
@@ -122,7 +122,7 @@ test "if the disk won't say what it has of a listed piece, nothing is completed 
 
     // It doesn't matter to anyone else's request, or to a list that doesn't need that piece.
     expect finish(bo, id, listing).status() == 404
-    expect finish(olga, id, [(2, "stale")]).text_at("error") == "part_replaced"
+    expect_refused(finish(olga, id, [(2, "stale")]), 409, "part_replaced")
     first = finish(keyed, id, listing[..1])
     expect first.status() == 201 and content(olga, id) == "hello, "
     set_disk_fault(:ok, optional: true)

@@ -5,8 +5,8 @@ import sha256
 import tasks
 import server/scenarios { Reply, TestClient, move_clock, power_loss, start, wait, write_file }
 import ./scene {
-  content, expect_refused, finish, hash_of, keep_of_piece, open_session, owner, pieces_on_disk,
-  send_part, send_slice, uploader, with_server,
+  content, expect_mismatch, expect_refused, finish, hash_of, keep_of_piece, open_session, owner,
+  pieces_on_disk, send_part, send_slice, uploader, with_server,
 }
 
 with scenarios
@@ -146,9 +146,9 @@ fn Model.send_labeled(
   body = @fresh_body(2)
   reply = client.put("/sessions/{@uploads[upload].id}/parts/{number}", body, :text)
   if from is not none {
-    expect reply.status() == 400 and reply.text_at("error") == "partial_part"
+    expect_refused(reply, 400, "partial_part")
   } else if encodings.any(it => it is not :identity) {
-    expect reply.status() == 415 and reply.text_at("error") == "encoded_part"
+    expect_refused(reply, 415, "encoded_part")
   } else if caller != @uploads[upload].owner {
     expect reply.status() == 404
   } else {
@@ -168,7 +168,7 @@ fn Model.send_with_digest(edit self, upload: Few, number: Int, length: Int, is_r
     bytes = @find_uploaded(body)
     @record(upload, number, Attempt { id: reply.text_at("attempt"), bytes })
   } else {
-    expect reply.status() == 422 and reply.text_at("error") == "digest_mismatch"
+    expect_refused(reply, 422, "digest_mismatch")
     @uploads[upload].idle_hours = 0
   }
 }
@@ -177,7 +177,7 @@ fn Model.borrow(edit self, upload: Few, number: Int, source: Stored, offset: Int
   session = @uploads[upload]
   reply = send_slice(@client(session.owner), session.id, number, source.id, offset, length)
   if offset + length > source.bytes.size {
-    expect reply.text_at("error") == "slice_outside_source"
+    expect_refused(reply, 422, "slice_outside_source")
     return
   }
 
@@ -207,7 +207,7 @@ fn Model.borrow_while_deleting(edit self, number: Int, file: Few, delay: Duratio
     if reply.status() == 200 {
       @record(upload, number, Attempt { id: reply.text_at("attempt"), bytes: source.bytes })
     } else {
-      expect reply.text_at("error") == "source_missing"
+      expect_refused(reply, 409, "source_missing")
     }
   }
 }
@@ -252,7 +252,7 @@ fn Model.complete(
   }
 
   if not missing.is_empty() {
-    expect reply.status() == 409 and reply.text_at("error") == "part_missing"
+    expect_refused(reply, 409, "part_missing")
     expect missing.any(number => reply.text_at("message").starts_with("part {number} "))
     return
   }
@@ -262,7 +262,7 @@ fn Model.complete(
   }
 
   if hash is :wrong {
-    expect reply.status() == 422 and reply.contains(found) and reply.contains(" {bytes.size} bytes")
+    expect_mismatch(reply, found, bytes.size)
     @uploads[upload].idle_hours = 0
     return
   }
@@ -341,7 +341,7 @@ fn Model.complete_altered(edit self, upload: Few, position: Int) {
   @alter(altered)
   reply = finish(@client(session.owner), session.id, listing, hash_of(text_of(held)))
   on_disk = held.map(byte => if byte == altered { u8(' ') } else { byte.value })
-  expect reply.status() == 422 and reply.contains(hash_of(on_disk))
+  expect_mismatch(reply, hash_of(on_disk), on_disk.size)
   @restore(altered.piece)
   @uploads[upload].idle_hours = 0
 }
@@ -375,7 +375,7 @@ fn Model.complete_stale(self, session: Upload, number: Int) {
   attempts = session.attempts.get(number) else return
   for stale in attempts[..attempts.size - 1] {
     reply = finish(@client(session.owner), session.id, [(number, stale.id)])
-    expect reply.text_at("error") == "part_replaced"
+    expect_refused(reply, 409, "part_replaced")
   }
 }
 

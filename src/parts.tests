@@ -6,8 +6,8 @@ import server/scenarios {
   set_disk_fault, start, stored_rows, wait, write, write_bytes,
 }
 import ./scene {
-  content, expect_refused, finish, hash_of, member, store_file, open_session, owner, part_head,
-  pieces_on_disk, send_part, uploader, with_server,
+  content, expect_mismatch, expect_refused, finish, hash_of, member, open_session, owner, part_head,
+  pieces_on_disk, send_part, store_file, uploader, with_server,
 }
 
 with scenarios
@@ -72,7 +72,7 @@ test "a part can't be resumed from its middle" {
     ] {
       resuming = client.with_header("content-range", "bytes {range}/6")
       refused = resuming.put("/sessions/{id}/parts/1", body, :text)
-      expect refused.status() == 400 and refused.text_at("error") == "partial_part"
+      expect_refused(refused, 400, "partial_part")
       expect refused.contains("send the whole part without Content-Range")
     }
 
@@ -90,7 +90,7 @@ test "a part can't be sent in an encoding, though it may be a compressed file" {
       encoder = ann.with_header("content-encoding", encoding)
       reply = encoder.call_with_bytes("PUT", "/sessions/{id}/parts/1", gzipped)
       expect reply.status() == status
-      if status == 415 { expect reply.text_at("error") == "encoded_part" }
+      if status == 415 { expect_refused(reply, 415, "encoded_part") }
     }
 
     expect finish(ann, id, [(1, send_part(ann, id, 1, gzipped))]).status() == 201
@@ -179,9 +179,7 @@ test "a body that doesn't match its digest replaces nothing, and leaves no piece
     for body in ["wOrld", "", "world".repeat(100_000)] {
       for number in [1, 2] {
         refused = careful.put("/sessions/{id}/parts/{number}", body, :text)
-        expect refused.status() == 422 and refused.text_at("error") == "digest_mismatch"
-        expect refused.text_at("message")
-          == "found {body.size} bytes whose SHA-256 is {hash_of(body)}"
+        expect_mismatch(refused, hash_of(body), body.size)
       }
     }
 
@@ -372,7 +370,7 @@ test "a part that's larger than the quota is refused before it's sent" {
     start(["QUOTA_MIB=1"])
     ann = uploader("ann")
     refused = write("ann", part_head(ann, open_session(ann), (1 << 20) + 1), 2s)[0]
-    expect refused.status() == 403 and refused.text_at("error") == "over_quota"
+    expect_refused(refused, 403, "over_quota")
   })
 }
 
@@ -415,7 +413,7 @@ test "an uploader at their quota can replace a part, but not add one" {
     ann = uploader("ann")
     id = open_session(ann)
     for letter in ["a", "b"] { _ = send_part(ann, id, 1, letter.repeat(1 << 20)) }
-    expect ann.put("/sessions/{id}/parts/2", "too much", :text).text_at("error") == "over_quota"
+    expect_refused(ann.put("/sessions/{id}/parts/2", "too much", :text), 403, "over_quota")
     expect count_files_containing("too much") == 0
   })
 }
@@ -429,7 +427,7 @@ test "a part that states no length is cut off at the quota" {
     start(["QUOTA_MIB=1"])
     ann = uploader("ann")
     refused = write("ann", part_head(ann, open_session(ann), none) + chunk_of((1 << 20) + 1), 2s)[0]
-    expect refused.end is :status(403) and refused.text_at("error") == "over_quota"
+    expect_refused(refused, 403, "over_quota")
     expect bytes_on_disk() == 0
   })
 }

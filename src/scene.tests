@@ -172,6 +172,11 @@ pub fn expect_refused(reply: Reply, status: Int, code: Str) {
 }
 
 pub fn expect_lost(reply: Reply, number: Int) {
-  expect reply.status() == 409 and reply.text_at("error") == "part_missing"
+  expect_refused(reply, 409, "part_missing")
   expect reply.text_at("message").starts_with("part {number} ")
+}
+
+pub fn expect_mismatch(reply: Reply, found: Str, size: Int) {
+  expect_refused(reply, 422, "digest_mismatch")
+  expect reply.text_at("message") == "found {size} bytes whose SHA-256 is {found}"
 }

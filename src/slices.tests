@@ -4,8 +4,8 @@ import server/scenarios {
   becomes_true, power_loss, start, wait, count_files_containing, count_writes_containing,
 }
 import ./scene {
-  content, finish, open_session, send_part, send_slice, store_file, store_slice, uploader,
-  with_server,
+  content, expect_refused, finish, open_session, send_part, send_slice, store_file, store_slice,
+  uploader, with_server,
 }
 
 with scenarios
@@ -35,10 +35,10 @@ test "a slice and an upload replace each other" {
     (source, id) = (store_file(ann, ["borrowed"]), open_session(ann))
     sent = send_part(ann, id, 1, "sent")
     sliced = send_slice(ann, id, 1, source, 0, 8).text_at("attempt")
-    expect finish(ann, id, [(1, sent)]).text_at("error") == "part_replaced"
+    expect_refused(finish(ann, id, [(1, sent)]), 409, "part_replaced")
 
     again = send_part(ann, id, 1, "sent again")
-    expect finish(ann, id, [(1, sliced)]).text_at("error") == "part_replaced"
+    expect_refused(finish(ann, id, [(1, sliced)]), 409, "part_replaced")
     expect finish(ann, id, [(1, again)]).status() == 201
     expect content(ann, id) == "sent again" and content(ann, source) == "borrowed"
   })
@@ -50,15 +50,14 @@ test "a slice has to lie inside a finished file, and one that doesn't replaces n
     (source, id) = (store_file(ann, ["abc"]), open_session(ann))
     empty = send_slice(ann, id, 1, source, 3, 0).text_at("attempt")
     for (offset, length) in [(0, 4), (3, 1), (4, 0), (1 << 56, 1 << 56)] {
-      expect send_slice(ann, id, 1, source, offset, length).text_at("error")
-        == "slice_outside_source"
+      expect_refused(send_slice(ann, id, 1, source, offset, length), 422, "slice_outside_source")
     }
 
     for (offset, length) in [(-1, 1), (1, -1), (1, Int.max_value())] {
       expect send_slice(ann, id, 1, source, offset, length).status() == 400
     }
 
-    expect send_slice(ann, id, 1, id, 0, 0).text_at("error") == "source_missing"
+    expect_refused(send_slice(ann, id, 1, id, 0, 0), 409, "source_missing")
     expect send_slice(uploader("bo"), id, 1, source, 0, 1).status() == 404
     expect finish(ann, id, [(1, empty)]).int_at("size") == 0
   })
@@ -76,11 +75,11 @@ test "slices of slices can't multiply extents past the limit" {
       expect send_slice(ann, id, number, source, 0, 5_000).status() == 200
     }
 
-    expect send_slice(ann, id, 5, source, 0, 1).text_at("error") == "too_many_extents"
-    expect ann.put("/sessions/{id}/parts/5", "x", :text).text_at("error") == "too_many_extents"
+    expect_refused(send_slice(ann, id, 5, source, 0, 1), 422, "too_many_extents")
+    expect_refused(ann.put("/sessions/{id}/parts/5", "x", :text), 422, "too_many_extents")
 
     whole = (1, send_slice(ann, id, 1, source, 0, 5_000).text_at("attempt"))
-    expect finish(ann, id, List.filled(5, whole)).text_at("error") == "too_many_extents"
+    expect_refused(finish(ann, id, List.filled(5, whole)), 422, "too_many_extents")
     expect finish(ann, id, List.filled(4, whole)).int_at("size") == 20_000
   })
 }
@@ -121,7 +120,7 @@ test "a slice that races with its source's deletion is refused, or else can be c
       expect finish(bo, id, [(1, sliced.text_at("attempt"))]).status() == 201
       expect content(bo, id) == "cd"
     } else {
-      expect sliced.text_at("error") == "source_missing"
+      expect_refused(sliced, 409, "source_missing")
     }
   })
 }

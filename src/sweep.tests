@@ -3,8 +3,8 @@ import server/scenarios {
   run_command, send_sigterm, set_disk_fault, start, day, start_command, wait, write, write_file,
 }
 import ./scene {
-  content, finish, open_session, owner, part_head, piece_with, pieces_on_disk, send_part,
-  send_slice, store_file, with_server,
+  content, expect_lost, finish, open_session, owner, part_head, piece_with, pieces_on_disk,
+  send_part, send_slice, store_file, with_server,
 }
 
 with scenarios
@@ -319,9 +319,7 @@ test "whichever piece a start lacks, a session is completed just if it can be do
     since = checkpoint()
     start([])
     if number > 0 {
-      refused = finish(olga, id, listing)
-      expect refused.status() == 409
-      expect refused.text_at("error") == "part_missing" and refused.contains("part {number}")
+      expect_lost(finish(olga, id, listing), number)
       listing[number - 1] = (number, send_part(olga, id, number, ["ab", "d"][number - 1]))
     }
 
