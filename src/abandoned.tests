@@ -1,10 +1,10 @@
 import tasks
 import server/scenarios {
-  Reply, TestClient, becomes_true, count_files_containing, day, main_host, move_clock, wait, write,
+  Reply, TestClient, becomes_true, count_files_containing, day, move_clock, wait, write,
 }
 import ./scene {
-  content, finish, member, open_session, owner, part_head, send_part, send_slice, store_file,
-  uploader, with_server,
+  content, finish, member, open_session, owner, part_head, send_part, send_slice, set_free_bytes,
+  store_file, uploader, with_server,
 }
 
 with scenarios
@@ -128,7 +128,7 @@ test "a long part outlasts a disk that's full for a while, but not its session" 
     olga = owner()
     id = open_session(olga)
     _ = write("olga", part_head(olga, id, 99), 20s)
-    main_host().edit_disk(disk => { disk.free_bytes = 0 })
+    set_free_bytes(0)
     expect write("olga", "x", 20s)[0].end is :gave_up
     expect olga.delete("/sessions/{id}").status() == 204
     expect write("olga", "x", 20s)[0].status() == 404

@@ -1,11 +1,10 @@
 import tasks
 import server/scenarios {
-  Reply, TestClient, becomes_true, checkpoint, send_sigterm, main_host, remove_file, set_disk_fault,
-  stored_rows, wait, write_file,
+  Reply, TestClient, becomes_true, checkpoint, send_sigterm, set_disk_fault, stored_rows, wait,
 }
 import ./scene {
-  content, finish, member, open_session, owner, piece_with, pieces_on_disk, send_part, store_file,
-  store_slice, uploader, with_server,
+  content, deny_piece, finish, member, open_session, owner, piece_with, pieces_on_disk,
+  remove_piece, send_part, stall_piece, store_file, store_slice, uploader, with_server, write_piece,
 }
 
 with scenarios
@@ -32,17 +31,17 @@ test "a check lists each damaged piece once, in the order that the file first us
     expect check(admin, id).body == `{"pieces":2,"damaged":[]}` and check(ann, id).status() == 403
 
     (hello, world) = (piece_with("hello, "), piece_with("world"))
-    remove_file("data/pieces/{hello}")
+    remove_piece(hello)
     for altered in ["wOrld", "wo", "world!", ""] {
-      write_file("data/pieces/{world}", altered)
+      write_piece(world, altered)
       before = (stored_rows(), pieces_on_disk())
       expect check(admin, id).body == report(2, [(world, "altered"), (hello, "missing")])
       expect check(admin, borrower).body == report(1, [(world, "altered")])
       expect (stored_rows(), pieces_on_disk()) == before
     }
 
-    write_file("data/pieces/{world}", "world")
-    write_file("data/pieces/{hello}/hello", "hello, ")
+    write_piece(world, "world")
+    write_piece("{hello}/hello", "hello, ")
     expect check(admin, id).body == report(2, [(hello, "missing")])
     expect check(admin, store_file(ann, [""])).body == `{"pieces":0,"damaged":[]}`
   })
@@ -55,7 +54,7 @@ test "a check finds one changed byte anywhere in a large piece" {
     (file, piece) = (store_file(olga, [body]), piece_with(body))
     expect check(olga, file).body == report(1, [])
     for at in [0, (1 << 17) - 1, 1 << 17, body.size - 1] {
-      write_file("data/pieces/{piece}", "{body[..at]}b{body[at + 1..]}")
+      write_piece(piece, "{body[..at]}b{body[at + 1..]}")
       expect check(olga, file).body == report(1, [(piece, "altered")])
     }
   })
@@ -66,7 +65,7 @@ test "a piece that can't be read gets a 5xx, and isn't called damaged" {
     olga = owner()
     file = store_file(olga, ["hello, ", "world"])
     world = piece_with("world")
-    main_host().edit_disk(disk => disk.denied.push("data/pieces/{world}"))
+    deny_piece(world)
     expect check(olga, file).status() == 500
   })
 }
@@ -79,16 +78,14 @@ test "a file that's deleted during its check gets 404, and others are served mea
 
     // A borrower keeps the stalled piece, since removing that would stall too.
     _ = store_slice(olga, file, 0, 1)
-    set_disk_fault(:stalled("data/pieces/{hello}"))
+    stall_piece(hello)
     (checked, _) = tasks.all(
       () => check(olga, file),
       () => {
         wait(10s)
         expect content(olga, other) == "other" and olga.delete("/files/{file}").status() == 204
         expect becomes_true(10s, () => not pieces_on_disk().has(world))
-        if each(true, false) {
-          main_host().edit_disk(disk => disk.denied.push("data/pieces/{hello}"))
-        }
+        if each(true, false) { deny_piece(hello) }
 
         set_disk_fault(:ok)
       },
@@ -123,7 +120,7 @@ test "a check may take up to six hours" {
     olga = owner()
     file = store_file(olga, ["world"])
     (stall, status) = each((6h - 1m, 200), (6h + 1m, 504))
-    set_disk_fault(:stalled("data/pieces/{piece_with("world")}"))
+    stall_piece(piece_with("world"))
     (checked, _) = tasks.all(
       () => check(olga.with_timeout(7h), file),
       () => {
@@ -142,7 +139,7 @@ test "a check stops when its client disconnects" {
   with_server(() => {
     olga = owner()
     file = store_file(olga, ["world"])
-    set_disk_fault(:stalled("data/pieces/{piece_with("world")}"))
+    stall_piece(piece_with("world"))
     expect check(olga.with_timeout(15s), file).end is :gave_up
     wait(1s)
     asked_at = checkpoint().at

@@ -4,15 +4,16 @@ import sha256
 import system { Disk, FakeDisk, Fs }
 import unix { FileControl, FileInfo }
 import ./piece_files { Storage }
+import ./scene { piece_path }
 
 with Fs, Disk, FileInfo, FileControl = FakeDisk.new(),
   settings.Given = settings.give(Storage { data_folder: "data", quota_bytes: 0 })
 
 fn put(files: [(Str, Str)]) {
-  for (name, bytes) in files { Fs.files["data/pieces/{name}"] = copy bytes.bytes }
+  for (name, bytes) in files { Fs.files[piece_path(name)] = copy bytes.bytes }
 }
 
-fn holds(name: Str, bytes: Str) -> Bool { Fs.files.get("data/pieces/{name}") == bytes.bytes }
+fn holds(name: Str, bytes: Str) -> Bool { Fs.files.get(piece_path(name)) == bytes.bytes }
 
 fn whole() -> Piece {
   sha256 = codec.hex(sha256.sha256("whole"))
@@ -28,7 +29,7 @@ test "a sole copy comes back unread" {
 
 test "a copy that can't be read doesn't keep an intact one from being served" {
   put([("strays/p", "bad"), ("strays/p.2", "whole")])
-  Fs.denied.push("data/pieces/strays/p")
+  Fs.denied.push(piece_path("strays/p"))
   choose("p", whole(), false, ["p", "p.2"])
   expect holds("p", "whole") and holds("strays/p", "bad")
 }

@@ -4,15 +4,15 @@ import unix { FileInfo }
 import server/rules
 import server/saved_state { Tx }
 import server/scenarios {
-  TestClient, becomes_true, main_host, power_loss, run_command, send_sigterm, start, stored_rows,
-  write_file,
+  TestClient, becomes_true, power_loss, run_command, send_sigterm, start, stored_rows,
 }
 import ./main
 import ./piece_files { Saved }
 import ./state { database, Listed, Slice, State }
 import ./scene {
   content, expect_refused, finish, hash_of, logged_in, open_session, owner, owner_settings,
-  pieces_on_disk, send_part, send_slice, store_file, store_slice, uploader, with_server,
+  pieces_on_disk, send_part, send_slice, set_free_bytes, store_file, store_slice, uploader,
+  with_server, write_piece,
 }
 
 with scenarios
@@ -25,7 +25,7 @@ fn fill_disk(client: TestClient, session_id: Str) {
   var status = 201
   while status == 201 {
     // The store may have freed some by compacting.
-    main_host().edit_disk(disk => { disk.free_bytes = 0 })
+    set_free_bytes(0)
 
     // The route mustn't see that, or it would refuse before the journal had filled.
     FileInfo.disk_space.answer_next(:failed(:unsupported))
@@ -147,7 +147,7 @@ test "the largest session is dropped on a full disk" {
     send_sigterm()
     pieces = run_command("", program: "seed").stdout.words().map(id => copy id)
     expect pieces.size == 20_000
-    for id in [pieces[0], pieces[19_999]] { write_file("data/pieces/{id}", large) }
+    for id in [pieces[0], pieces[19_999]] { write_piece(id, large) }
     start([])
 
     (ann, olga) = (uploader("ann"), owner())
@@ -196,7 +196,7 @@ test "once the disk is full, no session, part or file is saved, whoever asks" {
       else => {}
     }
 
-    main_host().edit_disk(disk => { disk.free_bytes = 0 })
+    set_free_bytes(0)
     before = stored_rows()
     reply = match each("slice", "complete", "upload", "open") {
       "slice" => send_slice(client, id, 2, source, 0, each(0, 2))
@@ -214,7 +214,7 @@ test "a completion is refused on a full disk, though the file that it replaces w
     ann = uploader("ann")
     (source, id) = (store_file(ann, [large]), open_session(ann))
     (listing, hash) = ([(1, send_part(ann, id, 1, "abc"))], each(none, some(hash_of("abc"))))
-    main_host().edit_disk(disk => { disk.free_bytes = 0 })
+    set_free_bytes(0)
     before = stored_rows()
     expect finish(ann, id, listing, hash, replaces: source).status() == 507
     expect stored_rows() == before
@@ -237,7 +237,7 @@ test "a removal works when it's the first write to meet the full disk" {
   with_server(() => {
     ann = uploader("ann")
     file = store_file(ann, [large])
-    main_host().edit_disk(disk => { disk.free_bytes = 0 })
+    set_free_bytes(0)
     expect ann.delete("/files/{file}").status() == 204
     expect_room_again(ann)
   })
@@ -247,7 +247,7 @@ test "a part that would leave the disk full is refused, and isn't kept" {
   with_server(() => {
     ann = uploader("ann")
     id = open_session(ann)
-    main_host().edit_disk(disk => { disk.free_bytes = large.size + 500_000 })
+    set_free_bytes(large.size + 500_000)
     expect ann.put("/sessions/{id}/parts/1", large, :text).status() == 507
     expect_room_again(ann)
   })

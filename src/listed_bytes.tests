@@ -1,12 +1,12 @@
 import tasks
 import server/scenarios {
-  becomes_true, set_disk_fault, Reply, TestClient, main_host, power_loss, remove_file, start,
-  stored_rows, wait, write_file,
+  Reply, TestClient, becomes_true, power_loss, set_disk_fault, start, stored_rows, wait,
 }
 import ./scene {
-  Farewell, Greeting, content, expect_lost, expect_mismatch, expect_refused, finish, goodbye_world,
-  hash_of, keep_of_piece, member, open_session, owner, piece_with, pieces_on_disk, send_farewell,
-  send_greeting, send_part, send_slice, store_file, uploader, with_server,
+  Farewell, Greeting, content, deny_piece, expect_lost, expect_mismatch, expect_refused, finish,
+  goodbye_world, hash_of, keep_of_piece, member, open_session, owner, piece_with, pieces_on_disk,
+  remove_piece, send_farewell, send_greeting, send_part, send_slice, set_free_bytes, stall_piece,
+  store_file, uploader, with_server, write_piece,
 }
 
 with scenarios
@@ -103,15 +103,15 @@ test "it goes by the bytes on the disk, except for a repeat" {
   with_server(() => {
     Greeting { olga, id, listing, world } = send_greeting()
     keyed = olga.with_header("idempotency-key", "k")
-    write_file("data/pieces/{world}", "wOrld")
+    write_piece(world, "wOrld")
     altered = "ef48564ec071629ed79736646bc613dfe4f5f2bcb08a633c169fc26ce5202a5e"
     expect_mismatch(finish(keyed, id, listing, hello_world), altered, 12)
-    remove_file("data/pieces/{world}")
+    remove_piece(world)
     expect_lost(finish(keyed, id, listing, hello_world), 2)
 
     keep_of_piece(world, "world", 5)
     first = finish(keyed, id, listing, hello_world)
-    remove_file("data/pieces/{world}")
+    remove_piece(world)
     repeat = finish(keyed, id, listing, hello_world)
     expect first.status() == 201 and repeat.status() == 201 and repeat.body == first.body
     expect_refused(finish(olga, id, listing, hello_world), 409, "already_completed")
@@ -144,7 +144,7 @@ test "the other refusals come first, just as they are without a hash, and change
       expect reply.status() == status and reply.body == finish(client, id, listed).body
     }
 
-    main_host().edit_disk(disk => { disk.free_bytes = 0 })
+    set_free_bytes(0)
     expect finish(olga, id, listing[..1], hello_world).status() == 507
     expect stored_rows("sessions") == before
   })
@@ -165,7 +165,7 @@ test "a mismatch changes nothing but the session's last use" {
 test "a piece that can't be read gets a 5xx, and isn't called lost" {
   with_server(() => {
     Greeting { olga, id, listing, world } = send_greeting()
-    main_host().edit_disk(disk => disk.denied.push("data/pieces/{world}"))
+    deny_piece(world)
     expect finish(olga, id, listing, hello_world).status() == 500
     expect olga.get("/sessions/{id}").int_at("parts") == 2
   })
@@ -186,7 +186,7 @@ fn finish_stalled(
     () => finish(client, greeting.id, greeting.listing, hash, replaces),
     () => {
       wait(1s)
-      set_disk_fault(:stalled("data/pieces/{greeting.world}"))
+      stall_piece(greeting.world)
       wait(3s)
       meanwhile()
       set_disk_fault(:ok)
@@ -316,9 +316,7 @@ test "bytes that go during the reading get part_missing, even if they've been re
 test "a disk that fails during the reading gets a 5xx" {
   with_server(() => {
     greeting = send_greeting()
-    reply = finish_stalled(greeting.olga, greeting, () => {
-      main_host().edit_disk(disk => disk.denied.push("data/pieces/{greeting.world}"))
-    })
+    reply = finish_stalled(greeting.olga, greeting, () => { deny_piece(greeting.world) })
 
     expect reply.status() == 500 and greeting.olga.get("/files").int_at("items.size") == 0
   })
@@ -352,7 +350,7 @@ test "a reading stops when its client disconnects" {
 test "a completion without a hash goes on when its client disconnects" {
   with_server(() => {
     Greeting { olga, id, listing, world } = send_greeting()
-    set_disk_fault(:stalled("data/pieces/{world}"))
+    stall_piece(world)
     expect finish(olga.with_timeout(5s), id, listing).end is :gave_up
     wait(10s)
     set_disk_fault(:ok)

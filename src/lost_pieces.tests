@@ -1,7 +1,8 @@
-import server/scenarios { main_host, send_sigterm, set_disk_fault, start, stored_rows, write_file }
+import server/scenarios { send_sigterm, set_disk_fault, start, stored_rows }
 import ./scene {
-  Greeting, content, expect_lost, expect_refused, finish, keep_of_piece, open_session, owner,
-  piece_with, send_greeting, send_part, send_slice, store_file, uploader, with_server,
+  Greeting, content, deny_piece, expect_lost, expect_refused, finish, keep_of_piece, open_session,
+  owner, piece_with, send_greeting, send_part, send_slice, stall_piece, store_file, uploader,
+  with_server, write_piece,
 }
 
 with scenarios
@@ -101,7 +102,7 @@ test "a folder in a piece's place holds none of its bytes" {
   with_server(() => {
     Greeting { olga, id, listing, world } = send_greeting()
     keep_of_piece(world, "world", none)
-    write_file("data/pieces/{world}/world", "world")
+    write_piece("{world}/world", "world")
     expect_lost(finish(olga, id, listing), 2)
   })
 }
@@ -110,11 +111,7 @@ test "if the disk won't say what it has of a listed piece, nothing is completed 
   with_server(() => {
     bo = uploader("bo")
     Greeting { olga, id, listing, world } = send_greeting()
-    if each(true, false) {
-      main_host().edit_disk(disk => disk.denied.push("data/pieces/{world}"))
-    } else {
-      set_disk_fault(:stalled("data/pieces/{world}"))
-    }
+    if each(true, false) { deny_piece(world) } else { stall_piece(world) }
 
     before = stored_rows()
     keyed = olga.with_header("idempotency-key", "k")
@@ -134,7 +131,7 @@ test "a repeated completion gets its first reply, though the disk won't say what
     Greeting { olga, id, listing, world } = send_greeting()
     keyed = olga.with_header("idempotency-key", "k")
     first = finish(keyed, id, listing)
-    main_host().edit_disk(disk => disk.denied.push("data/pieces/{world}"))
+    deny_piece(world)
     expect first.status() == 201 and finish(keyed, id, listing).body == first.body
   })
 }

@@ -3,10 +3,10 @@
 import codec
 import sha256
 import tasks
-import server/scenarios { Reply, TestClient, move_clock, power_loss, start, wait, write_file }
+import server/scenarios { Reply, TestClient, move_clock, power_loss, start, wait }
 import ./scene {
   content, expect_mismatch, expect_refused, finish, hash_of, keep_of_piece, open_session, owner,
-  pieces_on_disk, send_part, send_slice, uploader, with_server,
+  pieces_on_disk, send_part, send_slice, uploader, with_server, write_piece,
 }
 
 with scenarios
@@ -326,10 +326,10 @@ fn Model.complete_damaged(
 // No body has a space, so this changes the byte.
 fn Model.alter(self, byte: Byte) {
   body = @bodies[byte.piece]
-  write_file("data/pieces/{byte.piece}", "{body[..byte.at]} {body[byte.at + 1..]}")
+  write_piece(byte.piece, "{body[..byte.at]} {body[byte.at + 1..]}")
 }
 
-fn Model.restore(self, piece: Str) { write_file("data/pieces/{piece}", @bodies[piece]) }
+fn Model.restore(self, piece: Str) { write_piece(piece, @bodies[piece]) }
 
 // Asks to complete a session with the hash of what was sent, while one of its bytes is altered.
 fn Model.complete_altered(edit self, upload: Few, position: Int) {

@@ -1,11 +1,12 @@
 import system { Disk, FakeDisk, Fs }
 import unix { FileControl, FileInfo }
+import ./scene { piece_path }
 
 with Fs, Disk, FileInfo, FileControl = FakeDisk.new(),
   settings.Given = settings.give(Storage { data_folder: "data", quota_bytes: 0 })
 
 test "a read fails if its piece is cut short just after its size was checked" {
-  Fs.files["data/pieces/p"] = copy "abcd".bytes
+  Fs.files[piece_path("p")] = copy "abcd".bytes
   Disk.size.answer_next(:ok(6))
   expect read(Extent { piece: "p", from: 2, upto: 6 }, _ => {}) fails _
 }
@@ -18,16 +19,16 @@ test "whenever its piece is cut, a read passes on just the extent's bytes, and a
   (from, upto) = (each(0, 300_000), each(900_000, 1_000_000))
   kept = each(0, from, from + 1, upto - 1, upto)
   cut = each(Cut.after_sizes(0), :after_sizes(1), :after_sizes(2), :after_first_chunk)
-  Fs.files["data/pieces/p"] = copy whole
+  Fs.files[piece_path("p")] = copy whole
   if cut is :after_sizes(count) {
-    Fs.files["data/pieces/p"].truncate(kept)
+    Fs.files[piece_path("p")].truncate(kept)
     for _ in 0..count { Disk.size.answer_next(:ok(whole.size)) }
   }
 
   var passed = List<u8>(), has_failed = false
   read(Extent { piece: "p", from, upto }, chunk => {
     passed.extend(chunk)
-    Fs.files["data/pieces/p"].truncate(kept)
+    Fs.files[piece_path("p")].truncate(kept)
   }) catch _ {
     has_failed = true
   }
@@ -37,7 +38,7 @@ test "whenever its piece is cut, a read passes on just the extent's bytes, and a
 }
 
 test "a read that fails is the disk's fault, and one that comes up short is the piece's" {
-  Fs.files["data/pieces/p"] = copy "abcd".bytes
+  Fs.files[piece_path("p")] = copy "abcd".bytes
   (whole, hex) = (Extent { piece: "p", from: 0, upto: 4 }, codec.hex(sha256.sha256("abcd")))
   expect hash_of([whole]).sha256 == hex and check("p", 4, hex) is none
 

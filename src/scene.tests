@@ -3,7 +3,7 @@ import codec
 import json
 import sha256
 import server/scenarios {
-  Reply, TestClient, anonymous, as_user, main_host, remove_file, write_file,
+  Reply, TestClient, anonymous, as_user, main_host, remove_file, set_disk_fault, write_file,
 }
 import ./main
 
@@ -110,12 +110,35 @@ pub fn content(client: TestClient, file: Str) -> Text {
   reply.body
 }
 
+pub fn set_free_bytes(size: Size) {
+  main_host().edit_disk(disk => { disk.free_bytes = size })
+}
+
+pub const pieces_folder = "data/pieces/"
+
+// Here and below, `name` is a piece's id, or any other path inside that folder.
+pub fn piece_path(name: Str) -> Text { "{pieces_folder}{name}" }
+
+pub fn write_piece(name: Str, bytes: Str) { write_file(piece_path(name), bytes) }
+
+pub fn remove_piece(name: Str) { remove_file(piece_path(name)) }
+
+// The server may not open, move or remove this file, until `allow_all_pieces`.
+pub fn deny_piece(name: Str) {
+  main_host().edit_disk(disk => disk.denied.push(piece_path(name)))
+}
+
+pub fn allow_all_pieces() { main_host().edit_disk(disk => disk.denied.clear()) }
+
+// The disk doesn't answer for this file, until `set_disk_fault(:ok)`.
+pub fn stall_piece(name: Str) { set_disk_fault(:stalled(piece_path(name))) }
+
 // The name and the contents of each file in the pieces' folder.
 pub fn pieces_on_disk() -> Map<Text, Text> {
   main_host().edit_disk(disk => {
     var found = Map<Text, Text>()
     for path, bytes in disk.files {
-      if path.strip_prefix("data/pieces/") is some(name) { found[name] = bytes.utf8_lossy() }
+      if path.strip_prefix(pieces_folder) is some(name) { found[name] = bytes.utf8_lossy() }
     }
 
     found
@@ -131,8 +154,7 @@ pub fn piece_with(body: Str) -> Text {
 
 // Leaves just the first `kept` bytes of a piece's body on the disk, or with none, no file at all.
 pub fn keep_of_piece(id: Str, body: Str, kept: Int?) {
-  path = "data/pieces/{id}"
-  if kept is some(size) { write_file(path, body[..size]) } else { remove_file(path) }
+  if kept is some(size) { write_piece(id, body[..size]) } else { remove_piece(id) }
 }
 
 // Olga's session, whose parts 1 and 2 are "hello, " and "world". `world` is the second's piece.

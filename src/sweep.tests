@@ -3,8 +3,9 @@ import server/scenarios {
   run_command, send_sigterm, set_disk_fault, start, day, start_command, wait, write, write_file,
 }
 import ./scene {
-  content, expect_lost, finish, open_session, owner, part_head, piece_with, pieces_on_disk,
-  send_part, send_slice, store_file, with_server,
+  allow_all_pieces, content, deny_piece, expect_lost, finish, open_session, owner, part_head,
+  piece_path, piece_with, pieces_folder, pieces_on_disk, remove_piece, send_part, send_slice,
+  store_file, with_server, write_piece,
 }
 
 with scenarios
@@ -19,7 +20,7 @@ fn stop_and_copy_store() -> StoreFiles {
 
 fn copy_store() -> StoreFiles {
   main_host().edit_disk(disk => disk.files.filter_map((path, bytes) => {
-    if path.starts_with("data/pieces/") { none } else { (copy path, copy bytes) }
+    if path.starts_with(pieces_folder) { none } else { (copy path, copy bytes) }
   }))
 }
 
@@ -65,7 +66,7 @@ test "a store from an older backup doesn't start until the newer pieces are move
     expect_starts_refused(1)
 
     for name, bytes in pieces_on_disk() {
-      if bytes == "newer" { remove_file("data/pieces/{name}") }
+      if bytes == "newer" { remove_piece(name) }
     }
 
     start([])
@@ -79,13 +80,13 @@ test "a store that has been used doesn't take an earlier store's pieces for its 
     send_sigterm()
     restored = pieces_on_disk()
     replace_store([])
-    for name, _ in restored { remove_file("data/pieces/{name}") }
+    for name, _ in restored { remove_piece(name) }
 
     move_clock(day)
     start([])
     _ = store_file(owner(), ["new"])
     send_sigterm()
-    for name, bytes in restored { write_file("data/pieces/{name}", bytes) }
+    for name, bytes in restored { write_piece(name, bytes) }
     expect_starts_refused(1)
   })
 }
@@ -100,7 +101,7 @@ test "a start sets aside this store's own strays, even if it has no pieces" {
     wait(5s)
     kill()
 
-    for name, bytes in freed { write_file("data/pieces/{name}", bytes) }
+    for name, bytes in freed { write_piece(name, bytes) }
     start([])
     expect pieces_on_disk().keys() == freed.keys().map(name => "strays/{name}")
   })
@@ -111,12 +112,12 @@ test "a freed piece's file that can't be removed is tried again, and holds up no
     olga = owner()
     file = store_file(olga, ["a", "b", "c"])
     stuck = pieces_on_disk().keys().sorted()[each(0..3)]
-    main_host().edit_disk(disk => disk.denied.push("data/pieces/{stuck}"))
+    deny_piece(stuck)
     expect olga.delete("/files/{file}").status() == 204
     wait(10s)
     expect pieces_on_disk().keys() == [stuck]
 
-    main_host().edit_disk(disk => disk.denied.clear())
+    allow_all_pieces()
     expect becomes_true(10s, () => pieces_on_disk().is_empty())
   })
 }
@@ -130,8 +131,8 @@ test "folders in three of 600 freed pieces' places keep no other piece on the di
     small = store_file(olga, ["y"])
     stuck = [pieces[0], pieces[450], pieces[599]]
     for piece in stuck {
-      remove_file("data/pieces/{piece}")
-      write_file("data/pieces/{piece}/inside", "the operator's")
+      remove_piece(piece)
+      write_piece("{piece}/inside", "the operator's")
     }
 
     expect olga.delete("/files/{large}").status() == 204
@@ -141,9 +142,9 @@ test "folders in three of 600 freed pieces' places keep no other piece on the di
     expect pieces_on_disk().keys().sorted() == stuck.map(piece => "{piece}/inside")
 
     for piece in stuck {
-      remove_file("data/pieces/{piece}/inside")
-      main_host().edit_disk(disk => _ = disk.folders.swap_remove("data/pieces/{piece}"))
-      write_file("data/pieces/{piece}", "an ordinary file")
+      remove_piece("{piece}/inside")
+      main_host().edit_disk(disk => _ = disk.folders.swap_remove(piece_path(piece)))
+      write_piece(piece, "an ordinary file")
     }
 
     expect becomes_true(1m, () => pieces_on_disk().is_empty())
@@ -162,7 +163,7 @@ test "wherever the stuck pieces fall, each is logged and tried again, and the re
     later = store_file(olga, ["later"])
     var stuck = List<Text>()
     for at in from..upto by step { stuck.push(pieces[at]) }
-    main_host().edit_disk(disk => { disk.denied = stuck.map(piece => "data/pieces/{piece}") })
+    for piece in stuck { deny_piece(piece) }
 
     since = checkpoint()
     for file in [large, earlier, later] {
@@ -175,7 +176,7 @@ test "wherever the stuck pieces fall, each is logged and tried again, and the re
     expect stuck.all(piece => log.contains(piece))
 
     wait(1m)
-    main_host().edit_disk(disk => disk.denied.clear())
+    allow_all_pieces()
     expect becomes_true(10s, () => pieces_on_disk().is_empty())
   })
 }
@@ -187,10 +188,9 @@ test "a stray that can't be set aside keeps no other in pieces/" {
     freed = pieces_on_disk()
     expect olga.delete("/files/{file}").status() == 204
     send_sigterm()
-    for name, bytes in freed { write_file("data/pieces/{name}", bytes) }
+    for name, bytes in freed { write_piece(name, bytes) }
     stuck = each("a", "b", "c")
-    path = "data/pieces/{piece_with(stuck)}"
-    main_host().edit_disk(disk => disk.denied.push(path))
+    deny_piece(piece_with(stuck))
 
     start([])
     expect strays_on_disk() == freed.values().sorted().filter(bytes => bytes != stuck)
@@ -219,7 +219,7 @@ test "a start on a backup from the middle of a part doesn't destroy that part" {
 test "a start leaves alone what an operator has put among the pieces" {
   with_server(() => {
     send_sigterm()
-    path = "data/pieces/{each("backup.tar", "lost+found/#12")}"
+    path = piece_path(each("backup.tar", "lost+found/#12"))
     write_file(path, "the operator's")
     start([])
     expect read_file(path) == "the operator's" and owner().get("/files").status() == 200
@@ -241,11 +241,11 @@ test "no start destroys another store's piece, however their uploads were interl
       stores[which] = stop_and_copy_store()
       for name, bytes in pieces_on_disk() {
         all_pieces[name] = bytes
-        remove_file("data/pieces/{name}")
+        remove_piece(name)
       }
     }
 
-    for name, bytes in all_pieces { write_file("data/pieces/{name}", bytes) }
+    for name, bytes in all_pieces { write_piece(name, bytes) }
     for files in stores {
       replace_store(files)
       server = start_command("")
@@ -278,8 +278,8 @@ test "a start serves even if it can't set a stray aside" {
     expect olga.delete("/files/{file}").status() == 204
     send_sigterm()
     for name, bytes in freed {
-      write_file("data/pieces/{name}", bytes)
-      main_host().edit_disk(disk => disk.denied.push("data/pieces/{name}"))
+      write_piece(name, bytes)
+      deny_piece(name)
     }
 
     start([])
@@ -313,7 +313,7 @@ test "whichever piece a start lacks, a session is completed just if it can be do
     // A piece's bytes, and the listed part that needs them, or 0.
     (gone, number) = each(("a", 1), ("b", 1), ("c", 0), ("d", 2), ("e", 0))
     for name, bytes in pieces_on_disk() {
-      if bytes == gone { remove_file("data/pieces/{name}") }
+      if bytes == gone { remove_piece(name) }
     }
 
     since = checkpoint()
@@ -345,10 +345,10 @@ fn back_up_and_delete(body: Str) -> Deleted {
 }
 
 fn set_aside_by_a_start(piece: Str, bytes: Str) {
-  write_file("data/pieces/{piece}", bytes)
+  write_piece(piece, bytes)
   start([])
   send_sigterm()
-  expect read_file("data/pieces/{piece}") is none
+  expect read_file(piece_path(piece)) is none
 }
 
 // The contents of the files in pieces/strays/, sorted.
@@ -366,11 +366,7 @@ test "a restore ends with the whole copy served and the bad one kept, wherever e
     Deleted { olga, file, piece, backup, .. } = back_up_and_delete(whole)
     (first, second) = if each(true, false) { (bad, whole) } else { (whole, bad) }
     set_aside_by_a_start(piece, first)
-    if each(true, false) {
-      write_file("data/pieces/{piece}", second)
-    } else {
-      set_aside_by_a_start(piece, second)
-    }
+    if each(true, false) { write_piece(piece, second) } else { set_aside_by_a_start(piece, second) }
 
     replace_store(backup)
     for _ in 0..2 {
@@ -397,7 +393,7 @@ test "whatever was restored before it, a start keeps every copy and serves a who
   with_server(() => {
     whole = "abcdefgh"
     Deleted { piece, backup, latest, .. } = back_up_and_delete(whole)
-    path = "data/pieces/{piece}"
+    path = piece_path(piece)
     for at, restore in restores {
       if read_file(path) is none and restore.adds is some(kind) {
         write_file(path, match kind {
@@ -433,7 +429,7 @@ test "a start that's cut off as it exchanges two copies loses neither" {
   with_server(() => {
     Deleted { olga, file, piece, backup, .. } = back_up_and_delete("whole")
     set_aside_by_a_start(piece, "whole")
-    write_file("data/pieces/{piece}", "wh")
+    write_piece(piece, "wh")
     replace_store(backup)
     may_lose_power = each(true, false)
     simulate(except: if may_lose_power { [] } else { [:power_loss] }, () => start([]))
@@ -454,7 +450,7 @@ test "a start serves even if it can't bring a piece back" {
   with_server(() => {
     Deleted { olga, file, piece, backup, .. } = back_up_and_delete("whole")
     set_aside_by_a_start(piece, "whole")
-    main_host().edit_disk(disk => disk.denied.push("data/pieces/strays/{piece}"))
+    deny_piece("strays/{piece}")
     replace_store(backup)
     since = checkpoint()
     start([])
