@@ -1,33 +1,15 @@
 import server/scenarios {
-  TestClient, becomes_true, checkpoint, kill, main_host, move_clock, read_file, remove_file,
-  run_command, send_sigterm, set_disk_fault, start, day, start_command, wait, write, write_file,
+  TestClient, becomes_true, checkpoint, day, kill, main_host, move_clock, read_file, run_command,
+  send_sigterm, set_disk_fault, start, start_command, wait, write, write_file,
 }
+import ./backups { StoreFiles, copy_store, replace_store, stop_and_copy_store }
 import ./scene {
-  allow_all_pieces, content, deny_piece, expect_lost, finish, open_session, owner, part_head,
-  piece_path, piece_with, pieces_folder, pieces_on_disk, remove_piece, send_part, send_slice,
-  store_file, with_server, write_piece,
+  allow_all_pieces, content, deny_piece, finish, open_session, owner, part_head, piece_path,
+  piece_with, pieces_on_disk, remove_piece, send_part, send_slice, store_file, with_server,
+  write_piece,
 }
 
 with scenarios
-
-// The paths and contents of the store's files.
-type StoreFiles = List<(Text, List<u8>)>
-
-fn stop_and_copy_store() -> StoreFiles {
-  send_sigterm()
-  copy_store()
-}
-
-fn copy_store() -> StoreFiles {
-  main_host().edit_disk(disk => disk.files.filter_map((path, bytes) => {
-    if path.starts_with(pieces_folder) { none } else { (copy path, copy bytes) }
-  }))
-}
-
-fn replace_store(files: StoreFiles) {
-  for (path, _) in copy_store() { remove_file(path) }
-  for (path, bytes) in files { write_file(path, bytes) }
-}
 
 // The second start finds whatever store the first one left.
 fn expect_starts_refused(unknown: Int) {
@@ -65,10 +47,7 @@ test "a store from an older backup doesn't start until the newer pieces are move
     replace_store(backup)
     expect_starts_refused(1)
 
-    for name, bytes in pieces_on_disk() {
-      if bytes == "newer" { remove_piece(name) }
-    }
-
+    remove_piece(piece_with("newer"))
     start([])
     expect content(olga, older) == "older"
   })
@@ -91,17 +70,25 @@ test "a store that has been used doesn't take an earlier store's pieces for its 
   })
 }
 
+// Olga stores a file of these parts and deletes it, and the server stops. Its pieces are then put
+// back, as if a crash had left them. Returns their contents by their ids.
+fn leave_strays(olga: TestClient, bodies: [Str], stop: fn()) -> Map<Text, Text> {
+  file = store_file(olga, bodies)
+  freed = pieces_on_disk()
+  expect olga.delete("/files/{file}").status() == 204
+  stop()
+  for name, bytes in freed { write_piece(name, bytes) }
+  freed
+}
+
 test "a start sets aside this store's own strays, even if it has no pieces" {
   with_server(() => {
-    olga = owner()
-    file = store_file(olga, ["abc"])
-    freed = pieces_on_disk()
-    expect olga.delete("/files/{file}").status() == 204
-    expect becomes_true(1m, () => pieces_on_disk().is_empty())
-    wait(5s)
-    kill()
+    freed = leave_strays(owner(), ["abc"], () => {
+      expect becomes_true(1m, () => pieces_on_disk().is_empty())
+      wait(5s)
+      kill()
+    })
 
-    for name, bytes in freed { write_piece(name, bytes) }
     start([])
     expect pieces_on_disk().keys() == freed.keys().map(name => "strays/{name}")
   })
@@ -183,12 +170,7 @@ test "wherever the stuck pieces fall, each is logged and tried again, and the re
 
 test "a stray that can't be set aside keeps no other in pieces/" {
   with_server(() => {
-    olga = owner()
-    file = store_file(olga, ["a", "b", "c"])
-    freed = pieces_on_disk()
-    expect olga.delete("/files/{file}").status() == 204
-    send_sigterm()
-    for name, bytes in freed { write_piece(name, bytes) }
+    freed = leave_strays(owner(), ["a", "b", "c"], () => send_sigterm())
     stuck = each("a", "b", "c")
     deny_piece(piece_with(stuck))
 
@@ -273,58 +255,11 @@ test "a shutdown waits for the freed pieces' files to go" {
 test "a start serves even if it can't set a stray aside" {
   with_server(() => {
     olga = owner()
-    file = store_file(olga, ["abc"])
-    freed = pieces_on_disk()
-    expect olga.delete("/files/{file}").status() == 204
-    send_sigterm()
-    for name, bytes in freed {
-      write_piece(name, bytes)
-      deny_piece(name)
-    }
+    freed = leave_strays(olga, ["abc"], () => send_sigterm())
+    deny_piece(piece_with("abc"))
 
     start([])
     expect olga.get("/files").status() == 200 and pieces_on_disk() == freed
-  })
-}
-
-test "completion is refused for a part whose bytes an older backup's store has outlived" {
-  with_server(() => {
-    olga = owner()
-    id = open_session(olga)
-    listing = [(1, send_part(olga, id, 1, "abc"))]
-    backup = copy_store()
-    expect olga.delete("/sessions/{id}").status() == 204
-    send_sigterm()
-    replace_store(backup)
-    start([])
-    expect finish(olga, id, listing).status() == 409
-  })
-}
-
-test "whichever piece a start lacks, a session is completed just if it can be downloaded" {
-  with_server(() => {
-    olga = owner()
-    (source, id) = (store_file(olga, ["a", "b", "c"]), open_session(olga))
-    sliced = (1, send_slice(olga, id, 1, source, 0, 2).text_at("attempt"))
-    var listing: List<(Int, Text)> = [sliced, (2, send_part(olga, id, 2, "d"))]
-    _ = send_part(olga, id, 3, "e")
-    send_sigterm()
-
-    // A piece's bytes, and the listed part that needs them, or 0.
-    (gone, number) = each(("a", 1), ("b", 1), ("c", 0), ("d", 2), ("e", 0))
-    for name, bytes in pieces_on_disk() {
-      if bytes == gone { remove_piece(name) }
-    }
-
-    since = checkpoint()
-    start([])
-    if number > 0 {
-      expect_lost(finish(olga, id, listing), number)
-      listing[number - 1] = (number, send_part(olga, id, number, ["ab", "d"][number - 1]))
-    }
-
-    expect finish(olga, id, listing).status() == 201 and content(olga, id) == "abd"
-    expect since.was_logged("pieces/ lacks 1 of")
   })
 }
 
@@ -456,5 +391,21 @@ test "a start serves even if it can't bring a piece back" {
     start([])
     expect since.was_logged("couldn't be brought back") and strays_on_disk() == ["whole"]
     expect olga.delete("/files/{file}").status() == 204
+  })
+}
+
+test "a start warns of a piece that the folder lacks, whatever needs it" {
+  with_server(() => {
+    olga = owner()
+    (source, id) = (store_file(olga, ["a", "b", "c"]), open_session(olga))
+    expect send_slice(olga, id, 1, source, 0, 2).status() == 200
+    for (number, body) in [(2, "d"), (3, "e")] { _ = send_part(olga, id, number, body) }
+    send_sigterm()
+    gone = piece_with(each("a", "b", "c", "d", "e"))
+    remove_piece(gone)
+
+    since = checkpoint()
+    start([])
+    expect since.was_logged("pieces/ lacks 1 of") and since.was_logged(gone)
   })
 }

@@ -1,8 +1,10 @@
+// Completions whose listed bytes the disk has lost, or won't say that it has.
 import server/scenarios { send_sigterm, set_disk_fault, start, stored_rows }
+import ./backups { copy_store, replace_store }
 import ./scene {
   Greeting, content, deny_piece, expect_lost, expect_refused, finish, keep_of_piece, open_session,
-  owner, piece_with, send_greeting, send_part, send_slice, stall_piece, store_file, uploader,
-  with_server, write_piece,
+  owner, piece_with, remove_piece, send_greeting, send_part, send_slice, stall_piece, store_file,
+  uploader, with_server, write_piece,
 }
 
 with scenarios
@@ -133,5 +135,41 @@ test "a repeated completion gets its first reply, though the disk won't say what
     first = finish(keyed, id, listing)
     deny_piece(world)
     expect first.status() == 201 and finish(keyed, id, listing).body == first.body
+  })
+}
+
+test "completion is refused for a part whose bytes an older backup's store has outlived" {
+  with_server(() => {
+    olga = owner()
+    id = open_session(olga)
+    listing = [(1, send_part(olga, id, 1, "abc"))]
+    backup = copy_store()
+    expect olga.delete("/sessions/{id}").status() == 204
+    send_sigterm()
+    replace_store(backup)
+    start([])
+    expect_lost(finish(olga, id, listing), 1)
+  })
+}
+
+test "whichever piece a start lacks, a session is completed just if it can be downloaded" {
+  with_server(() => {
+    olga = owner()
+    (source, id) = (store_file(olga, ["a", "b", "c"]), open_session(olga))
+    sliced = (1, send_slice(olga, id, 1, source, 0, 2).text_at("attempt"))
+    var listing: List<(Int, Text)> = [sliced, (2, send_part(olga, id, 2, "d"))]
+    _ = send_part(olga, id, 3, "e")
+    send_sigterm()
+
+    // A piece's bytes, and the listed part that needs them, or 0.
+    (gone, number) = each(("a", 1), ("b", 1), ("c", 0), ("d", 2), ("e", 0))
+    remove_piece(piece_with(gone))
+    start([])
+    if number > 0 {
+      expect_lost(finish(olga, id, listing), number)
+      listing[number - 1] = (number, send_part(olga, id, number, ["ab", "d"][number - 1]))
+    }
+
+    expect finish(olga, id, listing).status() == 201 and content(olga, id) == "abd"
   })
 }
