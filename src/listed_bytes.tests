@@ -171,22 +171,25 @@ test "a piece that can't be read gets a 5xx, and isn't called lost" {
   })
 }
 
-// Asks to complete the greeting with its hash, and calls `meanwhile` once "hello, " has been read
-// and the disk has stalled on "world". The disk answers again when that returns.
+// Asks to complete a session whose second part is "world", and calls `meanwhile` once the first has
+// been read and the disk has stalled on that one. The disk answers again when `meanwhile` returns.
 fn finish_stalled(
   client: TestClient,
-  greeting: Greeting,
+  id: Str,
+  listing: [(Int, Text)],
   hash: Str = hello_world,
   replaces: Str? = none,
   meanwhile: concurrent fn(),
 ) -> Reply {
+  world = piece_with("world")
+
   // A slow sync of the session's use leaves time to stall the piece after it's been measured.
   set_disk_fault(:slow(2s))
   (reply, _) = tasks.all(
-    () => finish(client, greeting.id, greeting.listing, hash, replaces),
+    () => finish(client, id, listing, hash, replaces),
     () => {
       wait(1s)
-      stall_piece(greeting.world)
+      stall_piece(world)
       wait(3s)
       meanwhile()
       set_disk_fault(:ok)
@@ -198,10 +201,9 @@ fn finish_stalled(
 
 test "a session isn't abandoned while it's being read, and a part can still be replaced" {
   with_server(() => {
-    greeting = send_greeting()
-    Greeting { olga, id, .. } = greeting
+    Greeting { olga, id, listing, .. } = send_greeting()
     (number, body) = each((1, "hello, "), (2, "world"))
-    reply = finish_stalled(olga.with_timeout(1h), greeting, () => {
+    reply = finish_stalled(olga.with_timeout(1h), id, listing, () => {
       wait(1m)
       expect olga.post("/admin/sessions/clear", `{"idle_seconds":30}`).int_at("cleared") == 0
       expect olga.with_timeout(1s).put("/sessions/{id}/parts/{number}", body, :text).status() == 200
@@ -214,9 +216,8 @@ test "a session isn't abandoned while it's being read, and a part can still be r
 
 test "a session that's dropped while it's being read gets 404, and its pieces are freed" {
   with_server(() => {
-    greeting = send_greeting()
-    Greeting { olga, id, .. } = greeting
-    reply = finish_stalled(olga.with_timeout(1h), greeting, () => {
+    Greeting { olga, id, listing, .. } = send_greeting()
+    reply = finish_stalled(olga.with_timeout(1h), id, listing, () => {
       wait(1m)
       expect olga.delete("/sessions/{id}").status() == 204
     })
@@ -227,10 +228,9 @@ test "a session that's dropped while it's being read gets 404, and its pieces ar
 
 test "a reading stops within ten seconds once it's of no use, though the disk hasn't answered" {
   with_server(() => {
-    greeting = send_greeting()
-    Greeting { olga, id, listing, .. } = greeting
+    Greeting { olga, id, listing, .. } = send_greeting()
     (status, code) = each((409, "part_replaced"), (409, "already_completed"), (401, "bad_key"))
-    reply = finish_stalled(olga.with_timeout(20s), greeting, () => {
+    reply = finish_stalled(olga.with_timeout(20s), id, listing, () => {
       match code {
         "part_replaced" => _ = send_part(olga, id, 1, "hello, ")
         "already_completed" => { expect finish(olga, id, listing[..1]).status() == 201 }
@@ -247,9 +247,8 @@ test "a reading stops within ten seconds once it's of no use, though the disk ha
 test "a file that goes during the reading leaves nothing to replace, whatever the hash" {
   with_server(() => {
     Farewell { ann, source, id, listing } = send_farewell()
-    session = Greeting { olga: ann, id, listing, world: piece_with("world") }
     parts = ann.get("/sessions/{id}/parts").body
-    reply = finish_stalled(ann, session, each(goodbye_world, hello_world), source, () => {
+    reply = finish_stalled(ann, id, listing, each(goodbye_world, hello_world), source, () => {
       expect ann.with_header("range", "bytes=0-4").get("/files/{source}/content").body == "hello"
       expect ann.delete("/files/{source}").status() == 204
     })
@@ -262,10 +261,9 @@ test "a file that goes during the reading leaves nothing to replace, whatever th
 
 test "a reading stops within ten seconds once it has nothing to replace" {
   with_server(() => {
-    greeting = send_greeting()
-    olga = greeting.olga
+    Greeting { olga, id, listing, .. } = send_greeting()
     source = store_file(olga, ["yesterday"])
-    reply = finish_stalled(olga.with_timeout(20s), greeting, replaces: source, () => {
+    reply = finish_stalled(olga.with_timeout(20s), id, listing, replaces: source, () => {
       expect content(olga, source) == "yesterday"
       expect olga.delete("/files/{source}").status() == 204
       wait(1m)
@@ -280,9 +278,8 @@ test "an administrator who is demoted during the reading can't replace someone e
     (ann, ada) = (uploader("ann"), member("ada", "admin"))
     (source, id) = (store_file(ann, ["yesterday"]), open_session(ada))
     listing = [(1, send_part(ada, id, 1, "hello, ")), (2, send_part(ada, id, 2, "world"))]
-    session = Greeting { olga: ada, id, listing, world: piece_with("world") }
     (olga, adas_id) = (owner(), ada.get("/sessions/{id}").text_at("owner"))
-    reply = finish_stalled(ada, session, replaces: source, () => {
+    reply = finish_stalled(ada, id, listing, replaces: source, () => {
       expect olga.put("/admin/members/{adas_id}/role", `{"role":"uploader"}`).status() == 204
     })
 
@@ -292,9 +289,8 @@ test "an administrator who is demoted during the reading can't replace someone e
 
 test "a part that isn't listed can be sent while the others are being read" {
   with_server(() => {
-    greeting = send_greeting()
-    Greeting { olga, id, .. } = greeting
-    reply = finish_stalled(olga, greeting, () => {
+    Greeting { olga, id, listing, .. } = send_greeting()
+    reply = finish_stalled(olga, id, listing, () => {
       _ = send_part(olga, id, 3, "not listed")
       wait(30s)
     })
@@ -305,39 +301,38 @@ test "a part that isn't listed can be sent while the others are being read" {
 
 test "bytes that go during the reading get part_missing, even if they've been read" {
   with_server(() => {
-    greeting = send_greeting()
+    Greeting { olga, id, listing, .. } = send_greeting()
     (number, body) = each((1, "hello, "), (2, "world"))
     (piece, kept) = (piece_with(body), each(none, some(2)))
-    reply = finish_stalled(greeting.olga, greeting, () => keep_of_piece(piece, body, kept))
+    reply = finish_stalled(olga, id, listing, () => keep_of_piece(piece, body, kept))
     expect_lost(reply, number)
   })
 }
 
 test "a disk that fails during the reading gets a 5xx" {
   with_server(() => {
-    greeting = send_greeting()
-    reply = finish_stalled(greeting.olga, greeting, () => { deny_piece(greeting.world) })
+    Greeting { olga, id, listing, world } = send_greeting()
+    reply = finish_stalled(olga, id, listing, () => deny_piece(world))
 
-    expect reply.status() == 500 and greeting.olga.get("/files").int_at("items.size") == 0
+    expect reply.status() == 500 and olga.get("/files").int_at("items.size") == 0
   })
 }
 
 test "a reading may take up to six hours" {
   set_time_limit(5m)
   with_server(() => {
-    greeting = send_greeting()
+    Greeting { olga, id, listing, .. } = send_greeting()
     (stall, files) = each((6h - 1m, 1), (6h + 1m, 0))
-    reply = finish_stalled(greeting.olga.with_timeout(7h), greeting, () => wait(stall))
+    reply = finish_stalled(olga.with_timeout(7h), id, listing, () => wait(stall))
     expect if files == 1 { reply.status() == 201 } else { reply.status() >= 500 }
-    expect greeting.olga.get("/files").int_at("items.size") == files
+    expect olga.get("/files").int_at("items.size") == files
   })
 }
 
 test "a reading stops when its client disconnects" {
   with_server(() => {
-    greeting = send_greeting()
-    olga = greeting.olga
-    reply = finish_stalled(olga.with_timeout(15s), greeting, () => {
+    Greeting { olga, id, listing, .. } = send_greeting()
+    reply = finish_stalled(olga.with_timeout(15s), id, listing, () => {
       wait(1m)
       expect olga.get("/admin/sessions?idle_seconds=45").int_at("items.size") == 1
     })
