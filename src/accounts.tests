@@ -1,6 +1,9 @@
-import server/scenarios { TestClient, anonymous, day, move_clock, start, write, write_bytes }
+import server/scenarios {
+  TestClient, anonymous, becomes_true, day, move_clock, start, write, write_bytes,
+}
 import ./scene {
-  add_member, logged_in, member, open_session, owner, part_head, store_file, with_server,
+  add_member, column, content, expect_refused, logged_in, member, open_session, owner, part_head,
+  piece_with, pieces_on_disk, send_part, store_file, uploader, with_server,
 }
 
 with scenarios
@@ -103,5 +106,37 @@ test "a token lasts 30 days, whether or not it's used" {
     expect count_ended(tokens[..1]) == 0
     move_clock(2h)
     expect count_ended(tokens) == 2
+  })
+}
+
+test "an administrator adds another, whom only the owner can demote or remove" {
+  with_server(() => {
+    ada = member("ada", "admin")
+    abe = add_member(ada, "abe", "admin")
+    expect abe.status() == 201
+    (path, reader) = ("/admin/members/{abe.text_at("id")}", `{"role":"reader"}`)
+    expect_refused(ada.put("{path}/role", reader), 403, "outranked")
+    expect_refused(ada.delete(path), 403, "outranked")
+    expect owner().put("{path}/role", reader).status() == 204
+    expect owner().delete(path).status() == 204
+  })
+}
+
+test "a removed member's file and session stay, and don't pass to a new member of her name" {
+  with_server(() => {
+    (olga, ann) = (owner(), uploader("ann"))
+    (file, id) = (store_file(ann, ["hello"]), open_session(ann))
+    _ = send_part(ann, id, 1, "world")
+    anns_id = ann.get("/sessions/{id}").text_at("owner")
+    expect olga.delete("/admin/members/{anns_id}").status() == 204
+    expect content(olga, file) == "hello" and column(olga.get("/admin/sessions"), "id") == [id]
+
+    namesake = uploader("ann")
+    expect namesake.get("/sessions/{id}").status() == 404
+    expect_refused(namesake.delete("/files/{file}"), 403, "not_yours")
+
+    expect olga.post("/admin/sessions/clear", `{"idle_seconds":0}`).int_at("cleared") == 1
+    expect column(olga.get("/admin/pieces"), "id") == [piece_with("hello")]
+    expect becomes_true(1m, () => pieces_on_disk().values() == ["hello"])
   })
 }

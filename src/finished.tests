@@ -1,7 +1,8 @@
 import tasks
 import server/scenarios { becomes_true, count_files_containing, wait }
 import ./scene {
-  expect_refused, finish, member, open_session, send_part, store_file, uploader, with_server,
+  column, expect_refused, finish, member, open_session, send_part, store_file, uploader,
+  with_server,
 }
 
 with scenarios
@@ -100,5 +101,16 @@ test "only its owner or an administrator deletes a file" {
 
     expect member("ada", "admin").delete("/files/{second}").status() == 204
     expect ann.get("/files").int_at("items.size") == 0
+  })
+}
+
+test "a name may have 255 bytes, and two files may share it" {
+  with_server(() => {
+    (ann, longest) = (uploader("ann"), "n".repeat(255))
+    for body in ["first", "second"] { _ = store_file(ann, [body], longest) }
+    expect column(ann.get("/files"), "name") == [longest, longest]
+    for name in ["n".repeat(256), "é".repeat(128)] {
+      expect ann.post("/sessions", json.object().put("name", name).finish()).status() == 400
+    }
   })
 }

@@ -135,3 +135,34 @@ test "a session's slice outlives its source" {
     expect finish(ann, id, [(1, attempt)]).status() == 201 and content(ann, id) == "cd"
   })
 }
+
+test "a borrowed byte keeps its whole piece in its uploader's quota, and not the borrower's" {
+  with_server(() => {
+    start(["QUOTA_MIB=1"])
+    (ann, bo, whole_quota) = (uploader("ann"), uploader("bo"), "x".repeat(1_048_576))
+    (file, anns, bos) = (store_file(ann, [whole_quota]), open_session(ann), open_session(bo))
+    expect send_slice(bo, bos, 1, file, 0, 1).status() == 200
+    expect ann.delete("/files/{file}").status() == 204
+    expect_refused(ann.put("/sessions/{anns}/parts/1", "y", :text), 403, "over_quota")
+    expect bo.put("/sessions/{bos}/parts/2", whole_quota, :text).status() == 200
+
+    expect bo.delete("/sessions/{bos}").status() == 204
+    expect ann.put("/sessions/{anns}/parts/1", "y", :text).status() == 200
+  })
+}
+
+test "a slice's digest and trailers are ignored, and a list may have it 10,000 times" {
+  with_server(() => {
+    ann = uploader("ann")
+    (source, id) = (store_file(ann, ["abc"]), open_session(ann))
+    labeled =
+      ann.with_header("Content-Digest", "md5=:AAAA:").with_header("Trailer", "Content-Digest")
+    slice = send_slice(labeled, id, 1, source, 1, 1)
+    expect slice.status() == 200
+
+    listed = (1, slice.text_at("attempt"))
+    expect finish(ann, id, List.filled(10_001, listed)).status() == 400
+    expect finish(ann, id, List.filled(10_000, listed)).int_at("size") == 10_000
+    expect content(ann, id) == "b".repeat(10_000)
+  })
+}
