@@ -3,8 +3,9 @@
 import tasks
 import server/scenarios { power_loss, start, wait }
 import ./scene {
-  Farewell, Greeting, column, goodbye_world, send_farewell, hash_of, send_greeting, content, finish,
-  open_session, owner, pieces_on_disk, send_part, store_file, store_slice, with_server,
+  Farewell, Greeting, column, content, each_hash, finish, goodbye_world, hash_of, open_session,
+  owner, pieces_on_disk, send_farewell, send_greeting, send_part, store_file, store_slice,
+  with_server,
 }
 
 with scenarios
@@ -80,7 +81,7 @@ test "whatever fails, there's just the old file or just the one that replaces it
   set_time_limit(5m)
   with_server(() => {
     Farewell { ann, source, id, listing } = send_farewell()
-    (keyed, hash) = (ann.with_header("idempotency-key", "k"), each(none, some(goodbye_world)))
+    (keyed, hash) = (ann.with_header("idempotency-key", "k"), each_hash(goodbye_world))
     reply = simulate(() => {
       sent = finish(keyed, id, listing, hash, replaces: source)
       wait(1s)

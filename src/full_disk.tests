@@ -10,9 +10,9 @@ import ./main
 import ./piece_files { Saved }
 import ./state { database, Listed, Slice, State }
 import ./scene {
-  content, expect_refused, finish, hash_of, logged_in, open_session, owner, owner_settings,
-  pieces_on_disk, send_part, send_slice, set_free_bytes, store_file, store_slice, uploader,
-  with_server, write_piece,
+  content, each_hash, expect_refused, finish, hash_of, logged_in, open_session, owner,
+  owner_settings, pieces_on_disk, send_part, send_slice, set_free_bytes, store_file, store_slice,
+  uploader, with_server, write_piece,
 }
 
 with scenarios
@@ -213,7 +213,7 @@ test "a completion is refused on a full disk, though the file that it replaces w
   with_server(() => {
     ann = uploader("ann")
     (source, id) = (store_file(ann, [large]), open_session(ann))
-    (listing, hash) = ([(1, send_part(ann, id, 1, "abc"))], each(none, some(hash_of("abc"))))
+    (listing, hash) = ([(1, send_part(ann, id, 1, "abc"))], each_hash(hash_of("abc")))
     set_free_bytes(0)
     before = stored_rows()
     expect finish(ann, id, listing, hash, replaces: source).status() == 507

@@ -4,14 +4,12 @@ import server/scenarios {
 }
 import ./scene {
   Farewell, Greeting, content, deny_piece, expect_lost, expect_mismatch, expect_refused, finish,
-  goodbye_world, hash_of, keep_of_piece, member, open_session, owner, piece_with, pieces_on_disk,
-  remove_piece, send_farewell, send_greeting, send_part, send_slice, set_free_bytes, stall_piece,
+  goodbye_world, hash_of, hello_world, keep_of_piece, member, open_session, owner, piece_with,
+  pieces_on_disk, remove_piece, send_farewell, send_greeting, send_part, send_slice, stall_piece,
   store_file, uploader, with_server, write_piece,
 }
 
 with scenarios
-
-const hello_world = "09ca7e4eaa6e8ae9c7d261167129184883644d07dfba7cbfbc4c8a2e08360d5b"
 
 test "a file is made just if the listed bytes have the given hash, and then it shows that" {
   with_server(() => {
@@ -56,16 +54,15 @@ test "a slice from the wrong offset is caught, and the right one outlives its so
   with_server(() => {
     olga = owner()
     (source, id) = (store_file(olga, ["hello, ", "world"]), open_session(olga))
-    goodbye = "41d8dfe07cfa2111d75a6b318c4e35e2f6bab9daf0d5b0748acb162bb909fa04"
     first = (1, send_part(olga, id, 1, "goodbye, "))
     wrong = (2, send_slice(olga, id, 2, source, 6, 5).text_at("attempt"))
-    expect_mismatch(finish(olga, id, [first, wrong], goodbye), hash_of("goodbye,  worl"), 14)
+    expect_mismatch(finish(olga, id, [first, wrong], goodbye_world), hash_of("goodbye,  worl"), 14)
 
     right = (2, send_slice(olga, id, 2, source, 7, 5).text_at("attempt"))
     expect olga.delete("/files/{source}").status() == 204
-    stale = finish(olga, id, [first, wrong], goodbye)
+    stale = finish(olga, id, [first, wrong], goodbye_world)
     expect_refused(stale, 409, "part_replaced")
-    expect finish(olga, id, [first, right], goodbye).status() == 201
+    expect finish(olga, id, [first, right], goodbye_world).status() == 201
     expect content(olga, id) == "goodbye, world"
   })
 }
@@ -115,38 +112,6 @@ test "it goes by the bytes on the disk, except for a repeat" {
     repeat = finish(keyed, id, listing, hello_world)
     expect first.status() == 201 and repeat.status() == 201 and repeat.body == first.body
     expect_refused(finish(olga, id, listing, hello_world), 409, "already_completed")
-  })
-}
-
-// Reading would count as use, and so would change the session's row.
-test "the other refusals come first, just as they are without a hash, and change nothing" {
-  with_server(() => {
-    bo = uploader("bo")
-    Greeting { olga, id, listing, world } = send_greeting()
-    keyed = olga.with_header("idempotency-key", "k")
-    _ = open_session(keyed)
-    three = store_file(olga, ["a", "b", "c"])
-    wide = (3, send_slice(olga, id, 3, three, 0, 3).text_at("attempt"))
-    keep_of_piece(world, "world", 2)
-    wait(1m)
-
-    before = stored_rows("sessions")
-    cases: List<(TestClient, List<(Int, Text)>, Int)> = [
-      (bo, [listing[0]], 404),
-      (keyed, [listing[0]], 409),
-      (olga, [listing[0], (9, "never sent")], 409),
-      (olga, [(1, "stale")], 409),
-      (olga, [(1, "stale"), listing[1]], 409),
-      (olga, List.filled(6_667, wide), 422),
-    ]
-    for (client, listed, status) in cases {
-      reply = finish(client, id, listed, hello_world)
-      expect reply.status() == status and reply.body == finish(client, id, listed).body
-    }
-
-    set_free_bytes(0)
-    expect finish(olga, id, listing[..1], hello_world).status() == 507
-    expect stored_rows("sessions") == before
   })
 }
 

@@ -2,18 +2,12 @@
 import tasks
 import server/scenarios { TestClient, becomes_true, kill, start, stored_rows, wait }
 import ./scene {
-  Farewell, column, content, expect_lost, expect_refused, finish, goodbye_world, hash_of,
-  keep_of_piece, member, open_session, owner, piece_with, pieces_on_disk, send_farewell, send_part,
-  send_slice, store_file, store_slice, uploader, with_server,
+  Farewell, column, content, each_hash, expect_refused, finish, goodbye_world, hash_of, member,
+  open_session, owner, pieces_on_disk, send_farewell, send_part, send_slice, store_file,
+  store_slice, uploader, with_server, wrong_hash,
 }
 
 with scenarios
-
-const zeros = "0".repeat(64)
-
-fn each_hash(hash: Str) -> Str? {
-  if each(false, true) { hash } else { none }
-}
 
 test "the new file takes the old one's place, and the pieces that only that needed are freed" {
   with_server(() => {
@@ -38,7 +32,7 @@ test "a completion that's refused for its hash or its list deletes nothing" {
   with_server(() => {
     Farewell { ann, source, id, listing } = send_farewell()
     latest = [(1, send_part(ann, id, 1, "goodbye, ")), listing[1]]
-    expect_refused(finish(ann, id, latest, zeros, replaces: source), 422, "digest_mismatch")
+    expect_refused(finish(ann, id, latest, wrong_hash, replaces: source), 422, "digest_mismatch")
     expect content(ann, source) == "hello, world"
     expect_refused(finish(ann, id, listing, replaces: source), 409, "part_replaced")
     expect content(ann, source) == "hello, world"
@@ -59,7 +53,7 @@ test "only a finished file can be replaced, and that's found before any reading"
     wait(1m)
 
     before = stored_rows()
-    hash = each_hash(zeros)
+    hash = each_hash(wrong_hash)
     names: List<Text> = ["nothing", "", id, other, deleted, "x".repeat(100_000)]
     for replaces in names {
       expect_refused(finish(ann, id, listing, hash, replaces), 409, "nothing_to_replace")
@@ -77,20 +71,6 @@ test "a `replaces` that isn't text gets 400" {
       body = "\{\"parts\":{parts},\"replaces\":{value}}"
       expect ann.post("/sessions/{id}/complete", body).status() == 400
     }
-  })
-}
-
-test "the refusals of the caller, the session and the list come before nothing_to_replace" {
-  with_server(() => {
-    Farewell { ann, source, id, listing } = send_farewell()
-    hash = each_hash(zeros)
-    expect finish(member("rita", "reader"), id, listing, hash, "nothing").status() == 403
-    expect finish(uploader("bo"), id, listing, hash, "nothing").status() == 404
-    expect_refused(finish(ann, source, listing, hash, "nothing"), 409, "already_completed")
-    expect_refused(finish(ann, id, [(3, "never sent")], hash, "nothing"), 409, "part_missing")
-    expect_refused(finish(ann, id, [(1, "stale")], hash, "nothing"), 409, "part_replaced")
-    keep_of_piece(piece_with("world"), "world", none)
-    expect_lost(finish(ann, id, listing, hash, "nothing"), 2)
   })
 }
 

@@ -66,6 +66,13 @@ pub fn send_slice(
 
 pub fn hash_of(bytes: [u8]) -> Text { codec.hex(sha256.sha256(bytes)) }
 
+pub const wrong_hash = "0".repeat(64)
+
+// Runs the test once without a hash, and once with this one.
+pub fn each_hash(hash: Str) -> Str? {
+  if each(false, true) { hash } else { none }
+}
+
 // Asks to complete a session with these numbers and attempts, and maybe `sha256` and `replaces`.
 pub fn finish(
   client: TestClient,
@@ -159,6 +166,8 @@ pub fn keep_of_piece(id: Str, body: Str, kept: Int?) {
 
 // Olga's session, whose parts 1 and 2 are "hello, " and "world". `world` is the second's piece.
 pub data Greeting { olga: TestClient, id: Text, listing: List<(Int, Text)>, world: Text }
+
+pub const hello_world = "09ca7e4eaa6e8ae9c7d261167129184883644d07dfba7cbfbc4c8a2e08360d5b"
 
 pub fn send_greeting() -> Greeting {
   olga = owner()
