@@ -14,6 +14,7 @@ import ./abandoned
 import ./accounts
 import ./arrivals { Arriving }
 import ./checks
+import ./completion
 import ./downloads
 import ./finished
 import ./headroom
@@ -43,7 +44,7 @@ claim never uses io.rename except [io.rename_new]
 claim never uses io.rename_new except [piece_files.set_aside, piece_files.bring_back]
 
 // No file is made except by the route that has asked the disk for its pieces.
-claim never uses state.State.complete except [finished.complete]
+claim never uses state.State.complete except [completion.complete]
 
 // Each change that saves a session, a part or a file first makes sure that removals will have room.
 claim before state.State.open_session(_, _, _) inside saved_state.Database.write {
@@ -72,6 +73,7 @@ fn add_routes(edit router: http.Router<Text>) {
   router.with(many_pieces, group => {
     sessions.add_routes(edit group)
     parts.add_routes(edit group)
+    completion.add_routes(edit group)
     finished.add_routes(edit group)
     downloads.add_routes(edit group)
     abandoned.add_routes(edit group)

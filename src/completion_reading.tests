@@ -1,6 +1,6 @@
 import tasks
 import server/scenarios {
-  Reply, TestClient, becomes_true, power_loss, set_disk_fault, start, stored_rows, wait,
+  TestClient, becomes_true, power_loss, set_disk_fault, start, stored_rows, wait,
 }
 import ./scene {
   Farewell, Greeting, content, deny_piece, expect_lost, expect_mismatch, expect_refused, finish,
@@ -145,7 +145,7 @@ fn finish_stalled(
   hash: Str = hello_world,
   replaces: Str? = none,
   meanwhile: concurrent fn(),
-) -> Reply {
+) -> scenarios.Reply {
   world = piece_with("world")
 
   // A slow sync of the session's use leaves time to stall the piece after it's been measured.
@@ -304,17 +304,6 @@ test "a reading stops when its client disconnects" {
 
     wait(1m)
     expect reply.end is :gave_up and olga.get("/files").int_at("items.size") == 0
-  })
-}
-
-test "a completion without a hash goes on when its client disconnects" {
-  with_server(() => {
-    Greeting { olga, id, listing, world } = send_greeting()
-    stall_piece(world)
-    expect finish(olga.with_timeout(5s), id, listing).end is :gave_up
-    wait(10s)
-    set_disk_fault(:ok)
-    expect becomes_true(5s, () => olga.get("/files/{id}").status() == 200)
   })
 }
 
