@@ -64,7 +64,7 @@ fn complete(uploader: Uploader, request: Request, id: Str, body: Body) -> Respon
   // It goes by the sizes that the disk gave during this request.
   claim never uses files except [
     saved_state.Store,
-    headroom.measure,
+    headroom.room_left,
     piece_files.measure,
     piece_files.hash_of,
   ]
@@ -107,7 +107,7 @@ fn complete(uploader: Uploader, request: Request, id: Str, body: Body) -> Respon
 
 fn Completion.finish_unread(self) -> Response {
   // It reads no piece's bytes.
-  claim never uses files except [saved_state.Store, headroom.measure, piece_files.measure]
+  claim never uses files except [saved_state.Store, headroom.room_left, piece_files.measure]
 
   @make_file(@listed_sizes(), none)
 }
@@ -128,7 +128,7 @@ fn Completion.finish_hashed(self) -> Response {
 // Finds a repeat before it can spend hours reading. Only a write looks at the idempotency key, so
 // this makes one that saves nothing.
 fn Completion.reply_if_repeat(self) -> Response? {
-  room = headroom.measure()
+  room = headroom.room_left()
   response = database.write(@request, @uploader.caller, (state, tx) => {
     @check_session_and_room(state, tx, room)
 
@@ -153,7 +153,7 @@ fn Completion.listed_sizes(self) -> Sizes {
 }
 
 fn Completion.make_file(self, on_disk: Sizes, hashed: Hashed?) -> Response {
-  room = headroom.measure()
+  room = headroom.room_left()
   database.write(@request, @uploader.caller, (state, tx) => {
     @check_before_saving(state, tx, room, on_disk, hashed)
     file = state.complete(@id, @listing, @replaces, on_disk, hashed, tx.now) catch refusal {

@@ -17,7 +17,7 @@ fn Completion.read_listed_bytes(self) -> (Hashed, Sizes) {
 // Returns the extents to read, unless the completion would be refused whatever their hash.
 fn Completion.begin_reading(self) -> List<Extent> {
   on_disk = @listed_sizes()
-  room = headroom.measure()
+  room = headroom.room_left()
   database.change(rules.caller(@uploader.caller), (state, tx) => {
     wanted = @check_list(state, tx, room, on_disk)
     state.mark_used(@id, tx.now)

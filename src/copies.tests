@@ -3,8 +3,8 @@ import settings
 import sha256
 import system { Disk, FakeDisk, Fs }
 import unix { FileControl, FileInfo }
-import ./piece_files { Storage }
 import ./scene { piece_path }
+import ./storage { Storage }
 
 with Fs, Disk, FileInfo, FileControl = FakeDisk.new(),
   settings.Given = settings.give(Storage { data_folder: "data", quota_bytes: 0 })

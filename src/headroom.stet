@@ -9,26 +9,27 @@ import runtime
 import unix { FileInfo }
 import server/saved_state
 import ./limits
-import ./piece_files
 import ./state { database, State }
+import ./storage { Storage }
 
 // A change can't measure the memory, and many others may be saved while it waits for its turn. So
 // the room there is given as the most extents that the store may have by then.
-pub type Room { disk_is_full: Bool, max_extents: Int? }
+pub type Room { disk_is_full: Bool, store_extent_capacity: Int? }
 
-pub fn measure() -> Room {
+pub fn room_left() -> Room {
   claim never uses files except [saved_state.Store, FileInfo.disk_space]
 
   held = database.state().extent_count()
   Room {
     disk_is_full: disk_is_full(),
-    max_extents: spare_memory().map(spare => held + spare.floor_div(limits.memory_per_extent)),
+    store_extent_capacity: spare_memory()
+      .map(spare => held + spare.floor_div(limits.memory_per_extent)),
   }
 }
 
 // A disk that doesn't say how much is free counts as having room.
 fn disk_is_full() -> Bool {
-  FileInfo.disk_space(piece_files.storage().data_folder) is :ok(space)
+  FileInfo.disk_space(Storage.given().data_folder) is :ok(space)
     and space.total > 0
     and space.available < limits.min_free_bytes
 }
@@ -42,7 +43,7 @@ fn spare_memory() -> Int? {
 // Call this inside the change, so that a repeated request still gets its first reply.
 pub fn Room.refuse_if_full(self, state: State) {
   @refuse_if_disk_is_full()
-  if @max_extents is some(most) and state.extent_count() > most {
+  if @store_extent_capacity is some(most) and state.extent_count() > most {
     fail error.new(507, "the memory is full", code: "memory")
   }
 }

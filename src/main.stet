@@ -21,12 +21,13 @@ import ./headroom
 import ./limits
 import ./lost_pieces
 import ./parts
-import ./piece_files { Storage }
+import ./piece_files
 import ./pieces
 import ./refusal
 import ./roles { Role }
 import ./sessions
 import ./state { database }
+import ./storage { Storage }
 import ./sweep
 
 // Each of these has a claim that says which files it may remove.

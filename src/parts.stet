@@ -17,6 +17,7 @@ import ./piece_files { Saved }
 import ./roles { Uploader }
 import ./sessions
 import ./state { database, Part, PartNumber, Slice }
+import ./storage { Storage }
 
 // The time limit lets the largest part through at about 2 Mbit/s.
 const large_body = http.Options {
@@ -74,10 +75,10 @@ fn upload(
 
   body_headers.refuse_unless_plain(request)
   expected = body_headers.expected_sha256(request)
-  quota = piece_files.storage().quota_bytes
+  quota = Storage.given().quota_bytes
   if request.header("content-length")?.to_int() is some(size) and size > quota { fail over_quota() }
 
-  room = headroom.measure()
+  room = headroom.room_left()
   piece = database.change(rules.caller(uploader.caller), (state, tx) => {
     _ = access.own_session(state, tx.user_id, id)
     room.refuse_if_full(state)
@@ -116,7 +117,7 @@ fn record(
   stored: Saved,
   quota: Size,
 ) -> Response {
-  room = headroom.measure()
+  room = headroom.room_left()
 
   // A streamed body can't be compared with an earlier one, so each upload is a new attempt.
   database.write(request, rules.caller(uploader.caller).ignore_idempotency_key(), (state, tx) => {
@@ -152,7 +153,7 @@ fn borrow(
   // It reads and writes no bytes but the store's own.
   claim never uses files except [saved_state.Store, FileInfo.disk_space]
 
-  room = headroom.measure()
+  room = headroom.room_left()
   database.write(request, uploader.caller, (state, tx) => {
     _ = access.own_session(state, tx.user_id, id)
     room.refuse_if_full(state)

@@ -6,17 +6,12 @@ import cores
 import error
 import file_details
 import io
-import settings
 import sha256 { Sha256 }
 import ./extents { Extent }
 import ./refusal { Refusal }
+import ./storage { Storage }
 
-// main provides this.
-pub data Storage { data_folder: Path, quota_bytes: Size }
-
-pub fn storage() -> Frozen<Storage> { settings.Given<Storage>.get() }
-
-fn folder() -> Path { "{storage().data_folder}/pieces" }
+fn folder() -> Path { "{Storage.given().data_folder}/pieces" }
 
 fn strays_folder() -> Path { "{folder()}/strays" }
 

@@ -1,3 +1,4 @@
+import settings
 import system { Disk, FakeDisk, Fs }
 import unix { FileControl, FileInfo }
 import ./scene { piece_path }

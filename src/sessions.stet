@@ -41,7 +41,7 @@ pub fn view(state: State, id: Str, session: Session) -> SessionView {
 data NewSession is Json { name: FileName }
 
 fn open(uploader: Uploader, request: Request, new: NewSession) -> Response {
-  room = headroom.measure()
+  room = headroom.room_left()
   database.write(request, uploader.caller, (state, tx) => {
     room.refuse_if_full(state)
     id = state.open_session(edit tx, new.name)
@@ -79,7 +79,7 @@ pub const mark_interval = 10s
 // Fails if the session has ended or is no longer the caller's. A fault of the store's may be over
 // by the time that the request's work is done, so that doesn't end it.
 pub fn mark_used(uploader: Uploader, id: Str) {
-  room = headroom.measure()
+  room = headroom.room_left()
   database.change(rules.caller(uploader.caller), (state, tx) => {
     _ = access.own_session(state, tx.user_id, id)
     room.refuse_if_disk_is_full()
