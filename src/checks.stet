@@ -4,8 +4,8 @@ import json { Json }
 import server/http { Request, Staff }
 import server/saved_state
 import server/verbs { Verbs }
+import ./inspect { Damage }
 import ./limits
-import ./piece_files { Damage }
 import ./state { database, Piece, State }
 
 const long_reading = http.Options { time_limit: limits.max_reading_time }
@@ -27,7 +27,7 @@ fn check_file(_: Staff<Text>, request: Request, id: Str) -> Report {
   needed = database.read(request, state => pieces_of(state, id))
   var damaged = List<Damaged>()
   for (piece, uploaded) in needed {
-    damage = piece_files.check(piece, uploaded.size, uploaded.sha256) catch failure {
+    damage = inspect.check(piece, uploaded.size, uploaded.sha256) catch failure {
       refuse_if_deleted(id)
       fail failure
     }

@@ -17,8 +17,8 @@ import ./access
 import ./extents { Extent }
 import ./finished
 import ./headroom { Room }
+import ./inspect { Hashed, Sizes }
 import ./limits
-import ./piece_files { Hashed, Sizes }
 import ./refusal { Refusal }
 import ./roles { Uploader }
 import ./sessions
@@ -65,19 +65,19 @@ fn complete(uploader: Uploader, request: Request, id: Str, body: Body) -> Respon
   claim never uses files except [
     saved_state.Store,
     headroom.room_left,
-    piece_files.measure,
-    piece_files.hash_of,
+    inspect.sizes_of,
+    inspect.hash_of,
   ]
   claim before State.complete(_, _, _, _, sizes, _, _) {
-    any piece_files.measure(_) returned measured { identical(measured, sizes) }
+    any inspect.sizes_of(_) returned measured { identical(measured, sizes) }
   }
 
   // A file gets a hash just if the request gave one, and that's the one that this request found.
-  claim if body.sha256 is none { piece_files.hash_of never called }
+  claim if body.sha256 is none { inspect.hash_of never called }
   claim before State.complete(_, _, _, _, _, hashed, _) {
     if body.sha256 is some(given) {
       hashed is some(found)
-        and piece_files.hash_of returned found
+        and inspect.hash_of returned found
         and found.sha256 == given.lower_ascii()
     } else {
       hashed is none
@@ -107,7 +107,7 @@ fn complete(uploader: Uploader, request: Request, id: Str, body: Body) -> Respon
 
 fn Completion.finish_unread(self) -> Response {
   // It reads no piece's bytes.
-  claim never uses files except [saved_state.Store, headroom.room_left, piece_files.measure]
+  claim never uses files except [saved_state.Store, headroom.room_left, inspect.sizes_of]
 
   @make_file(@listed_sizes(), none)
 }
@@ -149,7 +149,7 @@ fn Completion.listed_sizes(self) -> Sizes {
     if is_own { state.listed_pieces(@id, @listing) } else { [] }
   })
 
-  piece_files.measure(needed)
+  inspect.sizes_of(needed)
 }
 
 fn Completion.make_file(self, on_disk: Sizes, hashed: Hashed?) -> Response {

@@ -26,7 +26,7 @@ fn Completion.begin_reading(self) -> List<Extent> {
 }
 
 fn Completion.hash(self, wanted: [Extent]) -> Hashed {
-  piece_files.hash_of(wanted) catch piece_files.Lost(lost) {
+  inspect.hash_of(wanted) catch inspect.Lost(lost) {
     number = database.read(@request, state => state.find_part_with(@id, @listing, lost.extent))
       else fail error.other("the piece {lost.extent.piece} was freed before it was read")
     fail Refusal.part_lost(number).error()

@@ -1,5 +1,6 @@
 // Decides which copy of a piece to serve, when a start finds that its store needs one that was set
 // aside. After a restore there may be several, and any of them may be damaged.
+import ./inspect
 import ./piece_files
 import ./state { Piece, State }
 
@@ -31,14 +32,14 @@ fn choose(id: Str, piece: Piece, is_in_place: Bool, strays: [Text]) {
 }
 
 fn is_intact(id: Str, piece: Piece) -> Bool {
-  (piece_files.check(id, piece.size, piece.sha256) is none) catch failure {
+  (inspect.check(id, piece.size, piece.sha256) is none) catch failure {
     Log.line("{failure}")
     false
   }
 }
 
 fn is_intact_stray(name: Str, piece: Piece) -> Bool {
-  (piece_files.check_stray(name, piece.size, piece.sha256) is none) catch failure {
+  (inspect.check_stray(name, piece.size, piece.sha256) is none) catch failure {
     Log.line("{failure}")
     false
   }

@@ -14,7 +14,7 @@ import ./storage { Storage }
 
 // A change can't measure the memory, and many others may be saved while it waits for its turn. So
 // the room there is given as the most extents that the store may have by then.
-pub type Room { disk_is_full: Bool, store_extent_capacity: Int? }
+pub type Room { disk_is_full: Bool, store_capacity: Int? }
 
 pub fn room_left() -> Room {
   claim never uses files except [saved_state.Store, FileInfo.disk_space]
@@ -22,8 +22,7 @@ pub fn room_left() -> Room {
   held = database.state().extent_count()
   Room {
     disk_is_full: disk_is_full(),
-    store_extent_capacity: spare_memory()
-      .map(spare => held + spare.floor_div(limits.memory_per_extent)),
+    store_capacity: spare_memory().map(spare => held + spare.floor_div(limits.memory_per_extent)),
   }
 }
 
@@ -43,7 +42,7 @@ fn spare_memory() -> Int? {
 // Call this inside the change, so that a repeated request still gets its first reply.
 pub fn Room.refuse_if_full(self, state: State) {
   @refuse_if_disk_is_full()
-  if @store_extent_capacity is some(most) and state.extent_count() > most {
+  if @store_capacity is some(most) and state.extent_count() > most {
     fail error.new(507, "the memory is full", code: "memory")
   }
 }

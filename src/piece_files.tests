@@ -37,19 +37,3 @@ test "whenever its piece is cut, a read passes on just the extent's bytes, and a
   expect whole[from..upto].starts_with(passed)
   expect if has_failed { kept < upto } else { passed.size == upto - from }
 }
-
-test "a read that fails is the disk's fault, and one that comes up short is the piece's" {
-  Fs.files[piece_path("p")] = copy "abcd".bytes
-  (whole, hex) = (Extent { piece: "p", from: 0, upto: 4 }, codec.hex(sha256.sha256("abcd")))
-  expect hash_of([whole]).sha256 == hex and check("p", 4, hex) is none
-
-  Disk.read_at.answer_next(:failed(:other))
-  expect hash_of([whole]) fails error.Error { status: 500, .. }
-  Disk.read_at.answer_next(:failed(:other))
-  expect check("p", 4, hex) fails error.Error { status: 500, .. }
-
-  Disk.read_at.answer_next(:ok(2))
-  expect hash_of([whole]) fails Lost { extent: whole }
-  Disk.read_at.answer_next(:ok(2))
-  expect check("p", 4, hex) == :altered
-}

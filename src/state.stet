@@ -10,8 +10,9 @@ import server/saved_state { Tx }
 import server/store
 import ./extents { Extent }
 import ./id_span { IdSpan }
+import ./inspect { Hashed, Sizes }
 import ./limits
-import ./piece_files { Hashed, Saved, Sizes }
+import ./piece_files { Saved }
 import ./refusal { Refusal }
 import ./roles { Role }
 

@@ -13,6 +13,7 @@ import server/http
 import server/rules
 import server/store
 import ./copies
+import ./inspect
 import ./piece_files
 import ./state { database, State }
 
@@ -46,7 +47,7 @@ pub fn tidy_at_start(state: State) {
   claim before piece_files.set_aside(moved) {
     every name in moved {
       if state.pieces.row(name) is some(piece) {
-        last piece_files.check_stray(_, piece.size, piece.sha256) returned none
+        last inspect.check_stray(_, piece.size, piece.sha256) returned none
       } else {
         not is_unknown(state, name)
       }
