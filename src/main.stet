@@ -17,6 +17,7 @@ import ./checks
 import ./completion
 import ./downloads
 import ./finished
+import ./freed_pieces
 import ./headroom
 import ./limits
 import ./lost_pieces
@@ -33,7 +34,7 @@ import ./sweep
 // Each of these has a claim that says which files it may remove.
 claim never uses piece_files.remove except [
   sweep.tidy_at_start,
-  sweep.remove_unless_pieces,
+  freed_pieces.remove_unless_pieces,
   parts.upload,
 ]
 
@@ -69,7 +70,7 @@ fn add_routes(edit router: http.Router<Text>) {
 
   accounts.add_routes(edit router)
   router.health("/healthz", () => true)
-  router.background(() => sweep.remove_freed())
+  router.background(() => freed_pieces.keep_removing())
 
   router.with(many_pieces, group => {
     sessions.add_routes(edit group)

@@ -138,7 +138,7 @@ fn over_quota() -> error.Error {
 
 // Removes a file that didn't become a piece. The client's answer doesn't depend on that.
 fn discard(piece: Str) {
-  as_cleanup(() => piece_files.remove([piece])) catch failure {
+  as_cleanup(() => piece_files.fail_if_stuck(piece_files.remove([piece]))) catch failure {
     Log.line("a stray file stays until the next start: {failure}")
   }
 }

@@ -72,16 +72,20 @@ pub fn read(extent: Extent, add: fn([u8]) fails error.Error) {
 fn cut_short(piece: Str) -> error.Error { error.other("the piece {piece} has been cut short") }
 
 // Why each of some pieces' files couldn't be removed or set aside. The call's other files were.
-pub data Stuck { failures: Map<Text, io.Error> }
+pub type Failures = Map<Text, io.Error>
+
+pub data Stuck { first: io.Error, count: Size }
 
 pub Stuck is Shown {
-  fn text(self) -> LogLine {
-    first = @failures.values().first() else panic("something is stuck")
-    "{first} ({@failures.size} stuck in all)"
-  }
+  fn text(self) -> LogLine { "{@first} ({@count} stuck in all)" }
 }
 
-pub fn remove(pieces: [Text]) {
+// This is for a caller that won't try them again.
+pub fn fail_if_stuck(failures: Failures) {
+  if failures.values().first() is some(first) { fail Stuck { first, count: failures.size } }
+}
+
+pub fn remove(pieces: [Text]) -> Failures {
   claim before io.remove(path, _) {
     any piece in pieces { path_of(piece) returned path }
   }
@@ -92,7 +96,7 @@ pub fn remove(pieces: [Text]) {
   }
 
   io.sync(folder())
-  if not failures.is_empty() { fail Stuck { failures } }
+  failures
 }
 
 // Lists the folder in order, and makes it first if it's missing.
@@ -114,7 +118,7 @@ pub fn set_aside(pieces: [Text]) {
 
   io.sync(strays_folder())
   io.sync(folder())
-  if not failures.is_empty() { fail Stuck { failures } }
+  fail_if_stuck(failures)
 }
 
 // A stray is named by its piece's id, or if that's taken, by ID.2, ID.3 and so on.

@@ -1,5 +1,5 @@
-// Keeps the pieces' folder in step with the store: at the start, by sorting out what a crash left,
-// and from then on, by removing the files of the pieces that are freed.
+// Brings the pieces' folder into step with the store at the start, by sorting out what a crash
+// left.
 //
 // That the store has no row for a file doesn't make it a stray, since the store may be missing, or
 // older than the folder, as it is halfway through a restore. So the store remembers the span of ids
@@ -8,14 +8,10 @@
 // it.
 import file_trees
 import io
-import tasks
-import server/http
-import server/rules
-import server/store
 import ./copies
 import ./inspect
 import ./piece_files
-import ./state { database, State }
+import ./state { State }
 
 // The folder has pieces that can't have come from this store.
 pub data UnknownPieces { count: Int, first: Text, last: Text }
@@ -64,7 +60,8 @@ pub fn tidy_at_start(state: State) {
 
   names = piece_files.names()
   found = strays(state, names)
-  piece_files.remove(names.filter(name => file_trees.is_unfinished(name)))
+  half_written = names.filter(name => file_trees.is_unfinished(name))
+  piece_files.fail_if_stuck(piece_files.remove(half_written))
   copies.bring_back_needed(state, Set.of(names))
   if found.is_empty() { return }
 
@@ -104,68 +101,4 @@ fn is_unknown(state: State, name: Str) -> Bool {
 // A file with any other kind of name is no store's piece.
 fn is_id(name: Str) -> Bool {
   name.size == 32 and name.bytes.all(byte => byte is '0'..='9' | 'a'..='f')
-}
-
-// How long a file that couldn't be removed waits for its next try, at most.
-const retry_interval = 5s
-
-// Removes the files of freed pieces, for as long as the server runs.
-pub fn remove_freed() {
-  var stuck = Set<Text>()
-  loop {
-    patience = if stuck.is_empty() { forever } else { retry_interval }
-    _ = store.on_sync.wait_until(patience, () => database.state().freed.size() > stuck.size)
-    if tasks.is_canceled() { return }
-
-    // The next start would only set these files aside.
-    stuck = http.finish_before_shutdown(() => remove_round(stuck))
-  }
-}
-
-// Tries each file that's waiting, and returns those that are stuck. It logs any that weren't
-// before.
-fn remove_round(stuck_before: Set<Text>) -> Set<Text> {
-  var passed = "", stuck = Set<Text>()
-  while not tasks.is_canceled() {
-    batch = database.state().freed.all().after(passed).limit(500).keys()
-    passed = batch.last() else break
-    failures = remove_batch(batch) catch failure {
-      Log.line("some freed pieces' files couldn't be removed yet: {failure}")
-      _ = tasks.sleep(1s)
-      continue
-    }
-
-    for piece, failure in failures {
-      stuck.add(piece)
-      if not stuck_before.has(piece) {
-        Log.line("a freed piece's file couldn't be removed, and will be tried again: {failure}")
-      }
-    }
-  }
-
-  stuck
-}
-
-// Returns why each of the files that are left couldn't be removed.
-fn remove_batch(freed: [Text]) -> Map<Text, io.Error> {
-  var failures = Map<Text, io.Error>()
-  remove_unless_pieces(database.state(), freed) catch piece_files.Stuck(stuck) {
-    failures = stuck.failures
-  }
-
-  gone = freed.filter(piece => not failures.has(piece))
-  database.change(rules.no_caller(), (state, tx) => {
-    state.forget_freed(gone)
-    tx.allow_when_full()
-  })
-
-  failures
-}
-
-fn remove_unless_pieces(state: State, names: [Text]) {
-  claim before piece_files.remove(removed) {
-    every name in removed { state.pieces.row(name) is none }
-  }
-
-  piece_files.remove(names.filter(name => not state.pieces.has(name)))
 }

@@ -1,12 +1,11 @@
 import server/scenarios {
-  TestClient, becomes_true, checkpoint, day, kill, main_host, move_clock, read_file, run_command,
-  send_sigterm, set_disk_fault, start, start_command, wait, write, write_file,
+  TestClient, becomes_true, checkpoint, day, kill, move_clock, read_file, run_command, send_sigterm,
+  start, start_command, wait, write, write_file,
 }
 import ./backups { StoreFiles, copy_store, replace_store, stop_and_copy_store }
 import ./scene {
-  allow_all_pieces, content, deny_piece, finish, open_session, owner, part_head, piece_path,
-  piece_with, pieces_on_disk, remove_piece, send_part, send_slice, store_file, with_server,
-  write_piece,
+  content, deny_piece, finish, open_session, owner, part_head, piece_path, piece_with,
+  pieces_on_disk, remove_piece, send_part, send_slice, store_file, with_server, write_piece,
 }
 
 with scenarios
@@ -94,80 +93,6 @@ test "a start sets aside this store's own strays, even if it has no pieces" {
   })
 }
 
-test "a freed piece's file that can't be removed is tried again, and holds up no other" {
-  with_server(() => {
-    olga = owner()
-    file = store_file(olga, ["a", "b", "c"])
-    stuck = pieces_on_disk().keys().sorted()[each(0..3)]
-    deny_piece(stuck)
-    expect olga.delete("/files/{file}").status() == 204
-    wait(10s)
-    expect pieces_on_disk().keys() == [stuck]
-
-    allow_all_pieces()
-    expect becomes_true(10s, () => pieces_on_disk().is_empty())
-  })
-}
-
-test "folders in three of 600 freed pieces' places keep no other piece on the disk" {
-  set_time_limit(5m)
-  with_server(() => {
-    olga = owner()
-    large = store_file(olga, List.filled(600, "x"))
-    pieces = pieces_on_disk().keys().sorted()
-    small = store_file(olga, ["y"])
-    stuck = [pieces[0], pieces[450], pieces[599]]
-    for piece in stuck {
-      remove_piece(piece)
-      write_piece("{piece}/inside", "the operator's")
-    }
-
-    expect olga.delete("/files/{large}").status() == 204
-    wait(1s)
-    expect olga.delete("/files/{small}").status() == 204
-    wait(10s)
-    expect pieces_on_disk().keys().sorted() == stuck.map(piece => "{piece}/inside")
-
-    for piece in stuck {
-      remove_piece("{piece}/inside")
-      main_host().edit_disk(disk => _ = disk.folders.swap_remove(piece_path(piece)))
-      write_piece(piece, "an ordinary file")
-    }
-
-    expect becomes_true(1m, () => pieces_on_disk().is_empty())
-  })
-}
-
-// Every `step`th of the pieces from `from` up to `upto` is stuck. A batch has 500.
-test "wherever the stuck pieces fall, each is logged and tried again, and the rest go at once" {
-  set_time_limit(5m)
-  with_server(() => {
-    olga = owner()
-    (from, upto, step) = each((0, 520, 1), (0, 500, 1), (1, 520, 2), (499, 501, 1), (519, 520, 1))
-    earlier = store_file(olga, ["earlier"])
-    large = store_file(olga, List.filled(520, "x"))
-    pieces = pieces_on_disk().keys().sorted()[1..].map(piece => copy piece)
-    later = store_file(olga, ["later"])
-    var stuck = List<Text>()
-    for at in from..upto by step { stuck.push(pieces[at]) }
-    for piece in stuck { deny_piece(piece) }
-
-    since = checkpoint()
-    for file in [large, earlier, later] {
-      expect olga.delete("/files/{file}").status() == 204
-      wait(1s)
-    }
-
-    expect pieces_on_disk().keys().sorted() == stuck
-    log = since.log_lines().join("\n")
-    expect stuck.all(piece => log.contains(piece))
-
-    wait(1m)
-    allow_all_pieces()
-    expect becomes_true(10s, () => pieces_on_disk().is_empty())
-  })
-}
-
 test "a stray that can't be set aside keeps no other in pieces/" {
   with_server(() => {
     freed = leave_strays(owner(), ["a", "b", "c"], () => send_sigterm())
@@ -235,20 +160,6 @@ test "no start destroys another store's piece, however their uploads were interl
       expect server.wait_for_exit(1m) is some(0 | 1)
       expect pieces_on_disk().values().sorted() == all_pieces.values().sorted()
     }
-  })
-}
-
-test "a shutdown waits for the freed pieces' files to go" {
-  set_time_limit(5m)
-  with_server(() => {
-    olga = owner()
-    file = store_file(olga, List.filled(501, "x"))  // That's more than one batch.
-    set_disk_fault(:slow(500ms))
-    expect olga.delete("/files/{file}").status() == 204
-    expect not pieces_on_disk().is_empty()
-    send_sigterm()
-    expect pieces_on_disk().is_empty()
-    set_disk_fault(:ok)
   })
 }
 
@@ -407,5 +318,17 @@ test "a start warns of a piece that the folder lacks, whatever needs it" {
     since = checkpoint()
     start([])
     expect since.was_logged("pieces/ lacks 1 of") and since.was_logged(gone)
+  })
+}
+
+test "a start stops if it can't remove a half-written file" {
+  with_server(() => {
+    olga = owner()
+    half = "only half".repeat(30_000)
+    _ = write("olga", part_head(olga, open_session(olga), half.size * 2) + half, 2s)
+    kill()
+    deny_piece(pieces_on_disk().keys()[0])
+    refused = run_command("")
+    expect refused.exit_code == 1 and refused.stderr.contains("(1 stuck in all)")
   })
 }
