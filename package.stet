@@ -6,6 +6,6 @@ limits src/main.stet
   may read $BACKUP_SENT
   // `including` lets an operator link a subfolder to another disk, which they name in MORE_DATA.
   may edit ($DATA or data) including $MORE_DATA
-  only src/main, src/headroom, src/inspect, src/piece_files may use files
+  only src/main, src/headroom, src/inspect, src/piece_files, src/strays may use files
   only src/parts may use src/piece_files.save
   nobody may use saved_state.Tx.skip_proof

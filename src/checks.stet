@@ -27,7 +27,7 @@ fn check_file(_: Staff<Text>, request: Request, id: Str) -> Report {
   needed = database.read(request, state => pieces_of(state, id))
   var damaged = List<Damaged>()
   for (piece, uploaded) in needed {
-    damage = inspect.check(piece, uploaded.size, uploaded.sha256) catch failure {
+    damage = inspect.check(:in_place(piece), uploaded.size, uploaded.sha256) catch failure {
       refuse_if_deleted(id)
       fail failure
     }

@@ -7,6 +7,7 @@ import io
 import sha256 { Sha256 }
 import ./extents { Extent }
 import ./piece_files
+import ./strays
 
 // How many bytes of each of some pieces the disk had when it was asked.
 pub type Sizes = Map<Text, Size>
@@ -71,25 +72,36 @@ fn hash_extents(extents: [Extent]) -> Text {
 
 pub type Damage = missing | altered
 
-// Reads the whole piece, and says how it differs from the body that had this size and hash. This
-// fails with a 5xx if the disk doesn't say.
-pub fn check(piece: Str, size: Size, uploaded_hash: Str) -> Damage? {
-  claim never uses files except [files.read]
-  claim before find_damage(path, _, _) { last piece_files.path_of(piece) returned path }
+// Where a copy of a piece is: in pieces/ under the piece's id, or among the strays.
+pub type Location = in_place(piece: Text) | stray(name: Text)
 
-  cores.without_blocking(
-    () => find_damage(piece_files.path_of(piece), size, uploaded_hash)
-  ) catch failure {
-    fail error.other("the piece {piece} couldn't be checked: {failure}")
+Location is Shown {
+  fn text(self) -> LogLine {
+    match self {
+      :in_place(piece) => "the piece {piece}"
+      :stray(name) => "the stray {name}"
+    }
   }
 }
 
-// Like `check`, for a copy that was set aside under this name.
-pub fn check_stray(name: Str, size: Size, uploaded_hash: Str) -> Damage? {
-  cores.without_blocking(
-    () => find_damage(piece_files.path_of_stray(name), size, uploaded_hash)
-  ) catch failure {
-    fail error.other("the stray {name} couldn't be checked: {failure}")
+// Reads the whole copy, and says how it differs from the body that had this size and hash. This
+// fails with a 5xx if the disk doesn't say.
+pub fn check(location: Location, size: Size, uploaded_hash: Str) -> Damage? {
+  claim never uses files except [files.read]
+  claim before find_damage(read, _, _) {
+    match location {
+      :in_place(piece) => last piece_files.path_of(piece) returned read
+      :stray(name) => last strays.path_of(name) returned read
+    }
+  }
+
+  path = match location {
+    :in_place(piece) => piece_files.path_of(piece)
+    :stray(name) => strays.path_of(name)
+  }
+
+  cores.without_blocking(() => find_damage(path, size, uploaded_hash)) catch failure {
+    fail error.other("{location} couldn't be checked: {failure}")
   }
 }
 

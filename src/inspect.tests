@@ -10,15 +10,15 @@ with Fs, Disk, FileInfo, FileControl = FakeDisk.new(),
 test "a read that fails is the disk's fault, and one that comes up short is the piece's" {
   Fs.files[piece_path("p")] = copy "abcd".bytes
   (whole, hex) = (Extent { piece: "p", from: 0, upto: 4 }, codec.hex(sha256.sha256("abcd")))
-  expect hash_of([whole]).sha256 == hex and check("p", 4, hex) is none
+  expect hash_of([whole]).sha256 == hex and check(:in_place("p"), 4, hex) is none
 
   Disk.read_at.answer_next(:failed(:other))
   expect hash_of([whole]) fails error.Error { status: 500, .. }
   Disk.read_at.answer_next(:failed(:other))
-  expect check("p", 4, hex) fails error.Error { status: 500, .. }
+  expect check(:in_place("p"), 4, hex) fails error.Error { status: 500, .. }
 
   Disk.read_at.answer_next(:ok(2))
   expect hash_of([whole]) fails Lost { extent: whole }
   Disk.read_at.answer_next(:ok(2))
-  expect check("p", 4, hex) == :altered
+  expect check(:in_place("p"), 4, hex) == :altered
 }

@@ -20,30 +20,30 @@ import ./finished
 import ./freed_pieces
 import ./headroom
 import ./limits
-import ./lost_pieces
 import ./parts
 import ./piece_files
 import ./pieces
 import ./refusal
 import ./roles { Role }
 import ./sessions
+import ./startup
 import ./state { database }
 import ./storage { Storage }
-import ./sweep
+import ./strays
 
 // Each of these has a claim that says which files it may remove.
 claim never uses piece_files.remove except [
-  sweep.tidy_at_start,
+  startup.tidy_pieces,
   freed_pieces.remove_unless_pieces,
   parts.upload,
 ]
 
-claim never uses piece_files.set_aside except [sweep.tidy_at_start]
+claim never uses strays.set_aside except [startup.tidy_pieces]
 
 // Nor can other code go around those.
 claim never uses io.remove except [piece_files.remove]
 claim never uses io.rename except [io.rename_new]
-claim never uses io.rename_new except [piece_files.set_aside, piece_files.bring_back]
+claim never uses io.rename_new except [strays.set_aside, strays.bring_back]
 
 // No file is made except by the route that has asked the disk for its pieces.
 claim never uses state.State.complete except [completion.complete]
@@ -66,7 +66,7 @@ claim before state.State.complete(_, _, _, _, _, _, _) inside saved_state.Databa
 const many_pieces = http.Options { cpu: 10s }
 
 fn add_routes(edit router: http.Router<Text>) {
-  claim never uses sweep.tidy_at_start
+  claim never uses startup.tidy_pieces
 
   accounts.add_routes(edit router)
   router.health("/healthz", () => true)
@@ -111,9 +111,9 @@ pub fn main() {
   with saved_state.Store = database.open(store_options),
       settings.Given = settings.give(storage),
       Arriving = arrivals.Tally() {
-    sweep.tidy_at_start(database.state())
+    startup.tidy_pieces(database.state())
     members.add_admin_from_env("OWNER_NAME", "OWNER_PASSWORD", database, role: Role.owner.level)
-    lost_pieces.warn(database.state())
+    startup.warn_of_lost_pieces(database.state())
     cores.each(config.core_count(port), _ => {
       http.serve(
         host,

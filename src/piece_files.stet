@@ -10,13 +10,9 @@ import ./extents { Extent }
 import ./refusal { Refusal }
 import ./storage { Storage }
 
-fn folder() -> Path { "{Storage.given().data_folder}/pieces" }
-
-fn strays_folder() -> Path { "{folder()}/strays" }
+pub fn folder() -> Path { "{Storage.given().data_folder}/pieces" }
 
 pub fn path_of(piece: Str) -> Path { "{folder()}/{piece}" }
-
-pub fn path_of_stray(name: Str) -> Path { "{strays_folder()}/{name}" }
 
 // A file that's safely on the disk.
 pub data Saved { piece: Text, size: Size, sha256: Text }
@@ -104,49 +100,3 @@ pub fn names() -> List<Text> {
   io.make_folders(folder())
   io.list_names(folder())
 }
-
-pub fn set_aside(pieces: [Text]) {
-  claim before io.rename_new(path, _, _) {
-    any piece in pieces { path_of(piece) returned path }
-  }
-
-  io.make_folders(strays_folder())
-  var failures = Map<Text, io.Error>()
-  for piece in pieces {
-    move_to_strays(piece) catch failure { failures[piece] = failure }
-  }
-
-  io.sync(strays_folder())
-  io.sync(folder())
-  fail_if_stuck(failures)
-}
-
-// A stray is named by its piece's id, or if that's taken, by ID.2, ID.3 and so on.
-fn move_to_strays(piece: Str) {
-  var name = copy piece, number = 1
-  loop {
-    io.rename_new(
-      path_of(piece),
-      path_of_stray(name),
-      durable: false,
-    ) catch io.Error { reason: :exists, .. } {
-      number += 1
-      name = "{piece}.{number}"
-      continue
-    }
-
-    return
-  }
-}
-
-// The names in the strays' folder, by the piece that each is a copy of.
-pub fn names_set_aside() -> Map<Text, List<Text>> {
-  found = io.list_names(strays_folder()) catch io.Error { reason: :missing, .. } { [] }
-  found.group_by(name => {
-    (piece, number) = name.cut('.')
-    if number?.to_u64() is none { copy name } else { copy piece }
-  })
-}
-
-// This fails if anything is in the piece's place.
-pub fn bring_back(name: Str, piece: Str) { io.rename_new(path_of_stray(name), path_of(piece)) }
