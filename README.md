@@ -260,4 +260,4 @@ compared with a model that copies every byte, as are the administrators' reports
 pieces/. test/large.py runs the built server with 10,000 parts and 20,000 pieces, with four million
 extents, and without its store. test/largest_replacement.py has one completion free nearly 40,000
 pieces, and slow/largest_part.sh runs the server with a part of 5 GiB and a hashed file of 20 GiB.
-test/full_memory.py and slow/full_memory.py fill its 512 MB, and then make the largest removals.
+test/memory_filled_in_a_rush.py and slow/memory_filled_file_by_file.py fill its 512 MB, and then make the largest removals.
