@@ -5,7 +5,6 @@ It does that twice, which takes about six minutes. PROGRAM is the built server's
 is a free port.
 """
 import itertools
-import json
 import os
 import pathlib
 import sys
@@ -27,7 +26,7 @@ def fill_memory(server, source):
             session = uploader.open_session()
             files.append(uploader.complete(session, [uploader.send_slice(session, 1, source, 0, 5_000 * PART)]))
         except Refused as refusal:
-            assert (refusal.status, json.loads(refusal.text)["error"]) == (507, "memory"), refusal
+            assert refusal.is_for_memory(), refusal
             if session:
                 uploader.call(204, "DELETE", f"/sessions/{session}")
             return files

@@ -62,6 +62,9 @@ class Refused(AssertionError):
         super().__init__(method, path, status, text)
         self.status, self.text = status, text
 
+    def is_for_memory(self):
+        return self.status == 507 and json.loads(self.text)["error"] == "memory"
+
 
 class Client:
     """One caller. Each request has its own connection, so threads may share a client."""
