@@ -74,8 +74,9 @@
 - A completion gets 500 if a piece's file that it needs can't be opened for any reason but its
   absence, or if the disk hasn't answered for all of them in time. That's 30 seconds without
   `sha256`, and the request's six hours with it.
-- A completion without `sha256` waits for the same slots as uploads and downloads. Once begun, it
-  runs to its end even if its client disconnects, and a shutdown waits for it, up to its 30 seconds.
+- A completion without `sha256` waits for the same slots as uploads and downloads, and isn't begun
+  if its client has gone by then. Once begun, it runs to its end even if its client disconnects, and
+  a shutdown waits for it, up to its 30 seconds.
 - A session doesn't reserve the file that it will replace, even during its reading.
 - An administrator who replaces someone else's file owns the new one, and gains no room under their
   own limit on extents.
